@@ -1,0 +1,103 @@
+// A flat piece of paper made of squares, in the one position that stands for all eight of its turns
+// and mirror images.
+import ./surface { Direction }
+
+// A place on the paper, in half squares. A square's center has an even x and y, and the middle of
+// an edge has one of them odd.
+pub data Point { x: Int, y: Int }
+
+pub fn Point.moved(self, direction: Direction, half_squares: Int) -> Point {
+  match direction {
+    0 => Point { x: @x + half_squares, y: @y }
+    1 => Point { x: @x, y: @y + half_squares }
+    2 => Point { x: @x - half_squares, y: @y }
+    else => Point { x: @x, y: @y - half_squares }
+  }
+}
+
+pub fn Point.is_center(self) -> Bool { @x % 2 == 0 and @y % 2 == 0 }
+
+// Returns the centers of the squares on the two sides of an edge.
+pub fn Point.sides(self) -> (Point, Point) {
+  across: Direction = if @x % 2 == 0 { 1 } else { 0 }
+  (@moved(across, -1), @moved(across, 1))
+}
+
+// `paper` has a row for each y. It's true at each square's center and at each joint, which is an
+// edge where two squares hold together. An edge between two squares that isn't a joint is a slit.
+pub type Cutout { pub readonly width: Size, pub readonly height: Size, paper: List<Bool> }
+
+pub Cutout is Equal
+
+// Makes a cutout from its squares' centers and its joints. Turned, mirrored or shifted copies of
+// the points give an equal cutout, which is no wider than it's tall.
+pub fn Cutout.of(points: [Point]) -> Cutout {
+  require not points.is_empty()
+
+  var best = Cutout.as_placed(points), view = copy points
+  for step in 1..8 {
+    // Two reflections in turn go through all eight positions.
+    for edit point in view {
+      point = if step % 2 == 0 {
+        Point { x: point.y, y: point.x }
+      } else {
+        Point { ..point, x: -point.x }
+      }
+    }
+
+    other = Cutout.as_placed(view)
+    if other.width < best.width or (other.width == best.width and other.paper > best.paper) {
+      best = other
+    }
+  }
+
+  best
+}
+
+fn Cutout.as_placed(points: [Point]) -> Cutout {
+  var low = points[0], high = points[0]
+  for point in points {
+    low = Point { x: min(low.x, point.x), y: min(low.y, point.y) }
+    high = Point { x: max(high.x, point.x), y: max(high.y, point.y) }
+  }
+
+  (width, height) = (high.x - low.x + 1, high.y - low.y + 1)
+  var paper = List.filled(width * height, false)
+  for point in points { paper[(point.y - low.y) * width + point.x - low.x] = true }
+  Cutout { width, height, paper }
+}
+
+// Says whether there's a square or a joint at a point, which may be outside the cutout.
+pub fn Cutout.has(self, point: Point) -> Bool {
+  0 <= point.x < @width and 0 <= point.y < @height and @paper[point.y * @width + point.x]
+}
+
+pub fn Cutout.is_slit(self, edge: Point) -> Bool {
+  (before, after) = edge.sides()
+  (edge.x + edge.y) % 2 != 0 and @has(before) and @has(after) and not @has(edge)
+}
+
+// Lists the squares' centers, in reading order.
+pub fn Cutout.squares(self) -> List<Point> {
+  @points_where(point => point.is_center() and @has(point))
+}
+
+pub fn Cutout.slits(self) -> List<Point> { @points_where(point => @is_slit(point)) }
+
+// Returns the same cutout with one of its slits left uncut.
+pub fn Cutout.without_slit(self, slit: Point) -> Cutout {
+  require @is_slit(slit)
+
+  Cutout.of(@points_where(point => point == slit or @has(point)))
+}
+
+fn Cutout.points_where(self, test: fn(Point) -> Bool) -> List<Point> {
+  var points = List<Point>()
+  for y in 0..@height {
+    for x in 0..@width {
+      if test(Point { x, y }) { points.push(Point { x, y }) }
+    }
+  }
+
+  points
+}
