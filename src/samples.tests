@@ -15,3 +15,24 @@ pub fn sketch(rows: [Str]) -> Cutout {
 
 // The best-known net of a cube.
 pub fn cross() -> Cutout { sketch(["  o", "  |", "o-o-o", "  |", "  o", "  |", "  o"]) }
+
+// A net of a 1x1x2 box, whose middle is a block that can hold together or have a slit.
+pub fn block(is_slit: Bool) -> Cutout {
+  top = if is_slit { "o-o-o o" } else { "o-o-o-o" }
+  sketch(["o", "|", top, "| | | |", "o-o-o-o", "|", "o"])
+}
+
+// Folds into both 1x1x5 and 1x2x3, but only if the slit at its lower right is cut.
+pub fn slit_net() -> Cutout {
+  sketch([
+    "            o   o",
+    "            |   |",
+    "o     o   o-o-o-o",
+    "|     |   |     |",
+    "o-o-o-o-o-o     o",
+    "| |       |     |",
+    "o-o       o-o-o o",
+    "          |",
+    "          o",
+  ])
+}

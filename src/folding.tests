@@ -1,0 +1,33 @@
+import ./box { Cuboid }
+import ./samples { block, cross, sketch, slit_net }
+
+fn folds_into(cutout: Cutout, box: Str) -> Bool {
+  Folding.find(cutout, Surface.new(Cuboid.parse(box))) is not none
+}
+
+test "a cross has a square on each face of a cube" {
+  folding = Folding.find(cross(), Surface.new(Cuboid.of(1, 1, 1))) else panic("it's a net")
+  expect folding.faces.values().sorted() == [0, 1, 2, 3, 4, 5]
+}
+
+test "a strip covers a cell twice" { expect not folds_into(sketch(["o-o-o-o-o-o"]), "1x1x1") }
+
+test "a cutout with too few or too many squares doesn't fold" {
+  expect not folds_into(cross(), "1x1x2")
+  expect not folds_into(block(false), "1x1x1")
+}
+
+test "two pieces don't fold, even if one of them would" {
+  expect not folds_into(sketch(["  o", "  |", "o-o-o", "  |", "  o", "", "  o"]), "1x1x1")
+  expect not folds_into(sketch(["  o", "  |", "o-o-o-o o", "  |", "  o"]), "1x1x1")
+}
+
+test "squares may be joined in a ring where the box has no corner" {
+  expect folds_into(block(each(false, true)), "1x1x2")
+}
+
+test "two squares that part in the folding need a slit" {
+  box = each("1x1x5", "1x2x3")
+  expect folds_into(slit_net(), box)
+  expect not folds_into(slit_net().without_slit(slit_net().slits()[0]), box)
+}
