@@ -1,0 +1,48 @@
+import ./samples { block, cross, sketch, slit_net }
+import ./surface { Surface }
+
+fn folding_of(cutout: Cutout, box: Cuboid) -> Folding {
+  Folding.find(cutout, Surface.new(box)) else panic("the sample folds")
+}
+
+fn fold_everywhere(cutout: Cutout) -> Folding {
+  var faces = Map<Point, Int>()
+  for i, square in cutout.squares() { faces[square] = i }
+  Folding { faces }
+}
+
+test "the folds that the tables find make the box, and not the other one" {
+  (tube, brick) = (Cuboid.of(1, 1, 5), Cuboid.of(1, 2, 3))
+  (box, other) = each((tube, brick), (brick, tube))
+  expect makes_box(slit_net(), folding_of(slit_net(), box), box)
+  expect not makes_box(slit_net(), folding_of(slit_net(), box), other)
+}
+
+test "a square that's bent when it shouldn't be spoils the box" {
+  box = Cuboid.of(1, 1, 2)
+  var folding = folding_of(block(false), box)
+  expect makes_box(block(false), folding, box)
+  folding.faces[Point { x: 2, y: 2 }] = 6
+  expect not makes_box(block(false), folding, box)
+}
+
+test "a slit that isn't cut tears" {
+  box = Cuboid.of(1, 2, 3)
+  uncut = slit_net().without_slit(slit_net().slits()[0])
+  expect uncut.squares() == slit_net().squares()
+  expect not makes_box(uncut, folding_of(slit_net(), box), box)
+}
+
+test "a cube needs six squares in one piece, each on its own face" {
+  cube = Cuboid.of(1, 1, 1)
+  expect makes_box(cross(), fold_everywhere(cross()), cube)
+  wrong = each(
+    sketch(["o-o-o-o-o-o"]),
+    sketch(["o o", "| |", "o-o-o-o"]),
+    sketch(["o", "|", "o-o-o-o"]),
+    sketch(["o", "|", "o-o-o-o", "", "o"]),
+    sketch(["o", "|", "o-o-o-o o", "|", "o"]),
+    sketch(["o", "|", "o-o-o-o-o", "|", "o"]),
+  )
+  expect not makes_box(wrong, fold_everywhere(wrong), cube)
+}
