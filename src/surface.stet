@@ -20,6 +20,7 @@ pub inline fn turned(stance: Stance, direction: Direction) -> Stance {
 pub data Symmetry { is_mirror: Bool, images: List<Stance> }
 
 pub type Surface {
+  pub readonly box: Cuboid,
   // rolls[s][d] is the stance of the next square in direction d, if it's joined to one in stance s.
   pub readonly rolls: List<[Stance; 4]>,
   // The face that each cell is on, from 0 to 5. Opposite faces add up to 5.
@@ -35,6 +36,7 @@ pub fn Surface.new(box: Cuboid) -> Surface {
 
   ahead = poses.map(pose => stance_of(stances, pose.ahead(sides)))
   Surface {
+    box,
     rolls: List.filled_by(poses.size, stance => rolls_from(u16(stance), ahead)),
     faces: List.filled_by(box.area(), cell => poses[4 * cell].face()),
     symmetries: motions(sides).map(motion => Symmetry {

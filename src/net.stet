@@ -1,0 +1,37 @@
+// A finished result: one cutout, with a set of folds for each of two boxes.
+import ./assembly { makes_box }
+import ./box { Cuboid }
+import ./cutout { Cutout }
+import ./folding { Folding }
+import ./surface { Surface }
+
+pub data Plan { box: Cuboid, folding: Folding }
+
+pub type Net { pub readonly cutout: Cutout, pub readonly first: Plan, pub readonly second: Plan }
+  claim makes_box(@cutout, @first.folding, @first.box)
+  claim makes_box(@cutout, @second.folding, @second.box)
+
+// Adds the folds to a cutout that's known to fold into both boxes.
+pub fn Net.of(cutout: Cutout, first: Surface, second: Surface) -> Net {
+  claim result.cutout == cutout
+  claim result.first.box == first.box and result.second.box == second.box
+
+  Net { cutout, first: plan(cutout, first), second: plan(cutout, second) }
+}
+
+fn plan(cutout: Cutout, surface: Surface) -> Plan {
+  claim makes_box(cutout, result.folding, result.box) and result.box == surface.box
+
+  folding = Folding.find(cutout, surface) else panic("a cutout that was found doesn't fold")
+  if not makes_box(cutout, folding, surface.box) { panic("a set of folds doesn't make its box") }
+  Plan { box: surface.box, folding }
+}
+
+// Says whether the cutout would still fold into both boxes, in any way at all, with one of its
+// slits left uncut.
+pub fn has_needless_slit(cutout: Cutout, first: Surface, second: Surface) -> Bool {
+  cutout.slits().any(slit => {
+    uncut = cutout.without_slit(slit)
+    Folding.find(uncut, first) is not none and Folding.find(uncut, second) is not none
+  })
+}
