@@ -1,0 +1,79 @@
+// Draws a net as text, once for each box, side by side.
+import ./cutout { Cutout, Point }
+import ./folding { Folding }
+import ./net { Net, Plan }
+
+pub const legend = """
+  Cut along --- and |, slit along ### and #, and fold away from you along ... and :
+  Squares with the same number make one face, and opposite faces add up to 7.
+  """
+
+const gap = "    "
+
+// What to do along one edge of the paper's grid, and how that's drawn.
+table Edge | level: Str | upright: Str {
+  leave    | "   "      | " "
+  fold     | "..."      | ":"
+  cut      | "---"      | "|"
+  slit     | "###"      | "#"
+}
+
+pub fn draw(net: Net) -> Text {
+  left = panel(net.cutout, net.first)
+  right = panel(net.cutout, net.second)
+  width = left.map(line => line.size).max() else panic("a panel has a title")
+  var text = ""
+  for row, line in left {
+    both = "{line.pad_end(width)}{gap}{right[row]}"
+    text.add("{both.trim_end()}\n")
+  }
+
+  text
+}
+
+fn panel(cutout: Cutout, plan: Plan) -> List<Text> {
+  var lines: List<Text> = ["{plan.box}"]
+  for y in -1..=cutout.height {
+    var line = ""
+    for x in -1..=cutout.width {
+      point = Point { x, y }
+      match (x % 2 == 0, y % 2 == 0) {
+        (true, true) => if plan.folding.faces.get(point) is some(face) {
+          line.add(" {face + 1} ")
+        } else {
+          line.add("   ")
+        }
+        (true, false) => line.add(edge_at(point, cutout, plan.folding).level)
+        (false, true) => line.add(edge_at(point, cutout, plan.folding).upright)
+        (false, false) => line.push(corner_at(point, cutout, plan.folding))
+      }
+    }
+
+    lines.push(line)
+  }
+
+  lines
+}
+
+fn edge_at(edge: Point, cutout: Cutout, folding: Folding) -> Edge {
+  if cutout.has(edge) {
+    return if folding.is_fold(edge) { :fold } else { :leave }
+  }
+
+  if cutout.is_slit(edge) { return :slit }
+  (before, after) = edge.sides()
+  if cutout.has(before) or cutout.has(after) { :cut } else { :leave }
+}
+
+fn corner_at(corner: Point, cutout: Cutout, folding: Folding) -> u8 {
+  var symbol: u8 = ' '
+  for direction in 0..4 {
+    match edge_at(corner.moved(direction, 1), cutout, folding) {
+      :cut | :slit => return '+'
+      :fold => symbol = '.'
+      :leave => {}
+    }
+  }
+
+  symbol
+}
