@@ -1,0 +1,66 @@
+// The ways to lay the first square on both boxes, without those that only mirror or turn another.
+//
+// Some square of every cutout covers the first box's cell 0, so the search begins with that square,
+// in stance 0. What's left to choose is its stance on the second box.
+import ./surface { Stance, Surface, turned }
+
+const no_start = u16.max_value()
+
+pub type Starts {
+  // Each start's stance on the second box.
+  pub readonly stances: List<Stance>,
+  // twins[rows[a] + b] is the start that a symmetry of each box takes to the stances a and b. Most
+  // stances a have no twins and share the first row, which keeps the table in the fastest cache.
+  rows: List<u32>,
+  twins: List<u16>,
+}
+
+pub fn Starts.new(first: Surface, second: Surface) -> Starts {
+  count = second.rolls.size
+  var starts = Starts {
+    stances: [],
+    rows: List.filled(first.rolls.size, 0),
+    twins: List.filled(count, no_start),
+  }
+
+  for stance in 0..count {
+    if starts.twin(0, u16(stance)) != no_start { continue }
+    for one in first.symmetries {
+      for other in second.symmetries {
+        // Mirroring the paper mirrors both boxes, and turning it turns both stances.
+        if one.is_mirror != other.is_mirror { continue }
+        for direction in 0..4 {
+          starts.mark(
+            turned(one.images[0], direction),
+            turned(other.images[stance], direction),
+            count,
+          )
+        }
+      }
+    }
+
+    starts.stances.push(u16(stance))
+  }
+
+  starts
+}
+
+// Records that these stances are a twin of the start that's about to be added.
+fn Starts.mark(edit self, first: Stance, second: Stance, row_size: Size) {
+  if @rows[first] == 0 {
+    @rows[first] = u32(@twins.size)
+    @twins.grow_by(row_size, no_start)
+  }
+
+  @twins[Int(@rows[first]) + Int(second)] = u16(@stances.size)
+}
+
+inline fn Starts.twin(self, first: Stance, second: Stance) -> u16 {
+  @twins[Int(@rows[first]) + Int(second)]
+}
+
+// Says whether every cutout that has a square in these stances is found from a start before this
+// one, so that this one can pass over them.
+pub inline fn Starts.is_left_to_earlier(self, start: Int, first: Stance, second: Stance) -> Bool {
+  Int(@twin(first, second)) < start
+}
