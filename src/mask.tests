@@ -16,6 +16,8 @@ test "a mask acts as the built-in Set does" (some_bits: List<u8>, other_bits: Li
   expect members(a.union(b)) == set_a.union(set_b)
   expect members(a.common(b)) == set_a.intersection(set_b)
   expect members(a.without(b)) == set_a.difference(set_b)
+  expect select(true, a, b) == a and select(false, a, b) == b
+  if some_bits.min() is some(least) { expect a.first() == Int(least) }
 }
 
 test "members are popped from the largest down" (bits: List<u8>) {

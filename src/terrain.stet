@@ -1,0 +1,63 @@
+// One box's surface as bitmasks, to tell quickly how covering a cell divides the bare cells.
+import ./mask { Mask }
+import ./surface { Surface, cell_of }
+
+pub type Terrain<n> { cells: List<Surroundings<n>> }
+
+// `bridges` has the cells around each of the cell's four corners, apart from itself: two neighbors,
+// and the cell between them unless that's a corner of the box.
+data Surroundings<n> { neighbors: Mask<n>, bridges: [Mask<n>; 4] }
+
+pub fn Terrain.new<n>(surface: Surface) -> Terrain<n> {
+  require surface.area() <= 64 * n
+
+  var cells = List<Surroundings<n>>()
+  for cell in 0..surface.area() {
+    var around = Surroundings { neighbors: Mask<n>.empty(), bridges: [Mask<n>.empty(); 4] }
+    for direction in 0..4 {
+      next = (direction + 1) % 4
+      neighbor = surface.rolls[4 * cell][direction]
+      around.neighbors = around.neighbors.plus(cell_of(neighbor))
+      around.bridges[direction] = Mask<n>.only(cell_of(neighbor))
+        .plus(cell_of(surface.rolls[neighbor][next]))
+        .plus(cell_of(surface.rolls[4 * cell][next]))
+    }
+
+    cells.push(around)
+  }
+
+  Terrain { cells }
+}
+
+// A patch is a set of bare cells that hang together. Given what's left of one after `cell` is
+// covered, this returns how many patches that makes, or 0 for the very first cell of the box.
+//
+// It only counts the runs of bare cells around `cell`. The covered cells are all one piece, so they
+// wall in the cells between any two of their arms, and two runs can't meet again further off.
+pub inline fn Terrain.count_pieces<n>(self, cell: Int, rest: Mask<n>) -> Int {
+  around = @cells[cell]
+  var pieces = around.neighbors.common(rest).count()
+  for corner in 0..4 {
+    pieces -= Int(around.bridges[corner].without(rest).is_empty())
+  }
+
+  pieces
+}
+
+// Returns the cells of `rest` that hang together with its last one, and calls `visit` with each,
+// at least once.
+pub inline fn Terrain.last_piece<n>(self, rest: Mask<n>, visit: fn(Int)) -> Mask<n> {
+  var waiting = Mask<n>.only(rest.last())
+  var unseen = rest.without(waiting)
+  while not waiting.is_empty() {
+    // Each pass has to wait for the last one's lookups, so two cells cost little more than one.
+    (low, high) = (waiting.first(), waiting.last())
+    visit(low)
+    visit(high)
+    reached = @cells[low].neighbors.union(@cells[high].neighbors).common(unseen)
+    waiting = waiting.minus(low).minus(high).union(reached)
+    unseen = unseen.without(reached)
+  }
+
+  rest.without(unseen)
+}
