@@ -1,4 +1,5 @@
 import ./box { Cuboid }
+import ./plain { Boxes }
 import ./samples { cross }
 import ./surface { Surface }
 
@@ -24,4 +25,32 @@ test "a 1x1x2 box has 723 nets" { expect grow_all<1, 1>("1x1x2", "1x1x2").size =
 
 test "2,263 cutouts fold into 1x1x5 and 1x2x3 with no slit" {
   expect grow_all<1, 1>("1x1x5", "1x2x3").count(cutout => cutout.slits().is_empty()) == 2263
+}
+
+fn boxes(first: Str, second: Str) -> Boxes {
+  Boxes { first: Surface.new(Cuboid.parse(first)), second: Surface.new(Cuboid.parse(second)) }
+}
+
+test "it finds exactly what the plain search does, at each width of mask" {
+  box = each("1x1x1", "1x1x2")
+  expected = boxes(box, box).all_cutouts()
+  expect grow_all<1, 1>(box, box) == expected
+  expect grow_all<2, 4>(box, box) == expected
+}
+
+// The plain search is too slow to run whole on two different boxes, so it's given a head start.
+test "the plain search finds nothing new by regrowing half of a cutout" {
+  (first, second) = each(("1x1x5", "1x2x3"), ("1x2x3", "1x1x5"))
+  found = grow_all<1, 1>(first, second)
+  plain = boxes(first, second)
+  for number, cutout in found.keys() {
+    if number % 40 != 0 and cutout.slits().is_empty() { continue }
+    shape = plain.lay(cutout, cutout.squares()[number % 22]) else panic("a found cutout folds")
+    regrown = plain.complete(shape[..11])
+    expect regrown.has(cutout) and found.has_all(regrown)
+  }
+}
+
+test "the order of the boxes makes no difference" {
+  expect grow_all<1, 1>("1x1x5", "1x2x3") == grow_all<1, 2>("1x2x3", "1x1x5")
 }

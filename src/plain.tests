@@ -1,0 +1,98 @@
+// The search done the slow and obvious way: add every square that fits to every shape, one size at
+// a time. It has no masks, no patches and no symmetries, and abandons nothing early.
+import ./cutout { Cutout, Point }
+import ./surface { Stance, Surface, cell_of }
+
+pub data Placed { x: Int, y: Int, first: Stance, second: Stance }
+
+// A shape's squares are sorted, so that two orders of growing it are equal.
+pub type Shape = List<Placed>
+
+pub data Boxes { first: Surface, second: Surface }
+
+fn Boxes.neighbor(self, square: Placed, direction: Int) -> Placed {
+  Placed {
+    x: square.x + [2, 0, -2, 0][direction],
+    y: square.y + [0, 2, 0, -2][direction],
+    first: @first.rolls[square.first][direction],
+    second: @second.rolls[square.second][direction],
+  }
+}
+
+fn fits(shape: [Placed], new: Placed) -> Bool {
+  shape.all(
+    square => (square.x, square.y) != (new.x, new.y)
+      and cell_of(square.first) != cell_of(new.first)
+      and cell_of(square.second) != cell_of(new.second)
+  )
+}
+
+// Returns every cutout that can be grown from a shape.
+pub fn Boxes.complete(self, seed: Shape) -> Set<Cutout> {
+  var shapes = Set.of([seed])
+  for _ in seed.size..@first.area() {
+    var larger = Set<Shape>()
+    for shape in shapes {
+      for square in shape {
+        for direction in 0..4 {
+          new = @neighbor(square, direction)
+          if fits(shape, new) {
+            larger.add((shape + [new]).sorted_by(each_one => each_one.first))
+          }
+        }
+      }
+    }
+
+    shapes = larger
+  }
+
+  Set.of(shapes.map(shape => @cutout(shape)))
+}
+
+fn Boxes.cutout(self, shape: Shape) -> Cutout {
+  var points = List<Point>()
+  for square in shape {
+    points.push(Point { x: square.x, y: square.y })
+    for direction in 0..4 {
+      next = @neighbor(square, direction)
+      if shape.has(next) {
+        points.push(Point { x: (square.x + next.x) / 2, y: (square.y + next.y) / 2 })
+      }
+    }
+  }
+
+  Cutout.of(points)
+}
+
+// Returns every cutout there is. One of its squares has to cover the first box's cell 0.
+pub fn Boxes.all_cutouts(self) -> Set<Cutout> {
+  var cutouts = Set<Cutout>()
+  for stance in 0..@second.rolls.size {
+    cutouts.add_all(@complete([Placed { x: 0, y: 0, first: 0, second: u16(stance) }]))
+  }
+
+  cutouts
+}
+
+// Returns a way to lay a cutout on both boxes, with its squares in an order that grows from `from`.
+pub fn Boxes.lay(self, cutout: Cutout, from: Point) -> Shape? {
+  for first in 0..@first.rolls.size {
+    for second in 0..@second.rolls.size {
+      root = Placed { x: from.x, y: from.y, first: u16(first), second: u16(second) }
+      var shape: Shape = [root], at = 0
+      while at < shape.size {
+        for direction in 0..4 {
+          new = @neighbor(shape[at], direction)
+          joint = Point { x: (shape[at].x + new.x) / 2, y: (shape[at].y + new.y) / 2 }
+          if cutout.has(joint) and fits(shape, new) { shape.push(new) }
+        }
+
+        at += 1
+      }
+
+      if shape.size == @first.area() { return shape }
+    }
+  }
+
+  none
+}
