@@ -79,6 +79,22 @@ pub fn Grower.is_done<c, o>(self) -> Bool { @depth == 0 and @levels[0].to_try.is
 // Returns the cutouts that have been found since the last call. Some may be copies of others.
 pub fn Grower.take_found<c, o>(edit self) -> List<Cutout> { replace(edit @found, []) }
 
+// Returns the depth at which `split` would divide the work, or none if it can't. The shallower that
+// is, the more work it's likely to hand over.
+pub fn Grower.split_depth<c, o>(self) -> Int? {
+  @levels[..@depth].find_where(level => not level.to_try.is_empty())
+}
+
+// Hands the untried offers of one level to a new grower.
+pub fn Grower.split<c, o>(edit self, depth: Size) -> Grower<c, o> {
+  require @split_depth() == depth
+
+  var other = Grower { ..self, found: [] }
+  while other.depth > depth { other.backtrack() }
+  @levels[depth].to_try = Mask<o>.empty()
+  other
+}
+
 // Tries at most this many more squares.
 pub simd fn Grower.run<c, o>(edit self, tables: Tables<c>, steps: Int) {
   for _ in 0..steps {

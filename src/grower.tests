@@ -54,3 +54,32 @@ test "the plain search finds nothing new by regrowing half of a cutout" {
 test "the order of the boxes makes no difference" {
   expect grow_all<1, 1>("1x1x5", "1x2x3") == grow_all<1, 2>("1x2x3", "1x1x5")
 }
+
+type FewSteps = Int where 1 <= it <= 50
+
+test "splitting the work loses nothing and repeats nothing" (steps: FewSteps) {
+  surface = Surface.new(Cuboid.of(1, 1, 2))
+  tables = Tables<1>.new(surface, surface)
+  var whole = Grower<1, 1>.new(tables, 0)
+  var waiting: List<Grower<1, 1>> = [whole]
+  while not whole.is_done() { whole.run(tables, 1000) }
+
+  var unclaimed = whole.take_found().group_by(cutout => cutout), split_count = 0
+  while waiting.pop() is some(popped) {
+    var grower = popped
+    while not grower.is_done() {
+      grower.run(tables, steps)
+      if grower.split_depth() is some(depth) {
+        waiting.push(grower.split(depth))
+        split_count += 1
+      }
+    }
+
+    for cutout in grower.take_found() {
+      edit copies = unclaimed.get(cutout) else panic("only a split grower found this")
+      expect copies.pop() is not none
+    }
+  }
+
+  expect split_count > 0 and unclaimed.all((_, copies) => copies.is_empty())
+}
