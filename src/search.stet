@@ -1,0 +1,95 @@
+// Runs many growers on all cores, and turns what they find into checked nets, each given once.
+//
+// The work goes in rounds, in which every grower takes the same number of steps. Nothing depends on
+// the clock or the number of cores, so every run gives the same nets in the same order.
+import parallel
+import ./box { Pair }
+import ./cutout { Cutout }
+import ./grower { Grower, offer_numbers }
+import ./net { Net, has_needless_slit }
+import ./surface { Surface }
+import ./tables { Tables }
+
+const grower_count = 64
+const steps_per_round = 20_000
+
+pub type Next = go_on | stop
+
+// Passes the nets to `receive` in batches, as they're found, until it stops or there are no more.
+pub fn each_batch<E>(pair: Pair, receive: fn([Net]) -> Next fails E) {
+  (first, second) = (Surface.new(pair.first), Surface.new(pair.second))
+  numbers = offer_numbers(first.area())
+  if numbers <= 64 {
+    Search<1, 1>.new(first, second).run(receive)
+  } else if numbers <= 128 {
+    Search<1, 2>.new(first, second).run(receive)
+  } else if numbers <= 256 {
+    Search<2, 4>.new(first, second).run(receive)
+  } else {
+    Search<16, 33>.new(first, second).run(receive)
+  }
+}
+
+type Search<c, o> {
+  first: Surface,
+  second: Surface,
+  tables: Tables<c>,
+  next_start: Size = 0,
+  growers: List<Grower<c, o>> = [],
+  seen: Set<Cutout> = Set(),
+}
+
+fn Search.new<c, o>(take first: Surface, take second: Surface) -> Search<c, o> {
+  Search { tables: Tables<c>.new(first, second), first, second }
+}
+
+fn Search.run<c, o, E>(take self, receive: fn([Net]) -> Next fails E) {
+  loop {
+    @replace_finished()
+    if @growers.is_empty() { return }
+    @growers.parallel_each((_, edit grower) => grower.run(@tables, steps_per_round))
+    nets = @collect()
+    if not nets.is_empty() and receive(nets) is :stop { return }
+  }
+}
+
+// New growers take the starts that are left, and then work that's split off from the others.
+fn Search.replace_finished<c, o>(edit self) {
+  @growers.retain(grower => not grower.is_done())
+  while @growers.size < grower_count and @next_start < @tables.starts.stances.size {
+    @growers.push(Grower<c, o>.new(@tables, @next_start))
+    @next_start += 1
+  }
+
+  while @growers.size < grower_count {
+    (depth, index) = @shallowest_split() else return
+    other = @growers[index].split(depth)
+    @growers.push(other)
+  }
+}
+
+// Returns the depth of the best split, and the grower that has it.
+fn Search.shallowest_split<c, o>(self) -> (Int, Int)? {
+  var splits = List<(Int, Int)>()
+  for index, grower in @growers {
+    if grower.split_depth() is some(depth) { splits.push((depth, index)) }
+  }
+
+  splits.min()
+}
+
+// A cutout with a needless slit is dropped, since the search also finds it with that slit uncut.
+fn Search.collect<c, o>(edit self) -> List<Net> {
+  var new = List<Cutout>()
+  for edit grower in @growers {
+    for cutout in grower.take_found() {
+      if not @seen.has(cutout) {
+        @seen.add(cutout)
+        new.push(cutout)
+      }
+    }
+  }
+
+  wanted = parallel.filter(new, cutout => not has_needless_slit(cutout, @first, @second))
+  parallel.map(wanted, cutout => Net.of(cutout, @first, @second))
+}

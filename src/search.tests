@@ -1,0 +1,40 @@
+import ./box { Cuboid }
+import ./plain { Boxes }
+import ./samples { slit_net }
+
+fn pair(first: Str, second: Str) -> Pair { Pair.of(Cuboid.parse(first), Cuboid.parse(second)) }
+
+fn surface_of(box: Str) -> Surface { Surface.new(Cuboid.parse(box)) }
+
+test "each cutout of the smallest pair comes once" {
+  var cutouts = List<Cutout>()
+  each_batch(pair("1x1x5", "1x2x3"), nets => {
+    cutouts.extend(nets.map(net => net.cutout))
+    :go_on
+  })
+
+  expect Set.of(cutouts).size == cutouts.size
+  expect cutouts.count(cutout => cutout.slits().is_empty()) == 2263
+  expect cutouts.size == 2294 and cutouts.has(slit_net())
+}
+
+test "many growers find what the plain search does, with the widest masks too" {
+  box = surface_of("1x1x2")
+  var cutouts = Set<Cutout>()
+  Search<16, 33>.new(box, box).run(nets => {
+    cutouts.extend(nets.map(net => net.cutout))
+    :go_on
+  })
+
+  expect cutouts == Boxes { first: box, second: box }.all_cutouts()
+}
+
+test "a search stops when it's told to" {
+  var batches = 0
+  each_batch(pair("1x1x8", "1x2x5"), _ => {
+    batches += 1
+    :stop
+  })
+
+  expect batches == 1
+}
