@@ -1,16 +1,28 @@
-// onenet BOX BOX
+// onenet BOX OTHER_BOX [--limit N] [--count]
 //
 // Prints the flat shapes that fold into either of two boxes.
 import cli
 import io
 import system
 import ./box { Cuboid, Pair }
+import ./drawing
+import ./net { Net }
+import ./search
 
 // Finds paper cutouts that fold into either of two boxes with the same surface area.
 // Give each box as its three sides, as in: onenet 1x1x5 1x2x3
-data Options { first: Text, second: Text }
+data Options {
+  first: Text,
+  second: Text,
+  limit: Limit?,  // stop after N cutouts
+  count: Bool,    // print only how many there are
+}
 
-Options is cli.Cli { first as "BOX", second as "OTHER_BOX" }
+type Limit = Int where it >= 1, "must be at least 1"
+
+Options is cli.Cli {
+  first as "BOX", second as "OTHER_BOX", limit as "-n --limit N", count as "-c --count"
+}
 
 type Refused { message: Text }
 
@@ -43,12 +55,44 @@ fn too_large(name: Str) -> Text {
   "{name} is too large: a box can have at most {box.max_area} squares"
 }
 
+// Prints the nets as they're found, and then how many there were.
+fn list_nets(pair: Pair, options: Options) {
+  var count = 0
+  search.each_batch(pair, nets => {
+    var text = ""
+    for net in nets {
+      if options.limit == count { break }
+      count += 1
+      if not options.count { text.add(entry(count, net)) }
+    }
+
+    io.write_stdout(text)
+    if options.limit == count { :stop } else { :go_on }
+  })
+
+  ending = if options.limit == count { "Stopped at the limit of" } else { "The whole search found" }
+  cutouts = count.with_noun("cutout", "cutouts")
+  io.write_stdout("{ending} {cutouts} for {pair.first} and {pair.second}.\n")
+}
+
+fn entry(number: Int, net: Net) -> Text {
+  legend = if number == 1 { "{drawing.legend}\n\n" } else { "" }
+  slits = net.cutout.slits().size
+  note = if slits == 0 { "" } else { ", with {slits.with_noun("slit", "slits")}" }
+  "{legend}Cutout {number}{note}\n{drawing.draw(net)}\n"
+}
+
 fn main() -> u8 {
   options = cli.read<Options>("onenet") catch e { return cli.report(e) }
   pair = read_pair(options) catch e {
     return io.report(2, "onenet: {system.unquoted_line(e.message)}")
   }
 
-  Console.print("{pair.first} and {pair.second} both have {pair.first.area()} squares")
+  list_nets(pair, options) catch e {
+    // A reader such as `head` has seen enough, which needs no message.
+    if e.reason is :closed { return 141 }
+    return io.report(3, "onenet: output was lost: {e}")
+  }
+
   0
 }
