@@ -48,7 +48,9 @@ fn Search.run<c, o, E>(take self, receive: fn([Net]) -> Next fails E) {
     @replace_finished()
     if @growers.is_empty() { return }
     @growers.parallel_each((_, edit grower) => grower.run(@tables, steps_per_round))
-    nets = @collect()
+    var found = List<Cutout>()
+    for edit grower in @growers { found.append(grower.take_found()) }
+    nets = @admit(found)
     if not nets.is_empty() and receive(nets) is :stop { return }
   }
 }
@@ -78,16 +80,14 @@ fn Search.shallowest_split<c, o>(self) -> (Int, Int)? {
   splits.min()
 }
 
-// A cutout with a needless slit is dropped, since the search also finds it with that slit uncut.
-fn Search.collect<c, o>(edit self) -> List<Net> {
+// Makes nets of the cutouts that are new. One with a needless slit is dropped, since the search
+// also finds it with that slit uncut.
+fn Search.admit<c, o>(edit self, found: [Cutout]) -> List<Net> {
   var new = List<Cutout>()
-  for edit grower in @growers {
-    for cutout in grower.take_found() {
-      if not @seen.has(cutout) {
-        @seen.add(cutout)
-        new.push(cutout)
-      }
-    }
+  for cutout in found {
+    if @seen.has(cutout) { continue }
+    @seen.add(cutout)
+    new.push(cutout)
   }
 
   wanted = parallel.filter(new, cutout => not has_needless_slit(cutout, @first, @second))

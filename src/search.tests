@@ -1,6 +1,6 @@
 import ./box { Cuboid }
 import ./plain { Boxes }
-import ./samples { slit_net }
+import ./samples { block, slit_net }
 
 fn pair(first: Str, second: Str) -> Pair { Pair.of(Cuboid.parse(first), Cuboid.parse(second)) }
 
@@ -37,4 +37,12 @@ test "a search stops when it's told to" {
   })
 
   expect batches == 1
+}
+
+test "a repeat, or a cutout with a needless slit, isn't let through" {
+  box = surface_of("1x1x2")
+  var search = Search<1, 1>.new(box, box)
+  nets = search.admit([block(true), block(false), block(false)])
+  expect nets.map(net => net.cutout) == [block(false)]
+  expect search.admit([block(false)]).is_empty()
 }

@@ -1,0 +1,117 @@
+#!/usr/bin/env python3
+"""Reads what the built program prints as a person would: cuts out each drawing, and folds it."""
+import os
+import subprocess
+from itertools import product
+
+STEPS = [(1, 0), (0, 1), (-1, 0), (0, -1)]
+JOINED, FOLD, CUT, SLIT = " ", ".:", "-|", "#"
+
+
+def read_panel(lines):
+    """Returns each square's face number, and the mark on each of its edges."""
+    width = max(map(len, lines)) + 4
+    lines = [line.ljust(width) for line in lines]
+    faces, marks = {}, {}
+    for y, x in product(range(len(lines) // 2), range(width // 4)):
+        symbol = lines[2 * y + 1][4 * x + 2]
+        if symbol.isdigit():
+            faces[x, y] = int(symbol)
+            for dx, dy in STEPS:
+                marks[x, y, dx, dy] = lines[2 * y + 1 + dy][4 * x + 2 + 2 * dx]
+    for (x, y, dx, dy), mark in marks.items():
+        assert (mark in CUT) == ((x + dx, y + dy) not in faces), "the outline is wrong"
+    return faces, marks
+
+
+def mix(*terms):
+    return tuple(sum(factor * vector[axis] for factor, vector in terms) for axis in range(3))
+
+
+def fold(faces, marks, sides):
+    """Checks that the folds make the box, and returns where each square's edges end up."""
+    first = min(faces)
+    placed = {first: ((0, 0, 0), (1, 0, 0), (0, 1, 0), (0, 0, 1))}
+    waiting, edges = [first], {}
+    for x, y in waiting:
+        center, right, down, front = placed[x, y]
+        for dx, dy in STEPS:
+            heading = mix((dx, right), (dy, down))
+            edges[x, y, dx, dy] = mix((1, center), (1, heading))
+            if marks[x, y, dx, dy] == JOINED:
+                tile = (mix((1, center), (2, heading)), right, down, front)
+            elif marks[x, y, dx, dy] in FOLD:
+                tile = (
+                    mix((1, center), (1, heading), (-1, front)),
+                    mix((-dx, front)) if dx else right,
+                    mix((-dy, front)) if dy else down,
+                    heading,
+                )
+            else:
+                continue
+            if (x + dx, y + dy) not in placed:
+                waiting.append((x + dx, y + dy))
+            assert placed.setdefault((x + dx, y + dy), tile) == tile, "the paper tears"
+    assert len(placed) == len(faces), "it's in pieces"
+
+    centers = [tile[0] for tile in placed.values()]
+    spans = [range(min(values), max(values) + 1) for values in zip(*centers)]
+    assert sorted(len(span) // 2 for span in spans) == sides, "it's another box"
+    surface = [
+        point
+        for point in product(*spans)
+        if sum((v - span[0]) % 2 for v, span in zip(point, spans)) == 2
+        and any(v in (span[0], span[-1]) for v, span in zip(point, spans))
+    ]
+    assert sorted(centers) == surface, "a square is bare or covered twice"
+
+    numbers = {(tile[3], faces[square]) for square, tile in placed.items()}
+    assert sorted(number for _, number in numbers) == [1, 2, 3, 4, 5, 6]
+    assert all((mix((-1, front)), 7 - number) in numbers for front, number in numbers)
+    return edges
+
+
+def least_view(points):
+    views = []
+    for _ in range(4):
+        points = [(-y, x) for x, y in points]
+        for view in (points, [(y, x) for x, y in points]):
+            left, top = map(min, zip(*view))
+            views.append(sorted((x - left, y - top) for x, y in view))
+    return tuple(min(views))
+
+
+def check(first, second, expected, *options):
+    command = [os.environ["PROGRAM"], first, second, *options]
+    _, *entries, ending = subprocess.check_output(command, text=True).split("\n\n")
+    assert len(entries) == expected and f" {expected:,} cutouts " in ending, ending
+    seen = set()
+    for entry in entries:
+        heading, titles, *lines = entry.split("\n")
+        assert titles.split() == [first, second]
+        middle = titles.rindex(second)
+        panels = [read_panel([line[:middle] for line in lines])]
+        panels.append(read_panel([line[middle:] for line in lines]))
+        slits = [{edge for edge, mark in marks.items() if mark == SLIT} for _, marks in panels]
+        assert panels[0][0].keys() == panels[1][0].keys() and slits[0] == slits[1], entry
+        assert ("slit" in heading) == bool(slits[0])
+
+        foldings = [
+            fold(*panel, [int(side) for side in box.split("x")])
+            for panel, box in zip(panels, (first, second))
+        ]
+        for x, y, dx, dy in slits[0]:
+            parts = [at[x, y, dx, dy] != at[x + dx, y + dy, -dx, -dy] for at in foldings]
+            assert any(parts), f"a needless slit in {entry}"
+
+        points = {(2 * x, 2 * y) for x, y in panels[0][0]}
+        points |= {(2 * x + dx, 2 * y + dy) for x, y, dx, dy in slits[0]}
+        seen.add(least_view(points))
+    assert len(seen) == expected, "a cutout is listed twice"
+
+
+check("1x1x5", "1x2x3", 2294)
+check("1x1x7", "1x3x3", 1080)
+# These need wider masks.
+check("1x1x8", "1x2x5", 500, "--limit", "500")
+check("1x1x17", "1x5x5", 3, "--limit", "3")
