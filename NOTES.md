@@ -8,6 +8,8 @@
   one set of folds for each box.
 - **May folds run across a square?** Here they may not. Sides are whole numbers of squares, and
   folds follow the squares' edges.
+- **How large may a box be?** The spec gives no limit, but the masks have a fixed width, so a box of
+  more than 1,024 squares is refused. That's far beyond what a search can finish.
 
 ## Rules that must always hold
 1. Each set of folds makes its box, and covers every square of that box exactly once.
@@ -16,3 +18,15 @@
 4. No cutout is listed twice, even turned or mirrored.
 5. A search that runs to its end has missed no cutout.
 6. Boxes with unequal surface areas are refused before any searching.
+
+## Other rules
+- The same box given twice is refused, even with its sides in another order.
+- A box is printed with its sides from shortest to longest. The first one given is on the left.
+- Both boxes use the same slits. An outline that needs one set of slits for each box, and would fall
+  apart with both, isn't a cutout.
+- A cutout may have a hole, and its squares may touch at a corner.
+- A cutout is drawn no wider, in squares, than it's tall.
+- The same command prints the same cutouts in the same order, on any number of cores.
+- The last line says whether the search ran to its end or stopped at `--limit`. Finding no cutout
+  isn't an error.
+- If the reader of a pipe goes away, the search ends quietly with 141, at its next cutout.
