@@ -6,7 +6,6 @@
 // either box has no live offer into it.
 //
 // Offers are numbered as they're made. Masks of cells have c words, and masks of offers have o.
-import hint
 import ./cutout { Cutout }
 import ./mask { Mask }
 import ./surface { Direction }
@@ -244,6 +243,5 @@ inline fn Grower.divide_patch<c, o>(
 }
 
 fn Grower.record<c, o>(edit self, tables: Tables<c>, last: Square) {
-  hint.no_inline()
   @found.push(tables.cutout_of(@levels[1..=@depth].map(level => level.newest) + [last]))
 }

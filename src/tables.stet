@@ -1,5 +1,4 @@
 // What the inner search reads and never changes, for one pair of boxes.
-import arrays
 import ./cutout { Cutout, Point }
 import ./starts { Starts }
 import ./surface { Direction, Stance, Surface, cell_of }
@@ -31,17 +30,19 @@ pub fn Tables.new<c>(first: Surface, second: Surface) -> Tables<c> {
   require first.area() == second.area()
 
   row = grid_side(first.area())
-  steps = arrays.map([1, row, -1, -row], step => u64.wrap(step << 32))
+  steps = [1, row, -1, -row]
   Tables {
     area: first.area(),
     terrains: [Terrain<c>.new(first), Terrain<c>.new(second)],
     starts: Starts.new(first, second),
     moves: [
-      first.rolls.map(rolls => arrays.filled_by(d => u64(rolls[d]) | steps[d])),
-      second.rolls.map(rolls => arrays.map(rolls, stance => u64(stance) << 16)),
+      first.rolls.map(rolls => by_direction(d => u64(rolls[d]) | u64.wrap(steps[d] << 32))),
+      second.rolls.map(rolls => by_direction(d => u64(rolls[d]) << 16)),
     ],
   }
 }
+
+fn by_direction(move: fn(Direction) -> u64) -> [u64; 4] { [move(0), move(1), move(2), move(3)] }
 
 // The first square is in the middle of the grid, so even a straight strip stays inside it.
 fn grid_side(area: Size) -> Int { 2 * area + 1 }
