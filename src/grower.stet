@@ -6,10 +6,10 @@
 // either box has no live offer into it.
 //
 // Offers are numbered as they're made. Masks of cells have c words, and masks of offers have o.
-import ./cutout { Cutout }
 import ./mask { Mask }
 import ./surface { Direction }
-import ./tables { Square, Tables, Which }
+import ./square { Shape, Square, Which }
+import ./tables { Tables }
 
 // Bare cells of one box that hang together, and the offers, live or not, that would cover one.
 data Patch<c, o> { box: Which, cells: Mask<c>, offers: Mask<o> }
@@ -35,8 +35,7 @@ pub type Grower<c, o> {
   // The offers that would cover each cell of each box. Backtracking doesn't tidy this or `offers`,
   // so they mean nothing for a number that isn't in the level's `made`.
   offers_at: List<[Mask<o>; 2]>,
-  has_paper: List<Bool>,  // by place in the flat grid
-  found: List<Cutout>,
+  found: List<Shape>,
 }
 
 // Each edge of the first box makes one offer at most. The first square takes another number, and
@@ -65,7 +64,6 @@ pub fn Grower.new<c, o>(tables: Tables<c>, start: Int) -> Grower<c, o> {
     patches: [Patch { box: 0, cells, offers }, Patch { box: 1, cells, offers }],
     offers: List.filled(offer_numbers(tables.area), first),
     offers_at: List.filled(tables.area, [Mask<o>.empty(); 2]),
-    has_paper: List.filled(tables.grid_size(), false),
     found: [],
   }
 
@@ -75,8 +73,8 @@ pub fn Grower.new<c, o>(tables: Tables<c>, start: Int) -> Grower<c, o> {
 
 pub fn Grower.is_done<c, o>(self) -> Bool { @depth == 0 and @levels[0].to_try.is_empty() }
 
-// Returns the cutouts that have been found since the last call. Some may be copies of others.
-pub fn Grower.take_found<c, o>(edit self) -> List<Cutout> { replace(edit @found, []) }
+// Returns the coverings that have been found since the last call. Some may be copies of others.
+pub fn Grower.take_found<c, o>(edit self) -> List<Shape> { replace(edit @found, []) }
 
 // Returns the depth at which `split` would divide the work, or none if it can't. The shallower that
 // is, the more work it's likely to hand over.
@@ -88,8 +86,7 @@ pub fn Grower.split_depth<c, o>(self) -> Int? {
 pub fn Grower.split<c, o>(edit self, depth: Size) -> Grower<c, o> {
   require @split_depth() == depth
 
-  var other = Grower { ..self, found: [] }
-  while other.depth > depth { other.backtrack() }
+  other = Grower { ..self, depth, found: [] }
   @levels[depth].to_try = Mask<o>.empty()
   other
 }
@@ -99,7 +96,7 @@ pub simd fn Grower.run<c, o>(edit self, tables: Tables<c>, steps: Int) {
   for _ in 0..steps {
     while @levels[@depth].to_try.is_empty() {
       if @depth == 0 { return }
-      @backtrack()
+      @depth -= 1
     }
 
     edit level = @levels[@depth]
@@ -109,16 +106,10 @@ pub simd fn Grower.run<c, o>(edit self, tables: Tables<c>, steps: Int) {
   }
 }
 
-inline fn Grower.backtrack<c, o>(edit self) {
-  @has_paper[@levels[@depth].newest.place()] = false
-  @depth -= 1
-}
-
 // Adds an offered square, and goes down to the next level unless the shape is complete or hopeless.
 inline fn Grower.try_offer<c, o>(edit self, tables: Tables<c>, taken: Int) {
   square = @offers[taken]
-  if @has_paper[square.place()] { return }
-  if @depth + 1 == tables.area { return @record(tables, square) }
+  if @depth + 1 == tables.area { return @record(square) }
 
   parent = @levels[@depth]
   rivals = @offers_at[square.cell(0)][0].union(@offers_at[square.cell(1)][1])
@@ -154,7 +145,6 @@ inline fn Grower.try_offer<c, o>(edit self, tables: Tables<c>, taken: Int) {
   @divide_patch(tables, 1, entered[1], fresh, edit level)
   if level.to_try.is_empty() { return }
 
-  @has_paper[square.place()] = true
   @depth += 1
   @levels[@depth] = level
 }
@@ -182,7 +172,7 @@ inline fn Grower.make_offers<c, o>(edit self, tables: Tables<c>, edit level: Lev
   while open != 0 {
     offer = tables.next_to(level.newest, open.trailing_zeros())
     open &= open - 1
-    is_twin = tables.starts.is_left_to_earlier(@start, offer.stance(0), offer.stance(1))
+    is_twin = tables.starts.is_left_to_earlier(@start, offer.first, offer.second)
     is_wanted = not (is_twin | @was_offered(offer, level.made))
     number = level.made.count()
     @write_offer(number, offer)
@@ -202,11 +192,11 @@ inline fn Level.opening<c, o>(self, tables: Tables<c>, direction: Direction) -> 
 inline fn Grower.was_offered<c, o>(self, offer: Square, made: Mask<o>) -> Bool {
   var alike = @offers_at[offer.cell(0)][0].common(@offers_at[offer.cell(1)][1]).common(made)
   while alike.count() > 1 {
-    if @offers[alike.pop()] == offer { return true }
+    if @offers[alike.pop()].is_same(offer) { return true }
   }
 
   // Offer 0 is the first square, which is never offered again, so it can stand in for none.
-  @offers[alike.plus(0).last()] == offer
+  @offers[alike.plus(0).last()].is_same(offer)
 }
 
 inline fn Grower.write_offer<c, o>(edit self, number: Int, offer: Square) {
@@ -242,6 +232,6 @@ inline fn Grower.divide_patch<c, o>(
   @keep_patch_if(not cells.is_empty(), Patch { box, cells, offers }, edit level)
 }
 
-fn Grower.record<c, o>(edit self, tables: Tables<c>, last: Square) {
-  @found.push(tables.cutout_of(@levels[1..=@depth].map(level => level.newest) + [last]))
+fn Grower.record<c, o>(edit self, last: Square) {
+  @found.push(@levels[1..=@depth].map(level => level.newest) + [last])
 }

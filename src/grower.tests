@@ -1,18 +1,22 @@
 import ./box { Cuboid }
+import ./cutout { Cutout }
+import ./layout
 import ./plain { Boxes }
 import ./samples { cross }
 import ./surface { Surface }
 
 fn grow_all<c, o>(first: Str, second: Str) -> Set<Cutout> {
   tables = Tables<c>.new(Surface.new(Cuboid.parse(first)), Surface.new(Cuboid.parse(second)))
-  var cutouts = Set<Cutout>()
+  var cutouts = List<Cutout>()
   for start in 0..tables.starts.stances.size {
     var grower = Grower<c, o>.new(tables, start)
     while not grower.is_done() { grower.run(tables, 1000) }
-    cutouts.extend(grower.take_found())
+    for covering in grower.take_found() {
+      layout.add_cutouts(covering, tables.first, tables.second, edit cutouts)
+    }
   }
 
-  cutouts
+  Set.of(cutouts)
 }
 
 // The command refuses a box paired with itself, but that makes a small test with a known answer.
@@ -64,7 +68,7 @@ test "splitting the work loses nothing and repeats nothing" (steps: FewSteps) {
   var waiting: List<Grower<1, 1>> = [whole]
   while not whole.is_done() { whole.run(tables, 1000) }
 
-  var unclaimed = whole.take_found().group_by(cutout => cutout), split_count = 0
+  var unclaimed = whole.take_found().group_by(covering => covering), split_count = 0
   while waiting.pop() is some(popped) {
     var grower = popped
     while not grower.is_done() {
@@ -75,8 +79,8 @@ test "splitting the work loses nothing and repeats nothing" (steps: FewSteps) {
       }
     }
 
-    for cutout in grower.take_found() {
-      edit copies = unclaimed.get(cutout) else panic("only a split grower found this")
+    for covering in grower.take_found() {
+      edit copies = unclaimed.get(covering) else panic("only a split grower found this")
       expect copies.pop() is not none
     }
   }

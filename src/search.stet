@@ -6,6 +6,7 @@ import parallel
 import ./box { Pair }
 import ./cutout { Cutout }
 import ./grower { Grower, offer_numbers }
+import ./layout
 import ./net { Net, has_needless_slit }
 import ./surface { Surface }
 import ./tables { Tables }
@@ -49,7 +50,12 @@ fn Search.run<c, o, E>(take self, receive: fn([Net]) -> Next fails E) {
     if @growers.is_empty() { return }
     @growers.parallel_each((_, edit grower) => grower.run(@tables, steps_per_round))
     var found = List<Cutout>()
-    for edit grower in @growers { found.append(grower.take_found()) }
+    for edit grower in @growers {
+      for covering in grower.take_found() {
+        layout.add_cutouts(covering, @first, @second, edit found)
+      }
+    }
+
     nets = @admit(found)
     if not nets.is_empty() and receive(nets) is :stop { return }
   }
