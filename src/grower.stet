@@ -1,9 +1,13 @@
 // The inner search, which grows a flat shape square by square while it rolls across both boxes.
 //
 // Each new square makes an offer at each of its open edges: a square that could be joined on there.
-// The search takes an offer or passes it over for good, so it never comes to the same shape twice.
 // An offer dies when either of its cells is covered, and a shape is abandoned when a bare patch of
 // either box has no live offer into it.
+//
+// The shape grows in strips. The search picks a bare cell as its target, and tries every strip of
+// squares that leads there from the shape, before it picks another. Every covering has such a
+// strip, and strips cut the boxes into patches with far fewer choices than bushy shapes do. Only
+// the shortest strip is needed, so an offer that would be a shortcut dies too.
 //
 // Offers are numbered as they're made. Masks of cells have c words, and masks of offers have o.
 import ./mask { Mask }
@@ -14,13 +18,19 @@ import ./tables { Tables }
 // Bare cells of one box that hang together, and the offers, live or not, that would cover one.
 data Patch<c, o> { box: Which, cells: Mask<c>, offers: Mask<o> }
 
-// One shape on the way to a cutout. The next level's has one more square.
+data Target { box: Which, cell: Int }
+
+// One shape on the way to a covering. The next level's has one more square.
 data Level<c, o> {
   newest: Square,
   bare: [Mask<c>; 2],
   made: Mask<o>,  // every offer so far
   live: Mask<o>,
-  to_try: Mask<o>,  // the live offers into the patch that has fewest
+  target: Target,
+  to_try: Mask<o>,  // the offers that could go on toward the target
+  // The offers made before `newest` was, or none if a strip starts here. One that the next square
+  // makes again would reach that square sooner, or as soon and by an earlier choice.
+  shortcuts: Mask<o>,
   first_patch: Size,
   end_patch: Size,
 }
@@ -52,7 +62,9 @@ pub fn Grower.new<c, o>(tables: Tables<c>, start: Int) -> Grower<c, o> {
     bare: [cells, cells],
     made: offers,
     live: offers,
+    target: Target { box: 0, cell: first.cell(0) },
     to_try: offers,
+    shortcuts: Mask<o>.empty(),
     first_patch: 0,
     end_patch: 2,
   }
@@ -99,9 +111,7 @@ pub simd fn Grower.run<c, o>(edit self, tables: Tables<c>, steps: Int) {
       @depth -= 1
     }
 
-    edit level = @levels[@depth]
-    taken = level.to_try.pop()
-    level.live = level.live.minus(taken)
+    taken = @levels[@depth].to_try.pop()
     @try_offer(tables, taken)
   }
 }
@@ -118,68 +128,79 @@ inline fn Grower.try_offer<c, o>(edit self, tables: Tables<c>, taken: Int) {
     bare: [parent.bare[0].minus(square.cell(0)), parent.bare[1].minus(square.cell(1))],
     made: parent.made,
     live: parent.live.without(rivals),
-    to_try: Mask<o>.below(64 * o),  // This is more than any patch has, so the first replaces it.
+    target: parent.target,
+    to_try: Mask<o>.empty(),
+    shortcuts: Mask<o>.below(taken),
     first_patch: parent.end_patch,
     end_patch: parent.end_patch,
   }
+
+  offered_again = @make_offers(tables, edit level)
+  level.live = level.live.without(offered_again.common(parent.shortcuts))
+  fresh = level.made.without(parent.made)
+  level.to_try = fresh
+  has_arrived = square.cell(level.target.box) == level.target.cell
 
   // The square's two patches may each fall into four.
   room = 2 * parent.end_patch - parent.first_patch + 6
   if @patches.size < room { @patches.grow_to(room, copy @patches[0]) }
 
   // The square entered one patch of each box. The others carry over, with fewer live offers.
-  var entered = [0; 2]
+  var entered = [0; 2], is_hopeless = fresh.is_empty() & (not has_arrived)
   for index in parent.first_patch..parent.end_patch {
     patch = @patches[index]
     is_entered = patch.offers.has(taken)
     entered[patch.box] |= index * Int(is_entered)
-    @keep_patch_if(not is_entered, patch, edit level)
+    is_hopeless |= @keep_patch_if(not is_entered, patch, edit level)
   }
 
-  if level.to_try.is_empty() { return }
-
-  @make_offers(tables, edit level)
-  fresh = level.made.without(parent.made)
-  @divide_patch(tables, 0, entered[0], fresh, edit level)
-  if level.to_try.is_empty() { return }
-  @divide_patch(tables, 1, entered[1], fresh, edit level)
-  if level.to_try.is_empty() { return }
+  if is_hopeless { return }
+  if @divide_patch(tables, 0, entered[0], fresh, edit level) { return }
+  if @divide_patch(tables, 1, entered[1], fresh, edit level) { return }
 
   @depth += 1
   @levels[@depth] = level
+  if has_arrived { @aim(tables) }
 }
 
-// Some offer into each patch has to be taken, so it's enough to try those of the one with fewest. A
-// patch that's cut off has none. The condition is hard to predict, so this doesn't branch on it.
+// Returns whether a patch that's kept is cut off. The condition is hard to predict, so this doesn't
+// branch on it.
 inline fn Grower.keep_patch_if<c, o>(
   edit self,
   is_kept: Bool,
   patch: Patch<c, o>,
   edit level: Level<c, o>,
-) {
+) -> Bool {
   @patches[level.end_patch] = patch
   level.end_patch += Int(is_kept)
-  ways_in = patch.offers.common(level.live)
-  is_fewest = is_kept & (ways_in.count() < level.to_try.count())
-  level.to_try = mask.select(is_fewest, ways_in, level.to_try)
+  is_kept & patch.offers.common(level.live).is_empty()
 }
 
-inline fn Grower.make_offers<c, o>(edit self, tables: Tables<c>, edit level: Level<c, o>) {
+// Returns the offers that the newest square would have made, if another hadn't already.
+inline fn Grower.make_offers<c, o>(
+  edit self,
+  tables: Tables<c>,
+  edit level: Level<c, o>,
+) -> Mask<o> {
   var open = level.opening(tables, 0)
     | level.opening(tables, 1)
     | level.opening(tables, 2)
     | level.opening(tables, 3)
+  var offered_again = Mask<o>.empty()
   while open != 0 {
     offer = tables.next_to(level.newest, open.trailing_zeros())
     open &= open - 1
     is_twin = tables.starts.is_left_to_earlier(@start, offer.first, offer.second)
-    is_wanted = not (is_twin | @was_offered(offer, level.made))
+    same = @same_offer(offer, level.made)
+    offered_again = offered_again.union(same)
     number = level.made.count()
     @write_offer(number, offer)
-    added = mask.select(is_wanted, Mask<o>.only(number), Mask<o>.empty())
+    added = mask.select(same.is_empty() & (not is_twin), Mask<o>.only(number), Mask<o>.empty())
     level.made = level.made.union(added)
     level.live = level.live.union(added)
   }
+
+  offered_again
 }
 
 // Returns the direction's bit if the next square that way would cover a bare cell of both boxes.
@@ -188,15 +209,15 @@ inline fn Level.opening<c, o>(self, tables: Tables<c>, direction: Direction) -> 
   u32(Int(@bare[0].has(next.cell(0)) & @bare[1].has(next.cell(1)))) << direction
 }
 
-// Another neighbor may have offered the very same square, which is then live or was passed over.
-inline fn Grower.was_offered<c, o>(self, offer: Square, made: Mask<o>) -> Bool {
+// Another neighbor may have offered the very same square, which may have died since.
+inline fn Grower.same_offer<c, o>(self, offer: Square, made: Mask<o>) -> Mask<o> {
   var alike = @offers_at[offer.cell(0)][0].common(@offers_at[offer.cell(1)][1]).common(made)
-  while alike.count() > 1 {
-    if @offers[alike.pop()].is_same(offer) { return true }
+  while not alike.is_empty() {
+    number = alike.pop()
+    if @offers[number].twist() == offer.twist() { return Mask<o>.only(number) }
   }
 
-  // Offer 0 is the first square, which is never offered again, so it can stand in for none.
-  @offers[alike.plus(0).last()].is_same(offer)
+  alike
 }
 
 inline fn Grower.write_offer<c, o>(edit self, number: Int, offer: Square) {
@@ -207,7 +228,8 @@ inline fn Grower.write_offer<c, o>(edit self, number: Int, offer: Square) {
   @offers_at[offer.cell(1)][1] = @offers_at[offer.cell(1)][1].plus(number)
 }
 
-// Gives the level what's left of the patch that its newest square entered, in up to four pieces.
+// Gives the level what's left of the patch that its newest square entered, in up to four pieces,
+// and returns whether one is cut off.
 inline fn Grower.divide_patch<c, o>(
   edit self,
   tables: Tables<c>,
@@ -215,21 +237,79 @@ inline fn Grower.divide_patch<c, o>(
   index: Int,
   fresh: Mask<o>,
   edit level: Level<c, o>,
-) {
+) -> Bool {
   covered = level.newest.cell(box)
   var cells = @patches[index].cells.minus(covered), offers = @patches[index].offers.union(fresh)
+  var is_cut_off = false
   for _ in 1..tables.terrains[box].count_pieces(covered, cells) {
     var into_piece = Mask<o>.empty()
     piece = tables.terrains[box].last_piece(cells, cell => {
       into_piece = into_piece.union(@offers_at[cell][box])
     })
 
-    @keep_patch_if(true, Patch { box, cells: piece, offers: offers.common(into_piece) }, edit level)
+    patch = Patch { box, cells: piece, offers: offers.common(into_piece) }
+    is_cut_off |= @keep_patch_if(true, patch, edit level)
     cells = cells.without(piece)
     offers = offers.without(into_piece)
+
+    // A strip that enters one piece can't get to a target in another.
+    if box == level.target.box {
+      astray = mask.select(piece.has(level.target.cell), offers, patch.offers)
+      level.to_try = level.to_try.without(astray)
+    }
   }
 
-  @keep_patch_if(not cells.is_empty(), Patch { box, cells, offers }, edit level)
+  is_cut_off | @keep_patch_if(not cells.is_empty(), Patch { box, cells, offers }, edit level)
+}
+
+// Starts a strip from the newest level. Any bare cell would do as its target, but one that's hard
+// to reach has the fewest strips. The weights were fitted to boxes of 34 to 42 squares.
+simd fn Grower.aim<c, o>(edit self, tables: Tables<c>) {
+  edit level = @levels[@depth]
+  level.shortcuts = Mask<o>.empty()
+  patches = @patches[level.first_patch..level.end_patch]
+  for patch in patches {
+    ways_in = patch.offers.common(level.live)
+    if ways_in.count() == 1 {
+      level.target = Target { box: patch.box, cell: @offers[ways_in.last()].cell(patch.box) }
+      level.to_try = ways_in
+      return
+    }
+  }
+
+  var offered = [Mask<c>.empty(); 2], live = copy level.live
+  while not live.is_empty() {
+    offer = @offers[live.pop()]
+    offered = [offered[0].plus(offer.cell(0)), offered[1].plus(offer.cell(1))]
+  }
+
+  var least = Int.max_value()
+  for patch in patches {
+    ways_in = patch.offers.common(level.live)
+    patch_ease = 10 * u64(patch.cells.count()).bit_width()
+      + 26 * u64(ways_in.count()).bit_width()
+      + 8 * patch.box
+    terrain = tables.terrains[patch.box]
+    var cells = copy patch.cells
+    while not cells.is_empty() {
+      cell = cells.pop()
+      neighbors = terrain.neighbors(cell)
+      direct = @offers_at[cell][patch.box].common(level.live).count()
+      ease = patch_ease
+        + 20 * neighbors.common(patch.cells).count()
+        + 7 * terrain.outskirts(cell).common(patch.cells).count()
+        + 20 * terrain.corner_count(cell)
+        + 100 * Int(direct > 0)
+        + 20 * direct
+        + 38 * Int(neighbors.common(offered[patch.box]).is_empty())
+        + 34 * Int(not neighbors.has(level.newest.cell(patch.box)))
+      if ease < least {
+        least = ease
+        level.target = Target { box: patch.box, cell }
+        level.to_try = ways_in
+      }
+    }
+  }
 }
 
 fn Grower.record<c, o>(edit self, last: Square) {

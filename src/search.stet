@@ -41,7 +41,10 @@ type Search<c, o> {
 }
 
 fn Search.new<c, o>(take first: Surface, take second: Surface) -> Search<c, o> {
-  Search { tables: Tables<c>.new(first, second), first, second }
+  // The search is quicker from the box that takes fewer squares to go around.
+  is_thinner = first.box.short + first.box.middle <= second.box.short + second.box.middle
+  tables = if is_thinner { Tables<c>.new(first, second) } else { Tables<c>.new(second, first) }
+  Search { tables, first, second }
 }
 
 fn Search.run<c, o, E>(take self, receive: fn([Net]) -> Next fails E) {
@@ -52,7 +55,7 @@ fn Search.run<c, o, E>(take self, receive: fn([Net]) -> Next fails E) {
     var found = List<Cutout>()
     for edit grower in @growers {
       for covering in grower.take_found() {
-        layout.add_cutouts(covering, @first, @second, edit found)
+        layout.add_cutouts(covering, @tables.first, @tables.second, edit found)
       }
     }
 

@@ -1,12 +1,14 @@
 // The ways to lay the first square on both boxes, without those that only mirror or turn another.
 //
-// Some square of every cutout covers the first box's cell 0, so the search begins with that square,
-// in stance 0. What's left to choose is its stance on the second box.
+// Some square of every cutout covers any given cell of the first box, so the search begins with
+// the one on its root. What's left to choose is that square's stance on the second box.
 import ./surface { Stance, Surface, turned }
 
 const no_start = u16.max_value()
 
 pub type Starts {
+  // Every start's stance on the first box.
+  pub readonly root: Stance,
   // Each start's stance on the second box.
   pub readonly stances: List<Stance>,
   // twins[rows[a] + b] is the start that a symmetry of each box takes to the stances a and b. Most
@@ -17,21 +19,26 @@ pub type Starts {
 
 pub fn Starts.new(first: Surface, second: Surface) -> Starts {
   count = second.rolls.size
+
+  // Cell 0 is at one end of a long face, and this is halfway along it. Strips from here soon go
+  // around the box and cut it in two.
+  root = u16(4 * (first.box.long / 2) * first.box.middle)
   var starts = Starts {
+    root,
     stances: [],
     rows: List.filled(first.rolls.size, 0),
     twins: List.filled(count, no_start),
   }
 
   for stance in 0..count {
-    if starts.twin(0, u16(stance)) != no_start { continue }
+    if starts.twin(root, u16(stance)) != no_start { continue }
     for one in first.symmetries {
       for other in second.symmetries {
         // Mirroring the paper mirrors both boxes, and turning it turns both stances.
         if one.is_mirror != other.is_mirror { continue }
         for direction in 0..4 {
           starts.mark(
-            turned(one.images[0], direction),
+            turned(one.images[root], direction),
             turned(other.images[stance], direction),
             count,
           )

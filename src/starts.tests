@@ -12,14 +12,14 @@ test "every stance on the second box is a start, or a twin of one" {
   starts = starts_for("1x1x5", "1x2x3")
   expect starts.stances.size < 88 / 4
   for stance in 0..88 {
-    expect Int(starts.twin(0, u16(stance))) < starts.stances.size
+    expect Int(starts.twin(starts.root, u16(stance))) < starts.stances.size
   }
 }
 
 test "a start is left to no earlier one, and later ones leave it alone" {
   starts = starts_for("1x2x3", "1x1x5")
   for start, stance in starts.stances {
-    expect not starts.is_left_to_earlier(start, 0, stance)
-    expect starts.is_left_to_earlier(start + 1, 0, stance)
+    expect not starts.is_left_to_earlier(start, starts.root, stance)
+    expect starts.is_left_to_earlier(start + 1, starts.root, stance)
   }
 }

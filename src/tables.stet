@@ -26,7 +26,7 @@ pub fn Tables.new<c>(first: Surface, second: Surface) -> Tables<c> {
 }
 
 pub fn Tables.first_square<c>(self, start: Int) -> Square {
-  Square { first: 0, second: @starts.stances[start] }
+  Square { first: @starts.root, second: @starts.stances[start] }
 }
 
 pub inline fn Tables.next_to<c>(self, square: Square, direction: Direction) -> Square {

@@ -6,14 +6,25 @@ pub type Terrain<n> { cells: List<Surroundings<n>> }
 
 // `bridges` has the cells around each of the cell's four corners, apart from itself: two neighbors,
 // and the cell between them unless that's a corner of the box.
-data Surroundings<n> { neighbors: Mask<n>, bridges: [Mask<n>; 4] }
+data Surroundings<n> {
+  neighbors: Mask<n>,
+  bridges: [Mask<n>; 4],
+  outskirts: Mask<n>,
+  corner_count: Int,
+}
 
 pub fn Terrain.new<n>(surface: Surface) -> Terrain<n> {
   require surface.area() <= 64 * n
 
   var cells = List<Surroundings<n>>()
   for cell in 0..surface.area() {
-    var around = Surroundings { neighbors: Mask<n>.empty(), bridges: [Mask<n>.empty(); 4] }
+    var around = Surroundings {
+      neighbors: Mask<n>.empty(),
+      bridges: [Mask<n>.empty(); 4],
+      outskirts: Mask<n>.empty(),
+      corner_count: 0,
+    }
+
     for direction in 0..4 {
       next = (direction + 1) % 4
       neighbor = surface.rolls[4 * cell][direction]
@@ -21,13 +32,26 @@ pub fn Terrain.new<n>(surface: Surface) -> Terrain<n> {
       around.bridges[direction] = Mask<n>.only(cell_of(neighbor))
         .plus(cell_of(surface.rolls[neighbor][next]))
         .plus(cell_of(surface.rolls[4 * cell][next]))
+      around.corner_count += Int(around.bridges[direction].count() == 2)
+      for beyond in surface.rolls[neighbor] {
+        around.outskirts = around.outskirts.plus(cell_of(beyond))
+      }
     }
 
+    around.outskirts = around.outskirts.without(around.neighbors).minus(cell)
     cells.push(around)
   }
 
   Terrain { cells }
 }
+
+pub inline fn Terrain.neighbors<n>(self, cell: Int) -> Mask<n> { @cells[cell].neighbors }
+
+// Returns the cells that are two steps away.
+pub inline fn Terrain.outskirts<n>(self, cell: Int) -> Mask<n> { @cells[cell].outskirts }
+
+// Returns how many of the box's corners the cell touches.
+pub inline fn Terrain.corner_count<n>(self, cell: Int) -> Int { @cells[cell].corner_count }
 
 // A patch is a set of bare cells that hang together. Given what's left of one after `cell` is
 // covered, this returns how many patches that makes, or 0 for the very first cell of the box.
