@@ -1,6 +1,7 @@
 // A flat piece of paper made of squares, in the one position that stands for all eight of its turns
 // and mirror images.
-import ./surface { Direction }
+import ./layout { Joints }
+import ./surface { Direction, Stance, Surface, cell_of, turned }
 
 // A place on the paper, in half squares. A square's center has an even x and y, and the middle of
 // an edge has one of them odd.
@@ -52,6 +53,24 @@ pub fn Cutout.of(points: [Point]) -> Cutout {
   }
 
   best
+}
+
+// Spreads out a layout of a box's cells. Returns none if one square would lie on another.
+pub fn Cutout.unfold(joints: [Joints], surface: Surface) -> Cutout? {
+  var waiting: List<(Stance, Point)> = [(0, Point { x: 0, y: 0 })], points = List<Point>()
+  var is_placed = List.filled(joints.size, false)
+  while waiting.pop() is some((stance, center)) {
+    if replace(edit is_placed[cell_of(stance)], true) { continue }
+    points.push(center)
+    for direction in 0..4 {
+      if (joints[cell_of(stance)] >> (turned(stance, direction) & 3)) & 1 == 0 { continue }
+      points.push(center.moved(direction, 1))
+      waiting.push((surface.rolls[stance][direction], center.moved(direction, 2)))
+    }
+  }
+
+  cutout = Cutout.of(points)
+  if cutout.squares().size == joints.size { cutout } else { none }
 }
 
 fn Cutout.as_placed(points: [Point]) -> Cutout {

@@ -1,6 +1,6 @@
 import ./box { Cuboid }
 import ./cutout { Cutout }
-import ./layout
+import ./layout { Layouts }
 import ./plain { Boxes }
 import ./samples { cross }
 import ./surface { Surface }
@@ -12,7 +12,10 @@ fn grow_all<c, o>(first: Str, second: Str) -> Set<Cutout> {
     var grower = Grower<c, o>.new(tables, start)
     while not grower.is_done() { grower.run(tables, 1000) }
     for covering in grower.take_found() {
-      layout.add_cutouts(covering, tables.first, tables.second, edit cutouts)
+      var layouts = Layouts.new(covering, tables.first, tables.second)
+      while layouts.advance() {
+        if Cutout.unfold(layouts.joints, tables.first) is some(cutout) { cutouts.push(cutout) }
+      }
     }
   }
 

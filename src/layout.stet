@@ -1,136 +1,171 @@
 // Lays a covering flat, in every way that it can be done.
 //
-// A covering's squares can be joined wherever they're neighbors on both boxes. If those joints make
-// a loop around a corner of the boxes, the loop can't lie flat, and each joint that could be cut to
-// open it gives another cutout. The search is spared those choices, and they're made here.
-import ./cutout { Cutout, Point }
+// A covering's squares can be joined wherever they're neighbors on both boxes. Those joints may
+// make loops, and a loop with a corner of the box on each side can't lie flat. So joints have to be
+// cut until the cuts link all eight corners, and each way to do that with no spare cut is a layout.
+// The search is spared those choices, and they're made here. One covering can have millions.
 import ./square { Square }
-import ./surface { Direction, Stance, Surface, cell_of, turned }
+import ./surface { Stance, Surface, cell_of, turned }
+
+// The joints of the square on one cell of the first box, with a bit for each of the cell's edges.
+pub type Joints = u8
 
 // An edge of a cell of the first box, named by the stance that has it on its right.
 type Edge = Stance
 
-// A joint that's `kept` may not be cut, since the layouts that cut it have been tried already.
-type Seam = apart | joined | kept | cut
+// A gap is a point where squares meet, or several that are linked by edges that aren't joints.
+// `links` has its ways out from `first_link` up to `end_link`.
+data Gap { first_link: Size, end_link: Size, cut_number: Int = uncut, last_visit: Int = 0 }
 
-// Where a cell's square lies on the page, and the edge of the cell before it that led there.
-data Spot { center: Point, stance: Stance, through: Edge, distance: Int }
+const uncut = Int.max_value()
 
-const unplaced = Spot { center: Point { x: 0, y: 0 }, stance: 0, through: 0, distance: -1 }
+// A joint that leads from one gap to another, as each of its two cells has it.
+data Link { edges: [Edge; 2], to: Size }
 
-type Layout {
-  seams: List<Seam>,  // by edge
-  cuts: List<Edge>,
-  spots: List<Spot>,  // by cell
-  queue: List<Stance>,
+// A gap that a cut passes through. The link before `next_link` is the one that the cut leaves by.
+data Turn { gap: Size, next_link: Size }
+
+// Each cut runs from a corner that's still on its own to any gap on an earlier cut. The choices are
+// kept on a stack, so that the layouts can be taken a few at a time.
+pub type Layouts {
+  pub readonly joints: List<Joints>,  // by cell, for the latest layout
+  gaps: List<Gap>,
+  links: List<Link>,
+  corners: List<Size>,  // the gaps that have one
+  turns: List<Turn> = [],
+  has_begun: Bool = false,
+  visit_count: Int = 0,
 }
 
-// Adds the covering's cutouts to `found`. Some may be copies of others.
-pub fn add_cutouts(covering: [Square], first: Surface, second: Surface, edit found: List<Cutout>) {
+pub fn Layouts.new(covering: [Square], first: Surface, second: Surface) -> Layouts {
   require covering.size == first.area()
 
-  var by_cell = copy covering
-  for square in covering { by_cell[square.cell(0)] = square.upright() }
-  var layout = Layout {
-    seams: List.filled_by(4 * covering.size, edge => {
-      next = by_cell[edge >> 2].next(edge & 3, first, second)
-      if next.is_same(by_cell[next.cell(0)]) { Seam.joined } else { Seam.apart }
-    }),
-    cuts: [],
-    spots: List.filled(covering.size, unplaced),
-    queue: List.filled(covering.size, 0),
+  var layouts = Layouts {
+    joints: joints_of(covering, first, second),
+    gaps: [],
+    links: [],
+    corners: [],
   }
 
-  layout.open_loops(first, edit found)
-}
-
-fn Layout.open_loops(edit self, surface: Surface, edit found: List<Cutout>) {
-  torn = @spread(surface) else {
-    // With a cut that doesn't part its squares, this is the layout that another branch comes to.
-    if @cuts.any(edge => @lies_flat(edge, surface)) { return }
-    if @cutout() is some(cutout) { found.push(cutout) }
-    return
-  }
-
-  choices = @loop_through(torn, surface)
-  for edge in choices {
-    @set_seam(edge, :cut, surface)
-    @cuts.push(edge)
-    @open_loops(surface, edit found)
-    @cuts.pop()
-    @set_seam(edge, :kept, surface)
-  }
-
-  for edge in choices { @set_seam(edge, :joined, surface) }
-}
-
-// Places the squares, outward from cell 0. It stops at a joint that would tear, and returns it.
-fn Layout.spread(edit self, surface: Surface) -> Edge? {
-  @spots.fill(unplaced)
-  @spots[0].distance = 0
-  var placed = 1
-  for at in 0..@queue.size {
-    stance = @queue[at]
-    here = @spots[cell_of(stance)]
-    for direction in 0..4 {
-      edge = turned(stance, direction)
-      if not @is_joint(edge) { continue }
-      next = surface.rolls[stance][direction]
-      center = here.center.moved(direction, 2)
-      edit there = @spots[cell_of(next)]
-      if there.distance < 0 {
-        there = Spot { center, stance: next, through: edge, distance: here.distance + 1 }
-        @queue[placed] = next
-        placed += 1
-      } else if there.stance != next or there.center != center {
-        return edge
+  // An edge stands for the point at its start, going clockwise. This walks around each gap in turn.
+  var gap_at = List.filled(first.rolls.size, -1)
+  for start in 0..gap_at.size {
+    if gap_at[start] >= 0 { continue }
+    var edge = Edge(start)
+    (gap, first_link) = (layouts.gaps.size, layouts.links.size)
+    while gap_at[edge] < 0 {
+      gap_at[edge] = gap
+      if first.starts_at_corner(edge) { layouts.corners.push_unique(gap) }
+      if (layouts.joints[cell_of(edge)] >> (edge & 3)) & 1 == 1 {
+        across = first.rolls[edge][0]
+        layouts.links.push(Link { edges: [edge, turned(across, 2)], to: 0 })
+        edge = turned(across, 3)
+      } else {
+        edge = turned(edge, 1)
       }
     }
+
+    layouts.gaps.push(Gap { first_link, end_link: layouts.links.size })
+  }
+
+  layouts.aim_links(gap_at)
+  layouts
+}
+
+fn joints_of(covering: [Square], first: Surface, second: Surface) -> List<Joints> {
+  var by_cell = copy covering
+  for square in covering { by_cell[square.cell(0)] = square.upright() }
+  by_cell.map(square => {
+    var joints: Joints = 0
+    for direction in 0..4 {
+      next = square.next(direction, first, second)
+      joints |= u8(Int(next.is_same(by_cell[next.cell(0)]))) << direction
+    }
+
+    joints
+  })
+}
+
+// Fills in where each link leads, and drops those that are on no loop, which can never be cut.
+fn Layouts.aim_links(edit self, gap_at: [Int]) {
+  var kept = 0
+  for number, edit gap in @gaps {
+    first_link = kept
+    for index in gap.first_link..gap.end_link {
+      to = gap_at[@links[index].edges[1]]
+      @links[kept] = Link { edges: @links[index].edges, to }
+      kept += Int(to != number)
+    }
+
+    gap = Gap { first_link, end_link: kept }
+  }
+
+  @links.truncate(kept)
+  @links.shrink_to_fit()
+}
+
+// Changes `joints` to the next layout, or returns false if there are no more.
+pub fn Layouts.advance(edit self) -> Bool {
+  if not @has_begun {
+    @has_begun = true
+    @gaps[@corners[0]].cut_number = 0
+    if not @begin_cut(1) { return true }
+  }
+
+  while @turns.last() is some(turn) {
+    gap = @gaps[turn.gap]
+    if turn.next_link > gap.first_link { @toggle(turn.next_link - 1) }
+    link = @way_on(turn.next_link, gap) else {
+      @gaps[turn.gap].cut_number = uncut
+      @turns.pop()
+      continue
+    }
+
+    @turns[@turns.size - 1].next_link = link + 1
+    @toggle(link)
+    to = @links[link].to
+    if @gaps[to].cut_number == uncut {
+      @enter(to, gap.cut_number)
+    } else if not @begin_cut(gap.cut_number + 1) {
+      return true
+    }
+  }
+
+  false
+}
+
+// Returns false if every corner is on a cut already.
+fn Layouts.begin_cut(edit self, cut_number: Int) -> Bool {
+  corner = @corners.first_where(gap => @gaps[gap].cut_number == uncut) else return false
+  @enter(corner, cut_number)
+  true
+}
+
+fn Layouts.enter(edit self, gap: Size, cut_number: Int) {
+  @gaps[gap].cut_number = cut_number
+  @turns.push(Turn { gap, next_link: @gaps[gap].first_link })
+}
+
+fn Layouts.toggle(edit self, link: Int) {
+  for edge in @links[link].edges { @joints[cell_of(edge)] ^= u8(1) << (edge & 3) }
+}
+
+// Returns the gap's next link by which its cut can still end, so that no time goes on dead ends.
+fn Layouts.way_on(edit self, from: Size, gap: Gap) -> Int? {
+  @visit_count += 1
+  for link in from..gap.end_link {
+    if @can_end(@links[link].to, gap.cut_number) { return link }
   }
 
   none
 }
 
-// Returns the joints that may be cut on the loop that a torn one closes.
-fn Layout.loop_through(self, torn: Edge, surface: Surface) -> List<Edge> {
-  var edges: List<Edge> = [torn]
-  var one = cell_of(torn), other = cell_of(surface.rolls[torn][0])
-  while one != other {
-    if @spots[one].distance < @spots[other].distance { swap(edit one, edit other) }
-    edges.push(@spots[one].through)
-    one = cell_of(@spots[one].through)
+fn Layouts.can_end(edit self, gap: Size, cut_number: Int) -> Bool {
+  if @gaps[gap].cut_number != uncut { return @gaps[gap].cut_number < cut_number }
+  if replace(edit @gaps[gap].last_visit, @visit_count) == @visit_count { return false }
+  for link in @gaps[gap].first_link..@gaps[gap].end_link {
+    if @can_end(@links[link].to, cut_number) { return true }
   }
 
-  edges.retain(edge => @seams[edge] is :joined)
-  edges
-}
-
-inline fn Layout.is_joint(self, edge: Edge) -> Bool { @seams[edge] is :joined | :kept }
-
-fn Layout.set_seam(edit self, edge: Edge, seam: Seam, surface: Surface) {
-  @seams[edge] = seam
-  @seams[turned(surface.rolls[edge][0], 2)] = seam
-}
-
-// Says whether the squares on the two sides of an edge lie as if they were joined.
-fn Layout.lies_flat(self, edge: Edge, surface: Surface) -> Bool {
-  here = @spots[cell_of(edge)]
-  direction: Direction = Int((edge -% here.stance) & 3)
-  next = surface.rolls[here.stance][direction]
-  there = @spots[cell_of(next)]
-  there.stance == next and there.center == here.center.moved(direction, 2)
-}
-
-// Returns none if one square lies on top of another.
-fn Layout.cutout(self) -> Cutout? {
-  var points = List<Point>()
-  for spot in @spots {
-    points.push(spot.center)
-    for direction in 0..2 {
-      if @is_joint(turned(spot.stance, direction)) { points.push(spot.center.moved(direction, 1)) }
-    }
-  }
-
-  cutout = Cutout.of(points)
-  if cutout.squares().size == @spots.size { cutout } else { none }
+  false
 }

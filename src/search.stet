@@ -6,13 +6,14 @@ import parallel
 import ./box { Pair }
 import ./cutout { Cutout }
 import ./grower { Grower, offer_numbers }
-import ./layout
+import ./layout { Joints, Layouts }
 import ./net { Net, has_needless_slit }
 import ./surface { Surface }
 import ./tables { Tables }
 
 const grower_count = 64
 const steps_per_round = 20_000
+const layouts_per_batch = 1024
 
 pub type Next = go_on | stop
 
@@ -37,6 +38,7 @@ type Search<c, o> {
   tables: Tables<c>,
   next_start: Size = 0,
   growers: List<Grower<c, o>> = [],
+  coverings: Deque<Layouts> = Deque(),  // those that have layouts left
   seen: Set<Cutout> = Set(),
 }
 
@@ -48,20 +50,40 @@ fn Search.new<c, o>(take first: Surface, take second: Surface) -> Search<c, o> {
 }
 
 fn Search.run<c, o, E>(take self, receive: fn([Net]) -> Next fails E) {
+  var is_stalled = false
   loop {
-    @replace_finished()
-    if @growers.is_empty() { return }
-    @growers.parallel_each((_, edit grower) => grower.run(@tables, steps_per_round))
-    var found = List<Cutout>()
-    for edit grower in @growers {
-      for covering in grower.take_found() {
-        layout.add_cutouts(covering, @tables.first, @tables.second, edit found)
-      }
+    // A covering may have a great many layouts that are all useless, so it can't hold the rest up.
+    if @coverings.is_empty() or is_stalled {
+      @replace_finished()
+      if @growers.is_empty() and @coverings.is_empty() { return }
+      @grow()
     }
 
-    nets = @admit(found)
+    nets = @admit(@next_cutouts())
+    is_stalled = nets.is_empty()
     if not nets.is_empty() and receive(nets) is :stop { return }
   }
+}
+
+fn Search.grow<c, o>(edit self) {
+  @growers.parallel_each((_, edit grower) => grower.run(@tables, steps_per_round))
+  for edit grower in @growers {
+    for covering in grower.take_found() {
+      @coverings.push_back(Layouts.new(covering, @tables.first, @tables.second))
+    }
+  }
+}
+
+// Takes a batch of layouts from the coverings in turn, and returns those that lie flat.
+fn Search.next_cutouts<c, o>(edit self) -> List<Cutout> {
+  var batch = List<List<Joints>>()
+  while batch.size < layouts_per_batch and @coverings.pop_front() is some(popped) {
+    var layouts = popped
+    while batch.size < layouts_per_batch and layouts.advance() { batch.push(layouts.joints) }
+    if batch.size == layouts_per_batch { @coverings.push_back(layouts) }
+  }
+
+  parallel.map(batch, joints => Cutout.unfold(joints, @tables.first)).filter_map(cutout => cutout)
 }
 
 // New growers take the starts that are left, and then work that's split off from the others.

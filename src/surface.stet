@@ -48,6 +48,11 @@ pub fn Surface.new(box: Cuboid) -> Surface {
 
 pub fn Surface.area(self) -> Size { @faces.size }
 
+// Says whether the upper right corner of a square in this stance is a corner of the box.
+pub inline fn Surface.starts_at_corner(self, stance: Stance) -> Bool {
+  cell_of(@rolls[@rolls[stance][0]][3]) == cell_of(@rolls[stance][3])
+}
+
 // To roll in a direction, turn that way, go ahead and turn back.
 fn rolls_from(stance: Stance, ahead: [Stance]) -> [Stance; 4] {
   var rolls = [Stance(0); 4]
