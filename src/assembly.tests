@@ -1,4 +1,6 @@
-import ./samples { block, cross, sketch, slit_net }
+import ./plain_assembly
+import ./plain_folding
+import ./samples { SmallSide, any_net, block, cross, sketch, slit_net }
 import ./surface { Surface }
 
 fn folding_of(cutout: Cutout, box: Cuboid) -> Folding {
@@ -6,9 +8,7 @@ fn folding_of(cutout: Cutout, box: Cuboid) -> Folding {
 }
 
 fn fold_everywhere(cutout: Cutout) -> Folding {
-  var faces = Map<Point, Int>()
-  for i, square in cutout.squares() { faces[square] = i }
-  Folding { faces }
+  Folding { faces: List.filled_by(cutout.spots.size, i => u8(i)) }
 }
 
 test "the folds that the tables find make the box, and not the other one" {
@@ -22,7 +22,8 @@ test "a square that's bent when it shouldn't be spoils the box" {
   box = Cuboid.of(1, 1, 2)
   var folding = folding_of(block(false), box)
   expect makes_box(block(false), folding, box)
-  folding.faces[Point { x: 2, y: 2 }] = 6
+  bent = block(false).spots.find_where(spot => spot.x == 1 and spot.y == 1) else panic("it's there")
+  folding.faces[bent] = 6
   expect not makes_box(block(false), folding, box)
 }
 
@@ -45,4 +46,22 @@ test "a cube needs six squares in one piece, each on its own face" {
     sketch(["o", "|", "o-o-o-o-o", "|", "o"]),
   )
   expect not makes_box(wrong, fold_everywhere(wrong), cube)
+}
+
+test "it agrees with the plain check, on nets and on spoiled ones" (
+  a: SmallSide,
+  b: SmallSide,
+  c: SmallSide,
+  seed: u64,
+  slips: List<(u8, u8)>,
+) {
+  box = Cuboid.of(a, b, c)
+  cutout = any_net(Surface.new(box), seed)
+  var folding = folding_of(cutout, box)
+  expect makes_box(cutout, folding, box)
+  for (spot, face) in slips.first_items(4) {
+    folding.faces[Int(spot) % box.area()] = face % 6
+    plain = plain_folding.Folding.by_center(cutout, folding.faces)
+    expect makes_box(cutout, folding, box) == plain_assembly.makes_box(cutout, plain, box)
+  }
 }

@@ -24,9 +24,32 @@ pub fn Point.sides(self) -> (Point, Point) {
   (@moved(across, -1), @moved(across, 1))
 }
 
+pub const left: Direction = 2
+pub const up: Direction = 3
+
+// A square of a cutout. Each but the first is joined to an earlier one, its parent, from which it
+// lies in the direction `heading`. Where there's no such square, a spot names itself.
+pub data Spot {
+  x: u16,
+  y: u16,
+  parent: u16,
+  to_left: u16,
+  above: u16,
+  heading: u8,
+  joints: u8,  // a bit for each direction
+}
+
+pub inline fn Spot.is_joined(self, direction: Int) -> Bool { (@joints >> direction) & 1 == 1 }
+
 // `paper` has a row for each y. It's true at each square's center and at each joint, which is an
 // edge where two squares hold together. An edge between two squares that isn't a joint is a slit.
-pub type Cutout { pub readonly width: Size, pub readonly height: Size, paper: List<Bool> }
+pub type Cutout {
+  pub readonly width: Size,
+  pub readonly height: Size,
+  paper: List<Bool>,
+  pub readonly spots: List<Spot> = [],
+  pub readonly is_one_piece: Bool = true,
+}
 
 pub Cutout is Equal
 
@@ -52,8 +75,60 @@ pub fn Cutout.of(points: [Point]) -> Cutout {
     }
   }
 
+  best.list_spots()
   best
 }
+
+fn Cutout.list_spots(edit self) {
+  var numbers = Map<Point, u16>(), at = 0
+  for first in @squares() {
+    if numbers.has(first) { continue }
+    @is_one_piece = numbers.size == 0
+    @add_spot(first, u16(at), 0, edit numbers)
+    while at < @spots.size {
+      for direction in 0..4 {
+        next = @spots[at].center().moved(direction, 2)
+        if @spots[at].is_joined(direction) and not numbers.has(next) {
+          @add_spot(next, u16(at), direction, edit numbers)
+        }
+      }
+
+      at += 1
+    }
+  }
+
+  for edit spot in @spots {
+    if numbers.get(spot.center().moved(left, 2)) is some(number) { spot.to_left = number }
+    if numbers.get(spot.center().moved(up, 2)) is some(number) { spot.above = number }
+  }
+}
+
+fn Cutout.add_spot(
+  edit self,
+  center: Point,
+  parent: u16,
+  heading: Direction,
+  edit numbers: Map<Point, u16>,
+) {
+  var joints: u8 = 0
+  for direction in 0..4 {
+    joints |= u8(Int(@has(center.moved(direction, 1)))) << direction
+  }
+
+  number = u16(@spots.size)
+  numbers[center] = number
+  @spots.push(Spot {
+    x: u16(center.x / 2),
+    y: u16(center.y / 2),
+    parent,
+    to_left: number,
+    above: number,
+    heading: u8(heading),
+    joints,
+  })
+}
+
+pub fn Spot.center(self) -> Point { Point { x: 2 * Int(@x), y: 2 * Int(@y) } }
 
 // Spreads out a layout of a box's cells. Returns none if one square would lie on another.
 pub fn Cutout.unfold(joints: [Joints], surface: Surface) -> Cutout? {

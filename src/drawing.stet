@@ -1,6 +1,5 @@
 // Draws a net as text, once for each box, side by side.
 import ./cutout { Cutout, Point }
-import ./folding { Folding }
 import ./net { Net, Plan }
 
 pub const legend = """
@@ -32,20 +31,23 @@ pub fn draw(net: Net) -> Text {
 }
 
 fn panel(cutout: Cutout, plan: Plan) -> List<Text> {
+  faces = Map.of_pairs(
+    List.filled_by(cutout.spots.size, i => (cutout.spots[i].center(), plan.folding.faces[i]))
+  )
   var lines: List<Text> = ["{plan.box}"]
   for y in -1..=cutout.height {
     var line = ""
     for x in -1..=cutout.width {
       point = Point { x, y }
       match (x % 2 == 0, y % 2 == 0) {
-        (true, true) => if plan.folding.faces.get(point) is some(face) {
+        (true, true) => if faces.get(point) is some(face) {
           line.add(" {face + 1} ")
         } else {
           line.add("   ")
         }
-        (true, false) => line.add(edge_at(point, cutout, plan.folding).level)
-        (false, true) => line.add(edge_at(point, cutout, plan.folding).upright)
-        (false, false) => line.push(corner_at(point, cutout, plan.folding))
+        (true, false) => line.add(edge_at(point, cutout, faces).level)
+        (false, true) => line.add(edge_at(point, cutout, faces).upright)
+        (false, false) => line.push(corner_at(point, cutout, faces))
       }
     }
 
@@ -55,9 +57,10 @@ fn panel(cutout: Cutout, plan: Plan) -> List<Text> {
   lines
 }
 
-fn edge_at(edge: Point, cutout: Cutout, folding: Folding) -> Edge {
+fn edge_at(edge: Point, cutout: Cutout, faces: Map<Point, u8>) -> Edge {
   if cutout.has(edge) {
-    return if folding.is_fold(edge) { :fold } else { :leave }
+    (one, other) = edge.sides()
+    return if faces.get(one) != faces.get(other) { :fold } else { :leave }
   }
 
   if cutout.is_slit(edge) { return :slit }
@@ -65,10 +68,10 @@ fn edge_at(edge: Point, cutout: Cutout, folding: Folding) -> Edge {
   if cutout.has(before) or cutout.has(after) { :cut } else { :leave }
 }
 
-fn corner_at(corner: Point, cutout: Cutout, folding: Folding) -> u8 {
+fn corner_at(corner: Point, cutout: Cutout, faces: Map<Point, u8>) -> u8 {
   var symbol: u8 = ' '
   for direction in 0..4 {
-    match edge_at(corner.moved(direction, 1), cutout, folding) {
+    match edge_at(corner.moved(direction, 1), cutout, faces) {
       :cut | :slit => return '+'
       :fold => symbol = '.'
       :leave => {}

@@ -1,5 +1,6 @@
 import ./box { Cuboid }
-import ./samples { block, cross, sketch, slit_net }
+import ./plain_folding
+import ./samples { SmallSide, any_net, block, cross, sketch, slit_net }
 
 fn folds_into(cutout: Cutout, box: Str) -> Bool {
   Folding.find(cutout, Surface.new(Cuboid.parse(box))) is not none
@@ -7,7 +8,7 @@ fn folds_into(cutout: Cutout, box: Str) -> Bool {
 
 test "a cross has a square on each face of a cube" {
   folding = Folding.find(cross(), Surface.new(Cuboid.of(1, 1, 1))) else panic("it's a net")
-  expect folding.faces.values().sorted() == [0, 1, 2, 3, 4, 5]
+  expect folding.faces.sorted() == [0, 1, 2, 3, 4, 5]
 }
 
 test "a strip covers a cell twice" { expect not folds_into(sketch(["o-o-o-o-o-o"]), "1x1x1") }
@@ -30,4 +31,18 @@ test "two squares that part in the folding need a slit" {
   box = each("1x1x5", "1x2x3")
   expect folds_into(slit_net(), box)
   expect not folds_into(slit_net().without_slit(slit_net().slits()[0]), box)
+}
+
+test "it finds the folds that the plain version does" (
+  a: SmallSide,
+  b: SmallSide,
+  c: SmallSide,
+  seed: u64,
+) {
+  cutout = any_net(Surface.new(Cuboid.of(a, b, c)), seed)
+  for box in [Cuboid.of(a, b, c), Cuboid.of(1, 1, 5), Cuboid.of(1, 1, 7), Cuboid.of(1, 2, 6)] {
+    found = Folding.find(cutout, Surface.new(box))
+    expect found.map(folding => plain_folding.Folding.by_center(cutout, folding.faces))
+      == plain_folding.Folding.find(cutout, Surface.new(box))
+  }
 }

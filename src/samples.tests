@@ -1,5 +1,31 @@
 // Cutouts that several tests share.
+import random
 import ./cutout { Cutout, Point }
+import ./surface { Stance, Surface, cell_of }
+
+pub type SmallSide = Int where 1 <= it <= 4
+
+// Grows a net of one box at random. It may have slits, loops and holes.
+pub fn any_net(surface: Surface, seed: u64) -> Cutout {
+  var rng = random.new(seed)
+  loop {
+    var placed = Map<Point, Stance>(), cells = Set<Int>(), points = List<Point>()
+    var offers: List<(Point, Stance)> = [(Point { x: 0, y: 0 }, 0)]
+    while not offers.is_empty() {
+      (center, stance) = offers.swap_remove(rng.below(offers.size))
+      if placed.has(center) or not cells.add(cell_of(stance)) { continue }
+      placed[center] = stance
+      points.push(center)
+      for direction in 0..4 {
+        next = (center.moved(direction, 2), surface.rolls[stance][direction])
+        if placed.get(next.0) == next.1 { points.push(center.moved(direction, 1)) }
+        offers.push(next)
+      }
+    }
+
+    if placed.size == surface.area() { return Cutout.of(points) }
+  }
+}
 
 // Reads a sketch in which o is a square, and - and | are joints.
 pub fn sketch(rows: [Str]) -> Cutout {

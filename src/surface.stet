@@ -24,8 +24,10 @@ pub type Surface {
   // rolls[s][d] is the stance of the next square in direction d, if it's joined to one in stance s.
   pub readonly rolls: List<[Stance; 4]>,
   // The face that each cell is on, from 0 to 5. Opposite faces add up to 5.
-  pub readonly faces: List<Int>,
+  pub readonly faces: List<u8>,
   pub readonly symmetries: List<Symmetry>,
+  // The stances that no turn of the box takes to a lower one.
+  pub readonly distinct_stances: List<Stance>,
 }
 
 pub fn Surface.new(box: Cuboid) -> Surface {
@@ -35,14 +37,19 @@ pub fn Surface.new(box: Cuboid) -> Surface {
   for stance, pose in poses { stances[pose] = u16(stance) }
 
   ahead = poses.map(pose => stance_of(stances, pose.ahead(sides)))
+  symmetries = motions(sides).map(motion => Symmetry {
+    is_mirror: motion.is_mirror(),
+    images: poses.map(pose => stance_of(stances, motion.apply(pose))),
+  })
+
   Surface {
     box,
     rolls: List.filled_by(poses.size, stance => rolls_from(u16(stance), ahead)),
-    faces: List.filled_by(box.area(), cell => poses[4 * cell].face()),
-    symmetries: motions(sides).map(motion => Symmetry {
-      is_mirror: motion.is_mirror(),
-      images: poses.map(pose => stance_of(stances, motion.apply(pose))),
+    faces: List.filled_by(box.area(), cell => u8(poses[4 * cell].face())),
+    distinct_stances: List.filled_by(poses.size, stance => u16(stance)).filter(stance => {
+      symmetries.all(symmetry => symmetry.is_mirror or symmetry.images[stance] >= stance)
     }),
+    symmetries,
   }
 }
 

@@ -53,7 +53,7 @@ test "a straight strip goes around the box" {
 
 test "opposite faces add up to 5" {
   faces = Surface.new(Cuboid.of(1, 2, 3)).faces
-  expect List.filled_by(6, face => faces.count(each_face => each_face == face))
+  expect List.filled_by(6, face => faces.count(each_face => Int(each_face) == face))
     == [6, 3, 2, 2, 3, 6]
 }
 
