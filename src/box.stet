@@ -41,6 +41,14 @@ pub fn Cuboid.sides(self) -> [Int; 3] { [@short, @middle, @long] }
 // Returns the number of squares on the surface.
 pub fn Cuboid.area(self) -> Int { 2 * (@short * @middle + @middle * @long + @short * @long) }
 
+// Adds the box's text with no allocation, since it's in every drawing.
+pub fn Cuboid.add_name(self, edit text: List<u8>) {
+  for i, side in @sides() {
+    if i > 0 { text.push('x') }
+    text.extend_number(side, 10)
+  }
+}
+
 pub Cuboid is Shown {
   fn text(self) -> Text { "{@short}x{@middle}x{@long}" }
 }

@@ -47,6 +47,9 @@ pub type Cutout {
   pub readonly width: Size,
   pub readonly height: Size,
   paper: List<Bool>,
+  pub readonly columns: Size = 0,
+  pub readonly rows: Size = 0,
+  pub readonly slit_count: Size = 0,
   pub readonly spots: List<Spot> = [],
   pub readonly is_one_piece: Bool = true,
 }
@@ -80,6 +83,9 @@ pub fn Cutout.of(points: [Point]) -> Cutout {
 }
 
 fn Cutout.list_spots(edit self) {
+  @columns = (@width + 1) / 2
+  @rows = (@height + 1) / 2
+  @slit_count = @slits().size
   var numbers = Map<Point, u16>(), at = 0
   for first in @squares() {
     if numbers.has(first) { continue }

@@ -1,10 +1,17 @@
 import ./box { Cuboid }
-import ./samples { slit_net }
+import ./plain_drawing
+import ./samples { SmallSide, any_net, slit_net }
 import ./surface { Surface }
+
+fn drawn(net: Net) -> Text {
+  var text = List<u8>()
+  draw(net, edit text)
+  text.into_text_lossy()
+}
 
 test "a net is drawn with its slit, and each box's folds" {
   net = Net.of(slit_net(), Surface.new(Cuboid.of(1, 1, 5)), Surface.new(Cuboid.of(1, 2, 3)))
-  expect draw(net) == """
+  expect drawn(net) == """
     1x1x5                    1x2x3
     +---+---+---+---+        +---+---+---+---+
     | 1 : 3 : 6   6 |        | 3   3 : 5   5 |
@@ -27,4 +34,10 @@ test "a net is drawn with its slit, and each box's folds" {
         +---+---+---+            +---+---+---+
 
     """
+}
+
+test "it draws what the plain version does" (a: SmallSide, b: SmallSide, c: SmallSide, seed: u64) {
+  surface = Surface.new(Cuboid.of(a, b, c))
+  net = Net.of(any_net(surface, seed), surface, surface)
+  expect drawn(net) == plain_drawing.draw(net)
 }

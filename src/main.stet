@@ -5,9 +5,9 @@ import cli
 import io
 import system
 import ./box { Cuboid, Pair }
-import ./drawing
-import ./net { Net }
+import ./printout { Printout }
 import ./search
+import ./surface { Surface }
 
 // Finds paper cutouts that fold into either of two boxes with the same surface area.
 // Give each box as its three sides, as in: onenet 1x1x5 1x2x3
@@ -57,29 +57,22 @@ fn too_large(name: Str) -> Text {
 
 // Prints the nets as they're found, and then how many there were.
 fn list_nets(pair: Pair, options: Options) {
-  var count = 0
-  search.each_batch(pair, nets => {
-    var text = ""
-    for net in nets {
-      if options.limit == count { break }
-      count += 1
-      if not options.count { text.add(entry(count, net)) }
+  (first, second) = (Surface.new(pair.first), Surface.new(pair.second))
+  var printout = Printout.new(is_drawn: not options.count)
+  search.each_batch(first, second, cutouts => {
+    wanted = if options.limit is some(limit) { limit - printout.count } else { cutouts.size }
+    printout.replace_pages(cutouts.first_items(wanted), first, second)
+    for page in printout.pages {
+      if not page.is_empty() { io.write_stdout(page) }
     }
 
-    io.write_stdout(text)
-    if options.limit == count { :stop } else { :go_on }
+    if options.limit == printout.count { :stop } else { :go_on }
   })
 
+  count = printout.count
   ending = if options.limit == count { "Stopped at the limit of" } else { "The whole search found" }
   cutouts = count.with_noun("cutout", "cutouts")
   io.write_stdout("{ending} {cutouts} for {pair.first} and {pair.second}.\n")
-}
-
-fn entry(number: Int, net: Net) -> Text {
-  legend = if number == 1 { "{drawing.legend}\n\n" } else { "" }
-  slits = net.cutout.slits().size
-  note = if slits == 0 { "" } else { ", with {slits.with_noun("slit", "slits")}" }
-  "{legend}Cutout {number}{note}\n{drawing.draw(net)}\n"
 }
 
 fn main() -> u8 {

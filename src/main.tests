@@ -1,5 +1,6 @@
 // These tests run the real main on a simulated machine.
 import server/scenarios { CommandResult, run_command, start_command }
+import ./drawing
 
 fn with_tool(scene: fn()) { scenarios.run(main, autostart: false, scene) }
 

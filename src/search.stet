@@ -1,13 +1,12 @@
-// Runs many growers on all cores, and turns what they find into checked nets, each given once.
+// Runs many growers on all cores, and turns what they find into cutouts, each given once.
 //
 // The work goes in rounds, in which every grower takes the same number of steps. Nothing depends on
-// the clock or the number of cores, so every run gives the same nets in the same order.
+// the clock or the number of cores, so every run gives the same cutouts in the same order.
 import parallel
-import ./box { Pair }
 import ./cutout { Cutout }
 import ./grower { Grower, offer_numbers }
 import ./layout { Joints, Layouts }
-import ./net { Net, has_needless_slit }
+import ./net { has_needless_slit }
 import ./surface { Surface }
 import ./tables { Tables }
 
@@ -17,9 +16,9 @@ const layouts_per_batch = 1024
 
 pub type Next = go_on | stop
 
-// Passes the nets to `receive` in batches, as they're found, until it stops or there are no more.
-pub fn each_batch<E>(pair: Pair, receive: fn([Net]) -> Next fails E) {
-  (first, second) = (Surface.new(pair.first), Surface.new(pair.second))
+// Passes the cutouts to `receive` in batches, as they're found, until it stops or there are no
+// more.
+pub fn each_batch<E>(first: Surface, second: Surface, receive: fn([Cutout]) -> Next fails E) {
   numbers = offer_numbers(first.area())
   if numbers <= 64 {
     Search<1, 1>.new(first, second).run(receive)
@@ -49,7 +48,7 @@ fn Search.new<c, o>(take first: Surface, take second: Surface) -> Search<c, o> {
   Search { tables, first, second }
 }
 
-fn Search.run<c, o, E>(take self, receive: fn([Net]) -> Next fails E) {
+fn Search.run<c, o, E>(take self, receive: fn([Cutout]) -> Next fails E) {
   var is_stalled = false
   loop {
     // A covering may have a great many layouts that are all useless, so it can't hold the rest up.
@@ -59,9 +58,9 @@ fn Search.run<c, o, E>(take self, receive: fn([Net]) -> Next fails E) {
       @grow()
     }
 
-    nets = @admit(@next_cutouts())
-    is_stalled = nets.is_empty()
-    if not nets.is_empty() and receive(nets) is :stop { return }
+    cutouts = @admit(@next_cutouts())
+    is_stalled = cutouts.is_empty()
+    if not cutouts.is_empty() and receive(cutouts) is :stop { return }
   }
 }
 
@@ -111,9 +110,9 @@ fn Search.shallowest_split<c, o>(self) -> (Int, Int)? {
   splits.min()
 }
 
-// Makes nets of the cutouts that are new. One with a needless slit is dropped, since the search
+// Returns the cutouts that are new. One with a needless slit is dropped, since the search
 // also finds it with that slit uncut.
-fn Search.admit<c, o>(edit self, found: [Cutout]) -> List<Net> {
+fn Search.admit<c, o>(edit self, found: [Cutout]) -> List<Cutout> {
   var new = List<Cutout>()
   for cutout in found {
     if @seen.has(cutout) { continue }
@@ -121,6 +120,6 @@ fn Search.admit<c, o>(edit self, found: [Cutout]) -> List<Net> {
     new.push(cutout)
   }
 
-  wanted = parallel.filter(new, cutout => not has_needless_slit(cutout, @first, @second))
-  parallel.map(wanted, cutout => Net.of(cutout, @first, @second))
+  new.retain(cutout => cutout.slit_count == 0 or not has_needless_slit(cutout, @first, @second))
+  new
 }

@@ -2,14 +2,12 @@ import ./box { Cuboid }
 import ./plain { Boxes }
 import ./samples { block, slit_net }
 
-fn pair(first: Str, second: Str) -> Pair { Pair.of(Cuboid.parse(first), Cuboid.parse(second)) }
-
 fn surface_of(box: Str) -> Surface { Surface.new(Cuboid.parse(box)) }
 
 test "each cutout of the smallest pair comes once" {
   var cutouts = List<Cutout>()
-  each_batch(pair("1x1x5", "1x2x3"), nets => {
-    cutouts.extend(nets.map(net => net.cutout))
+  each_batch(surface_of("1x1x5"), surface_of("1x2x3"), batch => {
+    cutouts.extend(batch)
     :go_on
   })
 
@@ -21,8 +19,8 @@ test "each cutout of the smallest pair comes once" {
 test "many growers find what the plain search does, with the widest masks too" {
   box = surface_of("1x1x2")
   var cutouts = Set<Cutout>()
-  Search<16, 33>.new(box, box).run(nets => {
-    cutouts.extend(nets.map(net => net.cutout))
+  Search<16, 33>.new(box, box).run(batch => {
+    cutouts.extend(batch)
     :go_on
   })
 
@@ -31,7 +29,7 @@ test "many growers find what the plain search does, with the widest masks too" {
 
 test "a search stops when it's told to" {
   var batches = 0
-  each_batch(pair("1x1x8", "1x2x5"), _ => {
+  each_batch(surface_of("1x1x8"), surface_of("1x2x5"), _ => {
     batches += 1
     :stop
   })
@@ -42,7 +40,7 @@ test "a search stops when it's told to" {
 test "a repeat, or a cutout with a needless slit, isn't let through" {
   box = surface_of("1x1x2")
   var search = Search<1, 1>.new(box, box)
-  nets = search.admit([block(true), block(false), block(false)])
-  expect nets.map(net => net.cutout) == [block(false)]
+  batch = search.admit([block(true), block(false), block(false)])
+  expect batch == [block(false)]
   expect search.admit([block(false)]).is_empty()
 }
