@@ -1,4 +1,5 @@
 import ./plain_assembly
+import ./plain_cutout { Point, picture_of }
 import ./plain_folding
 import ./samples { SmallSide, any_net, block, cross, sketch, slit_net }
 import ./surface { Surface }
@@ -29,9 +30,18 @@ test "a square that's bent when it shouldn't be spoils the box" {
 
 test "a slit that isn't cut tears" {
   box = Cuboid.of(1, 2, 3)
-  uncut = slit_net().without_slit(slit_net().slits()[0])
-  expect uncut.squares() == slit_net().squares()
-  expect not makes_box(uncut, folding_of(slit_net(), box), box)
+  uncut = slit_net().with_a_slit_uncut()[0]
+  expect picture_of(uncut).squares() == picture_of(slit_net()).squares()
+  faces = plain_folding.Folding.by_center(slit_net(), folding_of(slit_net(), box).faces).faces
+  folding = Folding {
+    faces: uncut.spots.map(
+      spot => u8(
+        faces.get(Point { x: 2 * Int(spot.x), y: 2 * Int(spot.y) }) else panic("same squares")
+      )
+    ),
+  }
+
+  expect not makes_box(uncut, folding, box)
 }
 
 test "a cube needs six squares in one piece, each on its own face" {
@@ -62,6 +72,7 @@ test "it agrees with the plain check, on nets and on spoiled ones" (
   for (spot, face) in slips.first_items(4) {
     folding.faces[Int(spot) % box.area()] = face % 6
     plain = plain_folding.Folding.by_center(cutout, folding.faces)
-    expect makes_box(cutout, folding, box) == plain_assembly.makes_box(cutout, plain, box)
+    expect makes_box(cutout, folding, box)
+      == plain_assembly.makes_box(picture_of(cutout), plain, box)
   }
 }

@@ -1,203 +1,241 @@
 // A flat piece of paper made of squares, in the one position that stands for all eight of its turns
 // and mirror images.
+import ./box { max_area }
 import ./layout { Joints }
-import ./surface { Direction, Stance, Surface, cell_of, turned }
-
-// A place on the paper, in half squares. A square's center has an even x and y, and the middle of
-// an edge has one of them odd.
-pub data Point { x: Int, y: Int }
-
-pub fn Point.moved(self, direction: Direction, half_squares: Int) -> Point {
-  match direction {
-    0 => Point { x: @x + half_squares, y: @y }
-    1 => Point { x: @x, y: @y + half_squares }
-    2 => Point { x: @x - half_squares, y: @y }
-    else => Point { x: @x, y: @y - half_squares }
-  }
-}
-
-pub fn Point.is_center(self) -> Bool { @x % 2 == 0 and @y % 2 == 0 }
-
-// Returns the centers of the squares on the two sides of an edge.
-pub fn Point.sides(self) -> (Point, Point) {
-  across: Direction = if @x % 2 == 0 { 1 } else { 0 }
-  (@moved(across, -1), @moved(across, 1))
-}
+import ./surface { Direction, Stance, Surface, cell_of }
 
 pub const left: Direction = 2
 pub const up: Direction = 3
 
+const x_steps: [i16; 4] = [1, 0, -1, 0]
+const y_steps: [i16; 4] = [0, 1, 0, -1]
+
+// A square anywhere on the page. `joints` has a bit for each direction in which it holds on to its
+// neighbor. An edge between two squares that isn't a joint is a slit.
+pub data Scrap { x: i16, y: i16, joints: u8 }
+
 // A square of a cutout. Each but the first is joined to an earlier one, its parent, from which it
 // lies in the direction `heading`. Where there's no such square, a spot names itself.
-pub data Spot {
-  x: u16,
-  y: u16,
-  parent: u16,
-  to_left: u16,
-  above: u16,
-  heading: u8,
-  joints: u8,  // a bit for each direction
-}
+pub data Spot { x: u16, y: u16, parent: u16, to_left: u16, above: u16, heading: u8, joints: u8 }
 
 pub inline fn Spot.is_joined(self, direction: Int) -> Bool { (@joints >> direction) & 1 == 1 }
 
-// `paper` has a row for each y. It's true at each square's center and at each joint, which is an
-// edge where two squares hold together. An edge between two squares that isn't a joint is a slit.
+// The spots spread out from the first square in reading order, so their joints alone tell one
+// cutout in one piece from every other.
 pub type Cutout {
-  pub readonly width: Size,
-  pub readonly height: Size,
-  paper: List<Bool>,
-  pub readonly columns: Size = 0,
-  pub readonly rows: Size = 0,
-  pub readonly slit_count: Size = 0,
-  pub readonly spots: List<Spot> = [],
-  pub readonly is_one_piece: Bool = true,
+  pub readonly columns: Size,
+  pub readonly rows: Size,
+  pub readonly spots: List<Spot>,
+  pub readonly slit_count: Size,
+  pub readonly is_one_piece: Bool,
 }
 
 pub Cutout is Equal
 
-// Makes a cutout from its squares' centers and its joints. Turned, mirrored or shifted copies of
-// the points give an equal cutout, which is no wider than it's tall.
-pub fn Cutout.of(points: [Point]) -> Cutout {
-  require not points.is_empty()
-
-  var best = Cutout.as_placed(points), view = copy points
-  for step in 1..8 {
-    // Two reflections in turn go through all eight positions.
-    for edit point in view {
-      point = if step % 2 == 0 {
-        Point { x: point.y, y: point.x }
-      } else {
-        Point { ..point, x: -point.x }
-      }
-    }
-
-    other = Cutout.as_placed(view)
-    if other.width < best.width or (other.width == best.width and other.paper > best.paper) {
-      best = other
-    }
-  }
-
-  best.list_spots()
-  best
-}
-
-fn Cutout.list_spots(edit self) {
-  @columns = (@width + 1) / 2
-  @rows = (@height + 1) / 2
-  @slit_count = @slits().size
-  var numbers = Map<Point, u16>(), at = 0
-  for first in @squares() {
-    if numbers.has(first) { continue }
-    @is_one_piece = numbers.size == 0
-    @add_spot(first, u16(at), 0, edit numbers)
-    while at < @spots.size {
-      for direction in 0..4 {
-        next = @spots[at].center().moved(direction, 2)
-        if @spots[at].is_joined(direction) and not numbers.has(next) {
-          @add_spot(next, u16(at), direction, edit numbers)
-        }
-      }
-
-      at += 1
-    }
-  }
-
-  for edit spot in @spots {
-    if numbers.get(spot.center().moved(left, 2)) is some(number) { spot.to_left = number }
-    if numbers.get(spot.center().moved(up, 2)) is some(number) { spot.above = number }
-  }
-}
-
-fn Cutout.add_spot(
-  edit self,
-  center: Point,
-  parent: u16,
-  heading: Direction,
-  edit numbers: Map<Point, u16>,
-) {
-  var joints: u8 = 0
-  for direction in 0..4 {
-    joints |= u8(Int(@has(center.moved(direction, 1)))) << direction
-  }
-
-  number = u16(@spots.size)
-  numbers[center] = number
-  @spots.push(Spot {
-    x: u16(center.x / 2),
-    y: u16(center.y / 2),
-    parent,
-    to_left: number,
-    above: number,
-    heading: u8(heading),
-    joints,
-  })
-}
-
-pub fn Spot.center(self) -> Point { Point { x: 2 * Int(@x), y: 2 * Int(@y) } }
-
 // Spreads out a layout of a box's cells. Returns none if one square would lie on another.
-pub fn Cutout.unfold(joints: [Joints], surface: Surface) -> Cutout? {
-  var waiting: List<(Stance, Point)> = [(0, Point { x: 0, y: 0 })], points = List<Point>()
-  var is_placed = List.filled(joints.size, false)
-  while waiting.pop() is some((stance, center)) {
-    if replace(edit is_placed[cell_of(stance)], true) { continue }
-    points.push(center)
-    for direction in 0..4 {
-      if (joints[cell_of(stance)] >> (turned(stance, direction) & 3)) & 1 == 0 { continue }
-      points.push(center.moved(direction, 1))
-      waiting.push((surface.rolls[stance][direction], center.moved(direction, 2)))
+pub simd fn Cutout.unfold(joints: [Joints], surface: Surface) -> Cutout? {
+  var scraps = List.filled(joints.size, Scrap { x: 0, y: 0, joints: 0 })
+  var stances = List.filled(joints.size, Stance(0)), is_placed = List.filled(joints.size, false)
+  var count = 1
+  is_placed[0] = true
+  for i in 0..joints.size {
+    stance = stances[i]
+    on_page = ((u32(joints[cell_of(stance)]) * 0x11) >> (stance & 3)) & 15
+
+    // Until now, a scrap has only had the joint that led to it.
+    var ways = on_page & ~u32(replace(edit scraps[i].joints, u8(on_page)))
+    while ways != 0 {
+      direction = ways.trailing_zeros()
+      ways &= ways - 1
+      next = surface.rolls[stance][direction]
+      if replace(edit is_placed[cell_of(next)], true) { continue }
+      stances[count] = next
+      scraps[count] = Scrap {
+        x: scraps[i].x + x_steps[direction],
+        y: scraps[i].y + y_steps[direction],
+        joints: back_bit(direction),
+      }
+
+      count += 1
     }
   }
 
-  cutout = Cutout.of(points)
-  if cutout.squares().size == joints.size { cutout } else { none }
+  Cutout.of(scraps)
 }
 
-fn Cutout.as_placed(points: [Point]) -> Cutout {
-  var low = points[0], high = points[0]
-  for point in points {
-    low = Point { x: min(low.x, point.x), y: min(low.y, point.y) }
-    high = Point { x: max(high.x, point.x), y: max(high.y, point.y) }
+inline fn back_bit(direction: Int) -> u8 { u8(1) << (direction ^ 2) }
+
+// Turned, mirrored or shifted copies of the scraps give an equal cutout, which is no wider than
+// it's tall. Returns none if two scraps are in one place.
+pub simd fn Cutout.of(scraps: [Scrap]) -> Cutout? {
+  require 0 < scraps.size <= max_area
+
+  var grid = try Grid.of(scraps)
+  var best = grid.view(if grid.columns <= grid.rows { 0 } else { 4 })
+  for number in best.number + 1..if grid.columns < grid.rows { 4 } else { 8 } {
+    view = grid.view(number)
+    if grid.has_paper_sooner(view, best) { best = view }
   }
 
-  (width, height) = (high.x - low.x + 1, high.y - low.y + 1)
-  var paper = List.filled(width * height, false)
-  for point in points { paper[(point.y - low.y) * width + point.x - low.x] = true }
-  Cutout { width, height, paper }
+  grid.trace(best, scraps.size)
 }
 
-// Says whether there's a square or a joint at a point, which may be outside the cutout.
-pub fn Cutout.has(self, point: Point) -> Bool {
-  0 <= point.x < @width and 0 <= point.y < @height and @paper[point.y * @width + point.x]
-}
-
-pub fn Cutout.is_slit(self, edge: Point) -> Bool {
-  (before, after) = edge.sides()
-  (edge.x + edge.y) % 2 != 0 and @has(before) and @has(after) and not @has(edge)
-}
-
-// Lists the squares' centers, in reading order.
-pub fn Cutout.squares(self) -> List<Point> {
-  @points_where(point => point.is_center() and @has(point))
-}
-
-pub fn Cutout.slits(self) -> List<Point> { @points_where(point => @is_slit(point)) }
-
-// Returns the same cutout with one of its slits left uncut.
-pub fn Cutout.without_slit(self, slit: Point) -> Cutout {
-  require @is_slit(slit)
-
-  Cutout.of(@points_where(point => point == slit or @has(point)))
-}
-
-fn Cutout.points_where(self, test: fn(Point) -> Bool) -> List<Point> {
-  var points = List<Point>()
-  for y in 0..@height {
-    for x in 0..@width {
-      if test(Point { x, y }) { points.push(Point { x, y }) }
+// Returns the cutouts that have one slit fewer.
+pub fn Cutout.with_a_slit_uncut(self) -> List<Cutout> {
+  var found = List<Cutout>()
+  for i, spot in @spots {
+    for (direction, other) in [(left, spot.to_left), (up, spot.above)] {
+      if Int(other) == i or spot.is_joined(direction) { continue }
+      var scraps = @spots.map(one => Scrap { x: i16(one.x), y: i16(one.y), joints: one.joints })
+      scraps[i].joints |= u8(1) << direction
+      scraps[other].joints |= back_bit(direction)
+      found.push(Cutout.of(scraps) else panic("a cutout's squares are apart"))
     }
   }
 
-  points
+  found
+}
+
+// The page around some scraps, with a blank margin. A place holds a square's joints, `paper`, and
+// above those its spot's number plus 1 once it has one.
+type Grid { columns: Size, rows: Size, places: List<u16> }
+
+const paper: u16 = 16
+const number_shift = 5
+
+inline fn Grid.of(scraps: [Scrap]) -> Grid? {
+  var low_x = scraps[0].x, low_y = scraps[0].y, high_x = scraps[0].x, high_y = scraps[0].y
+  for scrap in scraps {
+    (low_x, high_x) = (min(low_x, scrap.x), max(high_x, scrap.x))
+    (low_y, high_y) = (min(low_y, scrap.y), max(high_y, scrap.y))
+  }
+
+  (columns, rows) = (Int(high_x) - Int(low_x) + 1, Int(high_y) - Int(low_y) + 1)
+  var places = List.filled((columns + 2) * (rows + 2), u16(0))
+  origin = (1 - Int(low_y)) * (columns + 2) + 1 - Int(low_x)
+  for scrap in scraps {
+    edit place = places[origin + Int(scrap.y) * (columns + 2) + Int(scrap.x)]
+    if replace(edit place, paper | u16(scrap.joints)) != 0 { return none }
+  }
+
+  Grid { columns, rows, places }
+}
+
+// One of the eight ways to look at a grid, with its top left place, and its steps right and down.
+data View { number: Int, origin: Int, right: Int, down: Int }
+
+// The directions on the grid that are each view's right and down. The last four swap the axes.
+const view_axes: [(Int, Int); 8] = [(0, 1), (2, 1), (0, 3), (2, 3), (1, 0), (3, 0), (1, 2), (3, 2)]
+
+// A place's `paper` and joints as a view sees them, at 32 times the view's number plus the place's.
+const as_seen: List<u8> = List.filled_by(8 * 32, i => {
+  (right, down) = view_axes[i / 32]
+  var seen = i & 16
+  for bit, direction in [right, down, right ^ 2, down ^ 2] { seen |= ((i >> direction) & 1) << bit }
+  u8(seen)
+})
+
+inline fn Grid.view(self, number: Int) -> View {
+  (right, down) = view_axes[number]
+  steps = [1, @columns + 2, -1, -@columns - 2]
+  x = if right == left or down == left { @columns } else { 1 }
+  y = if right == up or down == up { @rows } else { 1 }
+  View { number, origin: y * (@columns + 2) + x, right: steps[right], down: steps[down] }
+}
+
+inline fn Grid.seen(self, view: View, place: Int) -> u8 {
+  as_seen[32 * view.number + Int(@places[place] & 31)]
+}
+
+// Reads two views of one width side by side: each row's squares and the joints between them, and
+// then the joints below it. Says whether the first is the one with paper where they first differ.
+inline fn Grid.has_paper_sooner(self, one: View, other: View) -> Bool {
+  for y in 0..max(@columns, @rows) {
+    for bits in [u8(paper) | 1, 2] {
+      var here = one.origin + y * one.down, there = other.origin + y * other.down
+      for _ in 0..min(@columns, @rows) {
+        (mine, theirs) = (@seen(one, here) & bits, @seen(other, there) & bits)
+        if mine != theirs { return mine > theirs }
+        (here, there) = (here + one.right, there + other.right)
+      }
+    }
+  }
+
+  false
+}
+
+// Lists the squares as a view has them, following the joints outward from the first.
+inline fn Grid.trace(edit self, view: View, size: Size) -> Cutout {
+  (columns, rows) = (min(@columns, @rows), max(@columns, @rows))
+  var spots =
+    List.filled(size, Spot { x: 0, y: 0, parent: 0, to_left: 0, above: 0, heading: 0, joints: 0 })
+  var count = 0, piece_count = 0
+  for i in 0..size {
+    var ways: u8 = 15
+    if i == count {
+      (spots[i].x, spots[i].y) = @first_untraced(view, columns)
+      spots[i].parent = u16(i)
+      count += 1
+      @places[view.place_of(spots[i])] |= u16(count) << number_shift
+      piece_count += 1
+    } else {
+      ways = ~back_bit(spots[i].heading)
+    }
+
+    (x, y) = (spots[i].x, spots[i].y)
+    joints = @seen(view, view.place_of(spots[i])) & 15
+    spots[i].joints = joints
+    ways &= joints
+    while ways != 0 {
+      direction = ways.trailing_zeros()
+      ways &= ways - 1
+      next = Spot {
+        x: u16(Int(x) + Int(x_steps[direction])),
+        y: u16(Int(y) + Int(y_steps[direction])),
+        parent: u16(i),
+        to_left: 0,
+        above: 0,
+        heading: u8(direction),
+        joints: 0,
+      }
+
+      edit place = @places[view.place_of(next)]
+      if place >> number_shift != 0 { continue }
+      spots[count] = next
+      count += 1
+      place |= u16(count) << number_shift
+    }
+  }
+
+  var slit_count = 0
+  for i, edit spot in spots {
+    place = view.place_of(spot)
+    to_left = Int(@places[place - view.right] >> number_shift)
+    above = Int(@places[place - view.down] >> number_shift)
+    spot.to_left = u16(to_left - 1 + (i + 1) * Int(to_left == 0))
+    spot.above = u16(above - 1 + (i + 1) * Int(above == 0))
+    slit_count += Int(to_left != 0)
+      - Int(spot.is_joined(left))
+      + Int(above != 0)
+      - Int(spot.is_joined(up))
+  }
+
+  Cutout { columns, rows, spots, slit_count, is_one_piece: piece_count == 1 }
+}
+
+inline fn View.place_of(self, spot: Spot) -> Int {
+  @origin + Int(spot.x) * @right + Int(spot.y) * @down
+}
+
+inline fn Grid.first_untraced(self, view: View, columns: Size) -> (u16, u16) {
+  var y = 0
+  loop {
+    for x in 0..columns {
+      if @places[view.origin + x * view.right + y * view.down] & ~u16(15) == paper {
+        return (u16(x), u16(y))
+      }
+    }
+
+    y += 1
+  }
 }

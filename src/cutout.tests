@@ -1,4 +1,6 @@
-import ./samples { cross, sketch }
+import ./box { Cuboid }
+import ./plain_cutout { Picture, Point, cutout_of, picture_of }
+import ./samples { SmallSide, any_net, cross, sketch }
 
 type Near = Int where -4 <= it <= 4
 
@@ -9,25 +11,45 @@ test "turned, mirrored and shifted copies are equal" (
 ) {
   var points = others.map(((x, y)) => Point { x: 2 * x, y: 2 * y })
   points.push(Point { x: 2 * first.0, y: 2 * first.1 })
-  original = Cutout.of(points)
-  expect original.width <= original.height
-  expect original.squares().size == Set.of(points).size
+  original = cutout_of(points)
+  expect original.columns <= original.rows
+  expect picture_of(original) == Picture.of(points)
+  expect original.spots.size == Set.of(points).size
   for _ in 0..4 {
     points = points.map(point => Point { x: 2 * shift - point.y, y: point.x })
-    expect Cutout.of(points) == original
-    expect Cutout.of(points.map(point => Point { ..point, y: -point.y })) == original
+    expect cutout_of(points) == original
+    expect cutout_of(points.map(point => Point { ..point, y: -point.y })) == original
   }
 }
 
 test "different shapes aren't equal" {
   expect sketch(["o-o-o", "|", "o"]) != sketch(["o-o-o", "  |", "  o"])
-  expect cross().squares().size == 6 and cross().slits().is_empty()
+  expect cross().spots.size == 6 and cross().slit_count == 0
 }
 
 test "a slit is part of the cutout" {
   whole = sketch(["o-o", "| |", "o-o"])
   slit = sketch(["o-o", "| |", "o o"])
   expect slit != whole and slit == sketch(["o-o", "|", "o-o"])
-  expect whole.slits().is_empty() and slit.slits().size == 1
-  expect slit.without_slit(slit.slits()[0]) == whole
+  expect whole.slit_count == 0 and slit.slit_count == 1
+  expect slit.with_a_slit_uncut() == [whole]
+}
+
+test "a net lies as the plain version has it, with the same slits" (
+  a: SmallSide,
+  b: SmallSide,
+  c: SmallSide,
+  seed: u64,
+) {
+  cutout = any_net(Surface.new(Cuboid.of(a, b, c)), seed)
+  picture = picture_of(cutout)
+  expect cutout.is_one_piece
+    and picture == Picture.of(picture.points_where(point => picture.has(point)))
+  expect cutout.slit_count == picture.slits().size
+  expect Set.of(cutout.with_a_slit_uncut().map(picture_of))
+    == Set.of(picture.slits().map(slit => picture.without_slit(slit)))
+}
+
+test "two squares in one place aren't a cutout" {
+  expect Cutout.of([Scrap { x: 3, y: -1, joints: 0 }, Scrap { x: 3, y: -1, joints: 0 }]) is none
 }

@@ -1,4 +1,5 @@
 import ./box { Cuboid }
+import ./plain_cutout { picture_of }
 import ./plain_folding
 import ./samples { SmallSide, any_net, block, cross, sketch, slit_net }
 
@@ -30,7 +31,7 @@ test "squares may be joined in a ring where the box has no corner" {
 test "two squares that part in the folding need a slit" {
   box = each("1x1x5", "1x2x3")
   expect folds_into(slit_net(), box)
-  expect not folds_into(slit_net().without_slit(slit_net().slits()[0]), box)
+  expect not folds_into(slit_net().with_a_slit_uncut()[0], box)
 }
 
 test "it finds the folds that the plain version does" (
@@ -43,6 +44,6 @@ test "it finds the folds that the plain version does" (
   for box in [Cuboid.of(a, b, c), Cuboid.of(1, 1, 5), Cuboid.of(1, 1, 7), Cuboid.of(1, 2, 6)] {
     found = Folding.find(cutout, Surface.new(box))
     expect found.map(folding => plain_folding.Folding.by_center(cutout, folding.faces))
-      == plain_folding.Folding.find(cutout, Surface.new(box))
+      == plain_folding.Folding.find(picture_of(cutout), Surface.new(box))
   }
 }

@@ -2,6 +2,7 @@ import ./box { Cuboid }
 import ./cutout { Cutout }
 import ./layout { Layouts }
 import ./plain { Boxes }
+import ./plain_cutout { picture_of }
 import ./samples { cross }
 import ./surface { Surface }
 
@@ -31,7 +32,7 @@ test "a cube has eleven nets" {
 test "a 1x1x2 box has 723 nets" { expect grow_all<1, 1>("1x1x2", "1x1x2").size == 723 }
 
 test "2,263 cutouts fold into 1x1x5 and 1x2x3 with no slit" {
-  expect grow_all<1, 1>("1x1x5", "1x2x3").count(cutout => cutout.slits().is_empty()) == 2263
+  expect grow_all<1, 1>("1x1x5", "1x2x3").count(cutout => cutout.slit_count == 0) == 2263
 }
 
 fn boxes(first: Str, second: Str) -> Boxes {
@@ -51,8 +52,9 @@ test "the plain search finds nothing new by regrowing half of a cutout" {
   found = grow_all<1, 1>(first, second)
   plain = boxes(first, second)
   for number, cutout in found.keys() {
-    if number % 40 != 0 and cutout.slits().is_empty() { continue }
-    shape = plain.lay(cutout, cutout.squares()[number % 22]) else panic("a found cutout folds")
+    if number % 40 != 0 and cutout.slit_count == 0 { continue }
+    picture = picture_of(cutout)
+    shape = plain.lay(picture, picture.squares()[number % 22]) else panic("a found cutout folds")
     regrown = plain.complete(shape[..11])
     expect regrown.has(cutout) and found.has_all(regrown)
   }

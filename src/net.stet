@@ -30,8 +30,7 @@ fn plan(cutout: Cutout, surface: Surface) -> Plan {
 // Says whether the cutout would still fold into both boxes, in any way at all, with one of its
 // slits left uncut.
 pub fn has_needless_slit(cutout: Cutout, first: Surface, second: Surface) -> Bool {
-  cutout.slits().any(slit => {
-    uncut = cutout.without_slit(slit)
+  cutout.with_a_slit_uncut().any(uncut => {
     Folding.find(uncut, first) is not none and Folding.find(uncut, second) is not none
   })
 }

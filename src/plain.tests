@@ -1,6 +1,7 @@
 // The search done the slow and obvious way: add every square that fits to every shape, one size at
 // a time. It has no masks, no patches and no symmetries, and abandons nothing early.
-import ./cutout { Cutout, Point }
+import ./cutout { Cutout }
+import ./plain_cutout { Picture, Point, cutout_of }
 import ./surface { Stance, Surface, cell_of }
 
 pub data Placed { x: Int, y: Int, first: Stance, second: Stance }
@@ -61,7 +62,7 @@ fn Boxes.cutout(self, shape: Shape) -> Cutout {
     }
   }
 
-  Cutout.of(points)
+  cutout_of(points)
 }
 
 // Returns every cutout there is. One of its squares has to cover the first box's cell 0.
@@ -75,7 +76,7 @@ pub fn Boxes.all_cutouts(self) -> Set<Cutout> {
 }
 
 // Returns a way to lay a cutout on both boxes, with its squares in an order that grows from `from`.
-pub fn Boxes.lay(self, cutout: Cutout, from: Point) -> Shape? {
+pub fn Boxes.lay(self, cutout: Picture, from: Point) -> Shape? {
   for first in 0..@first.rolls.size {
     for second in 0..@second.rolls.size {
       root = Placed { x: from.x, y: from.y, first: u16(first), second: u16(second) }

@@ -1,6 +1,6 @@
 // The plain version of assembly.stet, with vectors in place of tables.
 import ./box { Cuboid }
-import ./cutout { Cutout, Point }
+import ./plain_cutout { Picture, Point }
 import ./plain_folding { Folding }
 
 // A position or a direction in space, in half squares.
@@ -12,13 +12,13 @@ data Tile { center: Vector, right: Vector, down: Vector, front: Vector }
 
 // Says whether the cutout is one piece that, with a right angle at each fold, covers every square
 // of the box exactly once and tears nowhere.
-pub fn makes_box(cutout: Cutout, folding: Folding, box: Cuboid) -> Bool {
+pub fn makes_box(cutout: Picture, folding: Folding, box: Cuboid) -> Bool {
   tiles = fold_up(cutout, folding) else return false
   tiles.size == cutout.squares().size and covers_exactly(tiles, box)
 }
 
 // Returns the tiles that hang together with the first, or none if a joint would have to tear.
-fn fold_up(cutout: Cutout, folding: Folding) -> List<Tile>? {
+fn fold_up(cutout: Picture, folding: Folding) -> List<Tile>? {
   first = try cutout.squares().first()
   var tiles = Map<Point, Tile>(), waiting: List<Point> = [first]
   tiles[first] = Tile { center: [0, 0, 0], right: [1, 0, 0], down: [0, 1, 0], front: [0, 0, 1] }

@@ -1,6 +1,8 @@
 // The plain version of drawing.stet, which works out one character at a time.
-import ./cutout { Cutout, Point }
+import ./cutout { Cutout }
 import ./net { Net, Plan }
+import ./plain_cutout { Picture, Point, picture_of }
+import ./plain_folding { Folding }
 
 const gap = "    "
 
@@ -25,10 +27,9 @@ pub fn draw(net: Net) -> Text {
   text
 }
 
-fn panel(cutout: Cutout, plan: Plan) -> List<Text> {
-  faces = Map.of_pairs(
-    List.filled_by(cutout.spots.size, i => (cutout.spots[i].center(), plan.folding.faces[i]))
-  )
+fn panel(traced: Cutout, plan: Plan) -> List<Text> {
+  faces = Folding.by_center(traced, plan.folding.faces).faces
+  cutout = picture_of(traced)
   var lines: List<Text> = ["{plan.box}"]
   for y in -1..=cutout.height {
     var line = ""
@@ -52,7 +53,7 @@ fn panel(cutout: Cutout, plan: Plan) -> List<Text> {
   lines
 }
 
-fn edge_at(edge: Point, cutout: Cutout, faces: Map<Point, u8>) -> Edge {
+fn edge_at(edge: Point, cutout: Picture, faces: Map<Point, Int>) -> Edge {
   if cutout.has(edge) {
     (one, other) = edge.sides()
     return if faces.get(one) != faces.get(other) { :fold } else { :leave }
@@ -63,7 +64,7 @@ fn edge_at(edge: Point, cutout: Cutout, faces: Map<Point, u8>) -> Edge {
   if cutout.has(before) or cutout.has(after) { :cut } else { :leave }
 }
 
-fn corner_at(corner: Point, cutout: Cutout, faces: Map<Point, u8>) -> u8 {
+fn corner_at(corner: Point, cutout: Picture, faces: Map<Point, Int>) -> u8 {
   var symbol: u8 = ' '
   for direction in 0..4 {
     match edge_at(corner.moved(direction, 1), cutout, faces) {

@@ -1,5 +1,6 @@
 // The plain version of folding.stet, which tries every stance.
-import ./cutout { Cutout, Point }
+import ./cutout { Cutout }
+import ./plain_cutout { Picture, Point }
 import ./surface { Direction, Stance, Surface, cell_of }
 
 // The face of the box that each square ends up on, by the square's center.
@@ -12,7 +13,7 @@ pub fn Folding.is_fold(self, joint: Point) -> Bool {
 }
 
 // Returns a folding that covers each of the box's cells once, or none if there isn't one.
-pub fn Folding.find(cutout: Cutout, surface: Surface) -> Folding? {
+pub fn Folding.find(cutout: Picture, surface: Surface) -> Folding? {
   tour = Tour.of(cutout)
   if tour.squares.size != surface.area() or cutout.squares().size != surface.area() { return none }
 
@@ -38,7 +39,7 @@ type Tour { squares: List<Point>, crossings: List<Crossing> }
 // A step over a joint, between two of a tour's squares.
 data Crossing { from: Int, direction: Direction, to: Int }
 
-fn Tour.of(cutout: Cutout) -> Tour {
+fn Tour.of(cutout: Picture) -> Tour {
   var squares = copy cutout.squares().first_items(1), crossings = List<Crossing>(), from = 0
   while from < squares.size {
     for direction in 0..4 {
@@ -75,6 +76,9 @@ fn Tour.wrap(self, surface: Surface, edit stances: List<Stance>, edit is_covered
 
 pub fn Folding.by_center(cutout: Cutout, faces: [u8]) -> Folding {
   var folding = Folding { faces: Map() }
-  for i, spot in cutout.spots { folding.faces[spot.center()] = Int(faces[i]) }
+  for i, spot in cutout.spots {
+    folding.faces[Point { x: 2 * Int(spot.x), y: 2 * Int(spot.y) }] = Int(faces[i])
+  }
+
   folding
 }

@@ -1,6 +1,7 @@
 // Cutouts that several tests share.
 import random
-import ./cutout { Cutout, Point }
+import ./cutout { Cutout }
+import ./plain_cutout { Point, cutout_of }
 import ./surface { Stance, Surface, cell_of }
 
 pub type SmallSide = Int where 1 <= it <= 4
@@ -23,7 +24,7 @@ pub fn any_net(surface: Surface, seed: u64) -> Cutout {
       }
     }
 
-    if placed.size == surface.area() { return Cutout.of(points) }
+    if placed.size == surface.area() { return cutout_of(points) }
   }
 }
 
@@ -36,7 +37,7 @@ pub fn sketch(rows: [Str]) -> Cutout {
     }
   }
 
-  Cutout.of(points)
+  cutout_of(points)
 }
 
 // The best-known net of a cube.

@@ -12,7 +12,7 @@ test "each cutout of the smallest pair comes once" {
   })
 
   expect Set.of(cutouts).size == cutouts.size
-  expect cutouts.count(cutout => cutout.slits().is_empty()) == 2263
+  expect cutouts.count(cutout => cutout.slit_count == 0) == 2263
   expect cutouts.size == 2294 and cutouts.has(slit_net())
 }
 
