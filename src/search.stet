@@ -7,12 +7,13 @@ import ./cutout { Cutout }
 import ./grower { Grower, offer_numbers }
 import ./layout { Joints, Layouts }
 import ./net { has_needless_slit }
+import ./seen { Seen }
 import ./surface { Surface }
 import ./tables { Tables }
 
 const grower_count = 64
 const steps_per_round = 20_000
-const layouts_per_batch = 1024
+const squares_per_batch = 32_768
 
 pub type Next = go_on | stop
 
@@ -38,14 +39,14 @@ type Search<c, o> {
   next_start: Size = 0,
   growers: List<Grower<c, o>> = [],
   coverings: Deque<Layouts> = Deque(),  // those that have layouts left
-  seen: Set<Cutout> = Set(),
+  listed: Seen,
 }
 
 fn Search.new<c, o>(take first: Surface, take second: Surface) -> Search<c, o> {
   // The search is quicker from the box that takes fewer squares to go around.
   is_thinner = first.box.short + first.box.middle <= second.box.short + second.box.middle
   tables = if is_thinner { Tables<c>.new(first, second) } else { Tables<c>.new(second, first) }
-  Search { tables, first, second }
+  Search { tables, listed: Seen.new(first.area()), first, second }
 }
 
 fn Search.run<c, o, E>(take self, receive: fn([Cutout]) -> Next fails E) {
@@ -58,7 +59,15 @@ fn Search.run<c, o, E>(take self, receive: fn([Cutout]) -> Next fails E) {
       @grow()
     }
 
-    cutouts = @admit(@next_cutouts())
+    batch = @next_layouts()
+    area = @tables.area
+    cutouts = admit(
+      batch.size / area,
+      @first,
+      @second,
+      edit @listed,
+      i => Cutout.unfold(batch[i * area..(i + 1) * area], @tables.first),
+    )
     is_stalled = cutouts.is_empty()
     if not cutouts.is_empty() and receive(cutouts) is :stop { return }
   }
@@ -73,16 +82,16 @@ fn Search.grow<c, o>(edit self) {
   }
 }
 
-// Takes a batch of layouts from the coverings in turn, and returns those that lie flat.
-fn Search.next_cutouts<c, o>(edit self) -> List<Cutout> {
-  var batch = List<List<Joints>>()
-  while batch.size < layouts_per_batch and @coverings.pop_front() is some(popped) {
+// Takes a batch of layouts from the coverings in turn, and returns their joints end to end.
+fn Search.next_layouts<c, o>(edit self) -> List<Joints> {
+  var batch = List<Joints>()
+  while batch.size < squares_per_batch and @coverings.pop_front() is some(popped) {
     var layouts = popped
-    while batch.size < layouts_per_batch and layouts.advance() { batch.push(layouts.joints) }
-    if batch.size == layouts_per_batch { @coverings.push_back(layouts) }
+    while batch.size < squares_per_batch and layouts.advance() { batch.extend(layouts.joints) }
+    if batch.size >= squares_per_batch { @coverings.push_back(layouts) }
   }
 
-  parallel.map(batch, joints => Cutout.unfold(joints, @tables.first)).filter_map(cutout => cutout)
+  batch
 }
 
 // New growers take the starts that are left, and then work that's split off from the others.
@@ -110,16 +119,28 @@ fn Search.shallowest_split<c, o>(self) -> (Int, Int)? {
   splits.min()
 }
 
-// Returns the cutouts that are new. One with a needless slit is dropped, since the search
-// also finds it with that slit uncut.
-fn Search.admit<c, o>(edit self, found: [Cutout]) -> List<Cutout> {
+// Makes some cutouts on all cores, and returns those that are new. One with a needless slit is
+// dropped, since the search also finds it with that slit uncut.
+inline fn admit(
+  count: Size,
+  first: Surface,
+  second: Surface,
+  edit listed: Seen,
+  make: pure fn(Int) -> Cutout?,
+) -> List<Cutout> {
+  key_size = seen.key_size(first.area())
+  var keys = List.filled(count * key_size, u8(0)), made = List<Cutout?>.filled(count, none)
+  parallel.each_index(count, i => {
+    cutout = make(i) else return
+    if cutout.slit_count > 0 and has_needless_slit(cutout, first, second) { return }
+    seen.write_key(cutout, edit keys.chunk(i, key_size))
+    made[i] = cutout
+  })
+
   var new = List<Cutout>()
-  for cutout in found {
-    if @seen.has(cutout) { continue }
-    @seen.add(cutout)
-    new.push(cutout)
+  for i in 0..count {
+    if made[i].take() is some(cutout) and listed.add(keys.chunk(i, key_size)) { new.push(cutout) }
   }
 
-  new.retain(cutout => cutout.slit_count == 0 or not has_needless_slit(cutout, @first, @second))
   new
 }

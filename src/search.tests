@@ -39,8 +39,7 @@ test "a search stops when it's told to" {
 
 test "a repeat, or a cutout with a needless slit, isn't let through" {
   box = surface_of("1x1x2")
-  var search = Search<1, 1>.new(box, box)
-  batch = search.admit([block(true), block(false), block(false)])
-  expect batch == [block(false)]
-  expect search.admit([block(false)]).is_empty()
+  var listed = Seen.new(box.area())
+  expect admit(3, box, box, edit listed, i => block(i == 0)) == [block(false)]
+  expect admit(1, box, box, edit listed, _ => block(false)).is_empty()
 }
