@@ -53,9 +53,29 @@ pub type Grower<c, o> {
 pub fn offer_numbers(area: Size) -> Int { 2 * area + 2 }
 
 pub fn Grower.new<c, o>(tables: Tables<c>, start: Int) -> Grower<c, o> {
+  Grower<c, o>.from_square(tables, tables.first_square(start), start)
+}
+
+// Makes a grower for the coverings that have all of a seed's squares. Each of those has to come
+// after one that it's joined to.
+pub simd fn Grower.from_seed<c, o>(tables: Tables<c>, seed: [Square]) -> Grower<c, o> {
+  require 0 < seed.size <= tables.area
+
+  var grower = Grower<c, o>.from_square(tables, seed[0], 0)
+  for depth, square in seed {
+    if grower.depth < depth { break }  // A patch was cut off, so there are no such coverings.
+    offer = grower.same_offer(square, grower.levels[depth].made)
+    grower.levels[depth].target = Target { box: 0, cell: square.cell(0) }
+    grower.levels[depth].to_try = Mask<o>.empty()
+    grower.try_offer(tables, offer.last())
+  }
+
+  grower
+}
+
+fn Grower.from_square<c, o>(tables: Tables<c>, first: Square, start: Int) -> Grower<c, o> {
   require offer_numbers(tables.area) <= 64 * o
 
-  first = tables.first_square(start)
   (cells, offers) = (Mask<c>.below(tables.area), Mask<o>.only(0))
   no_paper = Level {
     newest: first,

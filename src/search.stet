@@ -7,13 +7,20 @@ import ./cutout { Cutout }
 import ./grower { Grower, offer_numbers }
 import ./layout { Joints, Layouts }
 import ./net { has_needless_slit }
+import ./scout { Scout }
 import ./seen { Seen }
+import ./square { Shape }
 import ./surface { Surface }
 import ./tables { Tables }
 
 const grower_count = 64
 const steps_per_round = 20_000
 const squares_per_batch = 32_768
+
+// The growers finish smaller boxes in a second or so, and scouts would only hold them up.
+const least_area_to_scout = 46
+const tries_per_scout = 3
+const steps_per_seed = 200
 
 pub type Next = go_on | stop
 
@@ -39,24 +46,41 @@ type Search<c, o> {
   next_start: Size = 0,
   growers: List<Grower<c, o>> = [],
   coverings: Deque<Layouts> = Deque(),  // those that have layouts left
+  turns_owed: Int = 0,
   listed: Seen,
+  has_scouts: Bool,
+  round: Int = 0,
+  scouts_sent: Int = 0,
+  // How many of its own rounds each side has had since it last found anything. For the scouts that
+  // has to be something new, so the growers take over when there's little left to scout.
+  growers_drought: Int? = none,
+  scouts_drought: Int = 0,
 }
 
 fn Search.new<c, o>(take first: Surface, take second: Surface) -> Search<c, o> {
   // The search is quicker from the box that takes fewer squares to go around.
   is_thinner = first.box.short + first.box.middle <= second.box.short + second.box.middle
   tables = if is_thinner { Tables<c>.new(first, second) } else { Tables<c>.new(second, first) }
-  Search { tables, listed: Seen.new(first.area()), first, second }
+  Search {
+    tables,
+    listed: Seen.new(first.area()),
+    has_scouts: first.area() >= least_area_to_scout,
+    first,
+    second,
+  }
 }
 
 fn Search.run<c, o, E>(take self, receive: fn([Cutout]) -> Next fails E) {
-  var is_stalled = false
+  var is_stalled = false, was_scouted = false
   loop {
-    // A covering may have a great many layouts that are all useless, so it can't hold the rest up.
-    if @coverings.is_empty() or is_stalled {
-      @replace_finished()
-      if @growers.is_empty() and @coverings.is_empty() { return }
-      @grow()
+    // A covering may have a great many layouts that are all useless, and mustn't hold the search up
+    // once each has had a turn.
+    if @coverings.is_empty() or (is_stalled and @turns_owed <= 0) {
+      @round += 1
+      was_scouted = @is_scouts_round()
+      if was_scouted { @scout() } else { @grow() }
+      if @have_growers_finished() and @coverings.is_empty() { return }
+      @turns_owed = @coverings.size
     }
 
     batch = @next_layouts()
@@ -69,16 +93,52 @@ fn Search.run<c, o, E>(take self, receive: fn([Cutout]) -> Next fails E) {
       i => Cutout.unfold(batch[i * area..(i + 1) * area], @tables.first),
     )
     is_stalled = cutouts.is_empty()
+    if was_scouted and not is_stalled { @scouts_drought = 0 }
     if not cutouts.is_empty() and receive(cutouts) is :stop { return }
   }
 }
 
+fn Search.have_growers_finished<c, o>(self) -> Bool {
+  @next_start == @tables.starts.stances.size and @growers.all(grower => grower.is_done())
+}
+
+fn Search.is_scouts_round<c, o>(self) -> Bool {
+  if not @has_scouts or @round % 16 == 0 or @have_growers_finished() { return false }
+  @scouts_drought <= (@growers_drought else Int.max_value())
+}
+
 fn Search.grow<c, o>(edit self) {
+  @replace_finished()
   @growers.parallel_each((_, edit grower) => grower.run(@tables, steps_per_round))
-  for edit grower in @growers {
-    for covering in grower.take_found() {
-      @coverings.push_back(Layouts.new(covering, @tables.first, @tables.second))
+  var found = List<Shape>()
+  for edit grower in @growers { found.append(grower.take_found()) }
+  @growers_drought = if found.is_empty() { @growers_drought.map(rounds => rounds + 1) } else { 0 }
+  @queue(found)
+}
+
+// The first rounds are short, since someone may be waiting for just a few cutouts.
+fn Search.scout<c, o>(edit self) {
+  count = min(8 + @scouts_sent / 4, grower_count)
+  found = parallel.filled_by(count, i => {
+    var scout = Scout.new(@tables.area, @scouts_sent + i), coverings = List<Shape>()
+    for _ in 0..tries_per_scout {
+      seed = scout.find_seed(@tables.first, @tables.second) else continue
+      var grower = Grower<c, o>.from_seed(@tables, seed)
+      grower.run(@tables, steps_per_seed)
+      coverings.append(grower.take_found())
     }
+
+    coverings
+  })
+
+  @scouts_sent += count
+  @scouts_drought += 1
+  for coverings in found { @queue(coverings) }
+}
+
+fn Search.queue<c, o>(edit self, found: [Shape]) {
+  for covering in found {
+    @coverings.push_back(Layouts.new(covering, @tables.first, @tables.second))
   }
 }
 
@@ -87,6 +147,7 @@ fn Search.next_layouts<c, o>(edit self) -> List<Joints> {
   var batch = List<Joints>()
   while batch.size < squares_per_batch and @coverings.pop_front() is some(popped) {
     var layouts = popped
+    @turns_owed -= 1
     while batch.size < squares_per_batch and layouts.advance() { batch.extend(layouts.joints) }
     if batch.size >= squares_per_batch { @coverings.push_back(layouts) }
   }

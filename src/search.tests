@@ -43,3 +43,20 @@ test "a repeat, or a cutout with a needless slit, isn't let through" {
   expect admit(3, box, box, edit listed, i => block(i == 0)) == [block(false)]
   expect admit(1, box, box, edit listed, _ => block(false)).is_empty()
 }
+
+fn all_found(take search: Search<1, 1>) -> List<Cutout> {
+  var cutouts = List<Cutout>()
+  search.run(batch => {
+    cutouts.extend(batch)
+    :go_on
+  })
+
+  cutouts
+}
+
+test "scouts change the order of a whole search, and nothing else" {
+  search = Search<1, 1>.new(surface_of("1x2x3"), surface_of("1x1x5"))
+  (in_order, scouted) = (all_found(search), all_found(Search { ..search, has_scouts: true }))
+  expect scouted != in_order
+  expect scouted.size == in_order.size and Set.of(scouted) == Set.of(in_order)
+}
