@@ -67,9 +67,11 @@ pub simd fn Grower.from_seed<c, o>(tables: Tables<c>, seed: [Square]) -> Grower<
     offer = grower.same_offer(square, grower.levels[depth].made)
     grower.levels[depth].target = Target { box: 0, cell: square.cell(0) }
     grower.levels[depth].to_try = Mask<o>.empty()
-    grower.try_offer(tables, offer.last())
+    grower.levels[depth].shortcuts = Mask<o>.empty()
+    _ = grower.try_offer(tables, offer.last())
   }
 
+  if grower.depth == seed.size { grower.aim(tables) }
   grower
 }
 
@@ -132,14 +134,18 @@ pub simd fn Grower.run<c, o>(edit self, tables: Tables<c>, steps: Int) {
     }
 
     taken = @levels[@depth].to_try.pop()
-    @try_offer(tables, taken)
+    if @try_offer(tables, taken) { @aim(tables) }
   }
 }
 
 // Adds an offered square, and goes down to the next level unless the shape is complete or hopeless.
-inline fn Grower.try_offer<c, o>(edit self, tables: Tables<c>, taken: Int) {
+// Returns whether that level needs a new target.
+inline fn Grower.try_offer<c, o>(edit self, tables: Tables<c>, taken: Int) -> Bool {
   square = @offers[taken]
-  if @depth + 1 == tables.area { return @record(square) }
+  if @depth + 1 == tables.area {
+    @record(square)
+    return false
+  }
 
   parent = @levels[@depth]
   rivals = @offers_at[square.cell(0)][0].union(@offers_at[square.cell(1)][1])
@@ -174,13 +180,13 @@ inline fn Grower.try_offer<c, o>(edit self, tables: Tables<c>, taken: Int) {
     is_hopeless |= @keep_patch_if(not is_entered, patch, edit level)
   }
 
-  if is_hopeless { return }
-  if @divide_patch(tables, 0, entered[0], fresh, edit level) { return }
-  if @divide_patch(tables, 1, entered[1], fresh, edit level) { return }
+  if is_hopeless { return false }
+  if @divide_patch(tables, 0, entered[0], fresh, edit level) { return false }
+  if @divide_patch(tables, 1, entered[1], fresh, edit level) { return false }
 
   @depth += 1
   @levels[@depth] = level
-  if has_arrived { @aim(tables) }
+  has_arrived
 }
 
 // Returns whether a patch that's kept is cut off. The condition is hard to predict, so this doesn't

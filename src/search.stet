@@ -3,6 +3,7 @@
 // The work goes in rounds, in which every grower takes the same number of steps. Nothing depends on
 // the clock or the number of cores, so every run gives the same cutouts in the same order.
 import parallel
+import ./crew { Crew }
 import ./cutout { Cutout }
 import ./grower { Grower, offer_numbers }
 import ./layout { Joints, Layouts }
@@ -13,12 +14,11 @@ import ./square { Shape }
 import ./surface { Surface }
 import ./tables { Tables }
 
-const grower_count = 64
-const steps_per_round = 20_000
 const squares_per_batch = 32_768
 
 // The growers finish smaller boxes in a second or so, and scouts would only hold them up.
 const least_area_to_scout = 46
+const most_scouts = 64
 const tries_per_scout = 3
 const steps_per_seed = 200
 
@@ -43,8 +43,7 @@ type Search<c, o> {
   first: Surface,
   second: Surface,
   tables: Tables<c>,
-  next_start: Size = 0,
-  growers: List<Grower<c, o>> = [],
+  crew: Crew<c, o>,
   coverings: Deque<Layouts> = Deque(),  // those that have layouts left
   turns_owed: Int = 0,
   listed: Seen,
@@ -63,6 +62,7 @@ fn Search.new<c, o>(take first: Surface, take second: Surface) -> Search<c, o> {
   tables = if is_thinner { Tables<c>.new(first, second) } else { Tables<c>.new(second, first) }
   Search {
     tables,
+    crew: Crew<c, o>.new(),
     listed: Seen.new(first.area()),
     has_scouts: first.area() >= least_area_to_scout,
     first,
@@ -79,7 +79,7 @@ fn Search.run<c, o, E>(take self, receive: fn([Cutout]) -> Next fails E) {
       @round += 1
       was_scouted = @is_scouts_round()
       if was_scouted { @scout() } else { @grow() }
-      if @have_growers_finished() and @coverings.is_empty() { return }
+      if @crew.has_finished(@tables) and @coverings.is_empty() { return }
       @turns_owed = @coverings.size
     }
 
@@ -98,27 +98,20 @@ fn Search.run<c, o, E>(take self, receive: fn([Cutout]) -> Next fails E) {
   }
 }
 
-fn Search.have_growers_finished<c, o>(self) -> Bool {
-  @next_start == @tables.starts.stances.size and @growers.all(grower => grower.is_done())
-}
-
 fn Search.is_scouts_round<c, o>(self) -> Bool {
-  if not @has_scouts or @round % 16 == 0 or @have_growers_finished() { return false }
+  if not @has_scouts or @round % 16 == 0 or @crew.has_finished(@tables) { return false }
   @scouts_drought <= (@growers_drought else Int.max_value())
 }
 
 fn Search.grow<c, o>(edit self) {
-  @replace_finished()
-  @growers.parallel_each((_, edit grower) => grower.run(@tables, steps_per_round))
-  var found = List<Shape>()
-  for edit grower in @growers { found.append(grower.take_found()) }
+  found = @crew.run_round(@tables)
   @growers_drought = if found.is_empty() { @growers_drought.map(rounds => rounds + 1) } else { 0 }
   @queue(found)
 }
 
 // The first rounds are short, since someone may be waiting for just a few cutouts.
 fn Search.scout<c, o>(edit self) {
-  count = min(8 + @scouts_sent / 4, grower_count)
+  count = min(8 + @scouts_sent / 4, most_scouts)
   found = parallel.filled_by(count, i => {
     var scout = Scout.new(@tables.area, @scouts_sent + i), coverings = List<Shape>()
     for _ in 0..tries_per_scout {
@@ -153,31 +146,6 @@ fn Search.next_layouts<c, o>(edit self) -> List<Joints> {
   }
 
   batch
-}
-
-// New growers take the starts that are left, and then work that's split off from the others.
-fn Search.replace_finished<c, o>(edit self) {
-  @growers.retain(grower => not grower.is_done())
-  while @growers.size < grower_count and @next_start < @tables.starts.stances.size {
-    @growers.push(Grower<c, o>.new(@tables, @next_start))
-    @next_start += 1
-  }
-
-  while @growers.size < grower_count {
-    (depth, index) = @shallowest_split() else return
-    other = @growers[index].split(depth)
-    @growers.push(other)
-  }
-}
-
-// Returns the depth of the best split, and the grower that has it.
-fn Search.shallowest_split<c, o>(self) -> (Int, Int)? {
-  var splits = List<(Int, Int)>()
-  for index, grower in @growers {
-    if grower.split_depth() is some(depth) { splits.push((depth, index)) }
-  }
-
-  splits.min()
 }
 
 // Makes some cutouts on all cores, and returns those that are new. One with a needless slit is

@@ -66,6 +66,8 @@ inline fn Starts.twin(self, first: Stance, second: Stance) -> u16 {
   @twins[Int(@rows[first]) + Int(second)]
 }
 
+pub fn Starts.has_twins(self, first: Stance) -> Bool { @rows[first] != 0 }
+
 // Says whether every cutout that has a square in these stances is found from a start before this
 // one, so that this one can pass over them.
 pub inline fn Starts.is_left_to_earlier(self, start: Int, first: Stance, second: Stance) -> Bool {

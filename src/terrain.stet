@@ -47,6 +47,10 @@ pub fn Terrain.new<n>(surface: Surface) -> Terrain<n> {
 
 pub inline fn Terrain.neighbors<n>(self, cell: Int) -> Mask<n> { @cells[cell].neighbors }
 
+pub inline fn Terrain.bridge<n>(self, cell: Int, corner: Int) -> Mask<n> {
+  @cells[cell].bridges[corner]
+}
+
 // Returns the cells that are two steps away.
 pub inline fn Terrain.outskirts<n>(self, cell: Int) -> Mask<n> { @cells[cell].outskirts }
 

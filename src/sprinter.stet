@@ -1,0 +1,407 @@
+// The grower's search again, cut down for boxes of up to 64 squares, where a whole search is in
+// reach. Every mask is one word, and every table is an array inside one record.
+//
+// It keeps no list of patches, but only each patch's offers, one of which has to stay live. A shape
+// that has made more offers than a word has bits is handed to a grower, which seldom happens.
+import ./square { Shape, Square, Which }
+import ./surface { Surface, turned }
+import ./tables { Tables }
+import ./terrain { Terrain }
+
+pub const max_area = 64
+
+// A square's stance on the first box, below its stance on the second. Both are turned so that the
+// square was reached from its left.
+data Offer { bits: u16 }
+
+inline fn Offer.stance(self, box: Which) -> Int { Int((@bits >> (8 * box)) & 255) }
+
+inline fn Offer.cell(self, box: Which) -> Int { Int((@bits >> (8 * box + 2)) & 63) }
+
+inline fn Offer.twist(self) -> Int { Int(((@bits >> 8) -% @bits) & 3) }
+
+fn Offer.square(self) -> Square { Square { first: u16(@stance(0)), second: u16(@stance(1)) } }
+
+// The offers into each patch of a box. A spare lane has `no_patch`, which is the first square's
+// bit, and is always live. If a box has more patches than lanes, some aren't watched.
+type Patches = [u64; 8]
+
+const no_patch: u64 = 1
+
+// A shape that has offers left to try. Its fields mean what those of a grower's level do.
+data Level {
+  patches: [Patches; 2],
+  bare: [u64; 2],
+  target: [u64; 2],  // the target's bit, in one box or the other
+  next_offer: u64,   // the bit of the next offer to be made
+  live: u64,
+  flipped: u64,  // the offers whose twist is 2 or 3
+  to_try: u64,
+  shortcuts: u64,
+  size: Int,
+}
+
+// One box's terrain and rolls.
+data Ground {
+  ways_on: [u64; 256],  // by stance: the next stances up, right, down and left, 16 bits apart
+  neighbors: [u64; 64],
+  bridges: [[u64; 4]; 64],
+  outskirts: [u64; 64],
+  corner_counts: [u8; 64],
+}
+
+// What all the sprinters of a search read, and never change.
+pub type Track { grounds: [Ground; 2] }
+
+pub type Sprinter {
+  // By 4 times a cell of the first box plus a twist: the cells of the second box on which that
+  // square isn't left to an earlier start.
+  allowed: [u64; 256],
+  offers: [Offer; 64],
+  offers_at: [[u64; 64]; 2],
+  shape: [Offer; 64],
+  levels: [Level; 64],
+  level_count: Int,
+  found: List<Shape>,
+}
+
+inline fn bit(number: Int) -> u64 { u64(1) << (number & 63) }
+
+inline fn ones_if(is_set: Bool) -> u64 { u64(0) -% u64(Int(is_set)) }
+
+inline fn lowest(mask: u64) -> Int { mask.trailing_zeros() & 63 }
+
+inline fn highest(mask: u64) -> Int { (63 - mask.leading_zeros()) & 63 }
+
+pub fn Track.new<c>(tables: Tables<c>) -> Track {
+  require tables.area <= max_area
+
+  Track {
+    grounds: [
+      Ground.new(tables.first, tables.terrains[0]),
+      Ground.new(tables.second, tables.terrains[1]),
+    ],
+  }
+}
+
+fn Ground.new<c>(surface: Surface, masks: Terrain<c>) -> Ground {
+  var made = Ground {
+    ways_on: [0; 256],
+    neighbors: [0; 64],
+    bridges: [[0; 4]; 64],
+    outskirts: [0; 64],
+    corner_counts: [0; 64],
+  }
+
+  for stance, rolls in surface.rolls {
+    for way, direction in [3, 0, 1, 2] {
+      made.ways_on[stance] |= u64(turned(rolls[direction], direction)) << (16 * way)
+    }
+  }
+
+  for cell in 0..surface.area() {
+    made.neighbors[cell] = masks.neighbors(cell).words[0]
+    made.outskirts[cell] = masks.outskirts(cell).words[0]
+    made.corner_counts[cell] = u8(masks.corner_count(cell))
+    for corner in 0..4 {
+      made.bridges[cell][corner] = masks.bridge(cell, corner).words[0]
+    }
+  }
+
+  made
+}
+
+pub fn Sprinter.new<c>(tables: Tables<c>, track: Track, start: Int) -> Sprinter {
+  root = tables.first_square(start)
+  first = Offer { bits: root.first | (root.second << 8) }
+  cells = ~u64(0) >> (64 - tables.area)
+  var level = Level {
+    patches: [[no_patch; 8]; 2],
+    bare: [cells & ~bit(first.cell(0)), cells & ~bit(first.cell(1))],
+    target: [0; 2],
+    next_offer: 2,
+    live: no_patch,
+    flipped: 0,
+    to_try: 0,
+    shortcuts: 0,
+    size: 1,
+  }
+
+  var sprinter = Sprinter {
+    allowed: [~u64(0); 256],
+    offers: [first; 64],
+    offers_at: [[0; 64]; 2],
+    shape: [first; 64],
+    levels: [level; 64],
+    level_count: 0,
+    found: [],
+  }
+
+  for cell in 0..tables.area {
+    if not tables.starts.has_twins(u16(4 * cell)) { continue }
+    for stance in 0..4 * tables.area {
+      is_left = tables.starts.is_left_to_earlier(start, u16(4 * cell), u16(stance))
+      sprinter.allowed[4 * cell + stance % 4] ^= u64(Int(is_left)) << (stance / 4)
+    }
+  }
+
+  for way in 0..4 {
+    offer = way_on(track.ways_on(first), way)
+    if sprinter.fits(offer, level.bare) {
+      sprinter.write_offer(offer, edit level.next_offer, edit level.flipped)
+    }
+  }
+
+  level.live = level.next_offer - 1
+  for box in 0..2 { level.patches[box][0] = level.live & ~no_patch }
+  sprinter.levels[0] = level
+  sprinter.level_count = Int(sprinter.aim(track, 0))
+  sprinter
+}
+
+pub fn Sprinter.is_done(self) -> Bool { @level_count == 0 }
+
+// Returns the coverings that have been found since the last call, and the seeds of any shapes that
+// are left for a grower.
+pub fn Sprinter.take_found(edit self) -> List<Shape> { replace(edit @found, []) }
+
+// Returns the depth at which `split` would divide the work, or none if it can't.
+pub fn Sprinter.split_depth(self) -> Int? {
+  if @level_count > 1 { @levels[0].size } else { none }
+}
+
+// Hands the untried offers of the shallowest level to a new sprinter.
+pub fn Sprinter.split(edit self) -> Sprinter {
+  require @level_count > 1
+
+  other = Sprinter { ..self, level_count: 1, found: [] }
+  @level_count -= 1
+  for i in 0..@level_count { @levels[i] = @levels[i + 1] }
+  other
+}
+
+inline fn Track.ways_on(self, from: Offer) -> u64 {
+  @grounds[0].ways_on[from.stance(0)] | (@grounds[1].ways_on[from.stance(1)] <<% 8)
+}
+
+inline fn way_on(ways: u64, way: Int) -> Offer { Offer { bits: u16.wrap(ways >> (16 * way)) } }
+
+inline fn Sprinter.fits(self, offer: Offer, bare: [u64; 2]) -> Bool {
+  on_second = bare[1] & @allowed[4 * offer.cell(0) + offer.twist()]
+  (bare[0] >> offer.cell(0)) & (on_second >> offer.cell(1)) & 1 == 1
+}
+
+inline fn Sprinter.write_offer(edit self, offer: Offer, edit next_offer: u64, edit flipped: u64) {
+  stale = replace(edit @offers[lowest(next_offer)], offer)
+  for box in 0..2 {
+    @offers_at[box][stale.cell(box)] &= ~next_offer
+    @offers_at[box][offer.cell(box)] |= next_offer
+  }
+
+  flipped |= next_offer & ones_if(offer.twist() & 2 != 0)
+  next_offer = next_offer +% next_offer
+}
+
+// Tries at most this many more squares.
+pub simd fn Sprinter.run(edit self, track: Track, steps: Int) {
+  var count = @level_count
+  for _ in 0..steps {
+    if count == 0 { break }
+    top = (count - 1) & 63
+    number = highest(@levels[top].to_try)
+    @levels[top].to_try ^= bit(number)
+
+    // A level is dropped with its last offer, so the new one may take its place.
+    count -= Int(@levels[top].to_try == 0)
+    if @try_offer(track, top, number, count & 63) { count += 1 }
+  }
+
+  @level_count = count
+}
+
+// Adds an offered square, and returns whether that has made a new level.
+inline fn Sprinter.try_offer(edit self, track: Track, from: Int, number: Int, to: Int) -> Bool {
+  square = @offers[number]
+  taken = bit(number)
+  var live = @levels[from].live & ~(@offers_at[0][square.cell(0)] | @offers_at[1][square.cell(1)])
+  if is_any_cut_off(@levels[from].patches, live | taken) { return false }
+
+  covered = [bit(square.cell(0)), bit(square.cell(1))]
+  bare = [@levels[from].bare[0] ^ covered[0], @levels[from].bare[1] ^ covered[1]]
+  target = copy @levels[from].target
+  has_arrived = (covered[0] & target[0]) | (covered[1] & target[1]) != 0
+  ways = track.ways_on(square)
+  var open: u32 = 0
+  for way in 0..3 {
+    offer = way_on(ways, way)
+    open |= u32((bare[0] >> offer.cell(0)) & (bare[1] >> offer.cell(1)) & 1) << way
+  }
+
+  if (open == 0) & (not has_arrived) { return false }
+  made = @levels[from].next_offer -% 1
+  var next_offer = made +% 1, flipped = @levels[from].flipped
+  size = @levels[from].size
+  @shape[size & 63] = square
+
+  // A square makes three offers at most, and `next_offer` needs a bit after those.
+  if bare[0] == 0 or next_offer >= bit(61) {
+    @record(size + 1)
+    return false
+  }
+
+  while open != 0 {
+    offer = way_on(ways, open.trailing_zeros() & 3)
+    open &= open - 1
+    alike = @offers_at[0][offer.cell(0)] & @offers_at[1][offer.cell(1)] & made
+    same = alike & (flipped ^ ones_if(offer.twist() & 2 == 0))
+    live &= ~(same & @levels[from].shortcuts)
+    if same == 0 and @fits(offer, bare) { @write_offer(offer, edit next_offer, edit flipped) }
+  }
+
+  fresh = (next_offer -% 1) ^ made
+  live |= fresh
+  var to_try = fresh, patches = [[u64(0); 8]; 2]
+
+  // Each piece but the last gets a new lane, and the last keeps that of the patch that was entered.
+  for box in 0..2 {
+    ground = track.grounds[box]
+    var seeds = ground.neighbors[square.cell(box)] & bare[box]
+    var pieces = seeds.count_ones(), kept = ~u64(0), added = fresh | u64(Int(seeds == 0))
+    for corner in 0..4 {
+      pieces -= Int(ground.bridges[square.cell(box)][corner] & ~bare[box] == 0)
+    }
+
+    for lane in 0..8 { patches[box][lane] = @levels[from].patches[box][lane] }
+    for _ in 1..pieces {
+      (piece, into_piece) = @flood(ground, box, seeds & (0 -% seeds), bare[box])
+      ways_in = into_piece & live
+      if ways_in == 0 { return false }
+      add_patch(ways_in, edit patches[box])
+      seeds &= ~piece
+      kept &= ~ways_in
+
+      // A strip that enters one piece can't get to a target in another.
+      to_try &= (ways_in ^ ones_if(piece & target[box] == 0)) | ones_if(target[box] == 0)
+    }
+
+    kept &= (live & ones_if(pieces != 0)) | no_patch
+    for lane in 0..8 {
+      offers = patches[box][lane]
+      patches[box][lane] = if offers & taken != 0 { (offers | added) & kept } else { offers }
+    }
+  }
+
+  if is_any_cut_off(patches, live) { return false }
+  @levels[to] = Level {
+    patches,
+    bare,
+    target,
+    next_offer,
+    live,
+    flipped,
+    to_try,
+    shortcuts: taken -% 1,
+    size: size +% 1,
+  }
+
+  if has_arrived { @aim(track, to) } else { to_try != 0 }
+}
+
+inline fn is_any_cut_off(patches: [Patches; 2], live: u64) -> Bool {
+  var cut_off: u8 = 0
+  for lane in 0..8 {
+    cut_off |= if min(patches[0][lane] & live, patches[1][lane] & live) == 0 {
+      u8(1) << lane
+    } else {
+      0
+    }
+  }
+
+  cut_off != 0
+}
+
+inline fn add_patch(offers: u64, edit patches: Patches) {
+  var spare: u8 = 0
+  for lane in 0..8 {
+    spare |= if patches[lane] == no_patch { u8(1) << lane } else { 0 }
+  }
+
+  first = u64(spare & (0 -% spare))
+  for lane in 0..8 {
+    patches[lane] = if first == u64(1) << lane { offers } else { patches[lane] }
+  }
+}
+
+// Returns the patch that has a cell, and the offers that would cover any of it.
+inline fn Sprinter.flood(self, ground: Ground, box: Which, cell: u64, bare: u64) -> (u64, u64) {
+  var waiting = cell, unseen = bare ^ cell, offers: u64 = 0
+  loop {
+    (low, high) = (lowest(waiting), highest(waiting))
+    offers |= @offers_at[box][low] | @offers_at[box][high]
+    reached = (ground.neighbors[low] | ground.neighbors[high]) & unseen
+    waiting = (waiting & (waiting - 1) & ~bit(high)) | reached
+    unseen ^= reached
+    if waiting == 0 { return (bare ^ unseen, offers) }
+  }
+}
+
+fn Sprinter.record(edit self, size: Int) {
+  @found.push(@shape[..size].map(offer => offer.square()))
+}
+
+// Starts a strip from a level, with the target that a grower would pick. Returns false if it finds
+// that a patch is cut off.
+simd fn Sprinter.aim(edit self, track: Track, index: Int) -> Bool {
+  @levels[index].shortcuts = 0
+  live = @levels[index].live & ~no_patch
+  for box in 0..2 {
+    for offers in @levels[index].patches[box] {
+      if (offers & live).count_ones() == 1 {
+        @levels[index].to_try = offers & live
+        @levels[index].target = [bit(@offers[lowest(offers & live)].cell(0)), 0]
+        return true
+      }
+    }
+  }
+
+  var offered = [u64(0); 2], rest = live
+  while rest != 0 {
+    for box in 0..2 { offered[box] |= bit(@offers[lowest(rest)].cell(box)) }
+    rest &= rest - 1
+  }
+
+  var least = Int.max_value(), to_try: u64 = 0, target = 0
+  for box in 0..2 {
+    ground = track.grounds[box]
+    near = ground.neighbors[@shape[(@levels[index].size - 1) & 63].cell(box)]
+    var unseen = copy @levels[index].bare[box]
+    while unseen != 0 {
+      (patch, offers) = @flood(ground, box, unseen & (0 -% unseen), unseen)
+      unseen ^= patch
+      ways_in = offers & live
+      if ways_in == 0 { return false }
+      patch_ease = 10 * u64(patch.count_ones()).bit_width()
+        + 26 * u64(ways_in.count_ones()).bit_width()
+        + 8 * box
+      var cells = patch
+      while cells != 0 {
+        cell = highest(cells)
+        cells ^= bit(cell)
+        direct = (@offers_at[box][cell] & live).count_ones()
+        ease = patch_ease
+          + 20 * (ground.neighbors[cell] & patch).count_ones()
+          + 7 * (ground.outskirts[cell] & patch).count_ones()
+          + 20 * Int(ground.corner_counts[cell])
+          + 100 * Int(direct > 0)
+          + 20 * direct
+          + 38 * Int(ground.neighbors[cell] & offered[box] == 0)
+          + 34 * Int(near & bit(cell) == 0)
+        if ease < least { (least, to_try, target) = (ease, ways_in, 64 * box + cell) }
+      }
+    }
+  }
+
+  @levels[index].to_try = to_try
+  @levels[index].target = [bit(target) & ones_if(target < 64), bit(target) & ones_if(target >= 64)]
+  true
+}
