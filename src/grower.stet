@@ -10,6 +10,7 @@
 // the shortest strip is needed, so an offer that would be a shortcut dies too.
 //
 // Offers are numbered as they're made. Masks of cells have c words, and masks of offers have o.
+import ./ease
 import ./mask { Mask }
 import ./surface { Direction }
 import ./square { Shape, Square, Which }
@@ -288,8 +289,8 @@ inline fn Grower.divide_patch<c, o>(
   is_cut_off | @keep_patch_if(not cells.is_empty(), Patch { box, cells, offers }, edit level)
 }
 
-// Starts a strip from the newest level. Any bare cell would do as its target, but one that's hard
-// to reach has the fewest strips. The weights were fitted to boxes of 34 to 42 squares.
+// Starts a strip from the newest level, toward a patch that has only one way in, or else the cell
+// that looks hardest to reach.
 simd fn Grower.aim<c, o>(edit self, tables: Tables<c>) {
   edit level = @levels[@depth]
   level.shortcuts = Mask<o>.empty()
@@ -312,25 +313,17 @@ simd fn Grower.aim<c, o>(edit self, tables: Tables<c>) {
   var least = Int.max_value()
   for patch in patches {
     ways_in = patch.offers.common(level.live)
-    patch_ease = 10 * u64(patch.cells.count()).bit_width()
-      + 26 * u64(ways_in.count()).bit_width()
-      + 8 * patch.box
+    patch_ease = ease.of_patch(patch.cells.count(), ways_in.count())
     terrain = tables.terrains[patch.box]
+    near = terrain.neighbors(level.newest.cell(patch.box))
     var cells = copy patch.cells
     while not cells.is_empty() {
       cell = cells.pop()
-      neighbors = terrain.neighbors(cell)
       direct = @offers_at[cell][patch.box].common(level.live).count()
-      ease = patch_ease
-        + 20 * neighbors.common(patch.cells).count()
-        + 7 * terrain.outskirts(cell).common(patch.cells).count()
-        + 20 * terrain.corner_count(cell)
-        + 100 * Int(direct > 0)
-        + 20 * direct
-        + 38 * Int(neighbors.common(offered[patch.box]).is_empty())
-        + 34 * Int(not neighbors.has(level.newest.cell(patch.box)))
-      if ease < least {
-        least = ease
+      total = patch_ease
+        + ease.of_cell(terrain.place(cell), direct, patch.cells, offered[patch.box], near)
+      if total < least {
+        least = total
         level.target = Target { box: patch.box, cell }
         level.to_try = ways_in
       }

@@ -3,6 +3,8 @@
 //
 // It keeps no list of patches, but only each patch's offers, one of which has to stay live. A shape
 // that has made more offers than a word has bits is handed to a grower, which seldom happens.
+import ./ease { Place }
+import ./mask { Mask }
 import ./square { Shape, Square, Which }
 import ./surface { Surface, turned }
 import ./tables { Tables }
@@ -46,8 +48,7 @@ data Ground {
   ways_on: [u64; 256],  // by stance: the next stances up, right, down and left, 16 bits apart
   neighbors: [u64; 64],
   bridges: [[u64; 4]; 64],
-  outskirts: [u64; 64],
-  corner_counts: [u8; 64],
+  places: [Place<1>; 64],
 }
 
 // What all the sprinters of a search read, and never change.
@@ -66,6 +67,8 @@ pub type Sprinter {
 }
 
 inline fn bit(number: Int) -> u64 { u64(1) << (number & 63) }
+
+inline fn as_mask(bits: u64) -> Mask<1> { Mask { words: [bits] } }
 
 inline fn ones_if(is_set: Bool) -> u64 { u64(0) -% u64(Int(is_set)) }
 
@@ -89,8 +92,7 @@ fn Ground.new<c>(surface: Surface, masks: Terrain<c>) -> Ground {
     ways_on: [0; 256],
     neighbors: [0; 64],
     bridges: [[0; 4]; 64],
-    outskirts: [0; 64],
-    corner_counts: [0; 64],
+    places: [Place { neighbors: as_mask(0), outskirts: as_mask(0), corner_count: 0 }; 64],
   }
 
   for stance, rolls in surface.rolls {
@@ -100,9 +102,14 @@ fn Ground.new<c>(surface: Surface, masks: Terrain<c>) -> Ground {
   }
 
   for cell in 0..surface.area() {
-    made.neighbors[cell] = masks.neighbors(cell).words[0]
-    made.outskirts[cell] = masks.outskirts(cell).words[0]
-    made.corner_counts[cell] = u8(masks.corner_count(cell))
+    place = masks.place(cell)
+    made.neighbors[cell] = place.neighbors.words[0]
+    made.places[cell] = Place {
+      neighbors: as_mask(place.neighbors.words[0]),
+      outskirts: as_mask(place.outskirts.words[0]),
+      corner_count: place.corner_count,
+    }
+
     for corner in 0..4 {
       made.bridges[cell][corner] = masks.bridge(cell, corner).words[0]
     }
@@ -370,7 +377,8 @@ simd fn Sprinter.aim(edit self, track: Track, index: Int) -> Bool {
     rest &= rest - 1
   }
 
-  var least = Int.max_value(), to_try: u64 = 0, target = 0
+  // A cell's score is its ease, above 7 bits that say which it is.
+  var best = Int.max_value(), to_try: u64 = 0
   for box in 0..2 {
     ground = track.grounds[box]
     near = ground.neighbors[@shape[(@levels[index].size - 1) & 63].cell(box)]
@@ -380,27 +388,28 @@ simd fn Sprinter.aim(edit self, track: Track, index: Int) -> Bool {
       unseen ^= patch
       ways_in = offers & live
       if ways_in == 0 { return false }
-      patch_ease = 10 * u64(patch.count_ones()).bit_width()
-        + 26 * u64(ways_in.count_ones()).bit_width()
-        + 8 * box
-      var cells = patch
+      patch_ease = ease.of_patch(patch.count_ones(), ways_in.count_ones())
+      var cells = patch, least = best
       while cells != 0 {
-        cell = highest(cells)
-        cells ^= bit(cell)
+        cell = lowest(cells)
+        cells &= cells - 1
         direct = (@offers_at[box][cell] & live).count_ones()
-        ease = patch_ease
-          + 20 * (ground.neighbors[cell] & patch).count_ones()
-          + 7 * (ground.outskirts[cell] & patch).count_ones()
-          + 20 * Int(ground.corner_counts[cell])
-          + 100 * Int(direct > 0)
-          + 20 * direct
-          + 38 * Int(ground.neighbors[cell] & offered[box] == 0)
-          + 34 * Int(near & bit(cell) == 0)
-        if ease < least { (least, to_try, target) = (ease, ways_in, 64 * box + cell) }
+        total = patch_ease + ease.of_cell(
+          ground.places[cell],
+          direct,
+          as_mask(patch),
+          as_mask(offered[box]),
+          as_mask(near),
+        )
+        least = min(least, 128 * total + 64 * box + 63 - cell)
       }
+
+      to_try ^= (to_try ^ ways_in) & ones_if(least < best)
+      best = least
     }
   }
 
+  target = (best & 127) ^ 63
   @levels[index].to_try = to_try
   @levels[index].target = [bit(target) & ones_if(target < 64), bit(target) & ones_if(target >= 64)]
   true

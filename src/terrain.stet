@@ -1,4 +1,5 @@
 // One box's surface as bitmasks, to tell quickly how covering a cell divides the bare cells.
+import ./ease { Place }
 import ./mask { Mask }
 import ./surface { Surface, cell_of }
 
@@ -51,11 +52,14 @@ pub inline fn Terrain.bridge<n>(self, cell: Int, corner: Int) -> Mask<n> {
   @cells[cell].bridges[corner]
 }
 
-// Returns the cells that are two steps away.
-pub inline fn Terrain.outskirts<n>(self, cell: Int) -> Mask<n> { @cells[cell].outskirts }
-
-// Returns how many of the box's corners the cell touches.
-pub inline fn Terrain.corner_count<n>(self, cell: Int) -> Int { @cells[cell].corner_count }
+pub inline fn Terrain.place<n>(self, cell: Int) -> Place<n> {
+  around = @cells[cell]
+  Place {
+    neighbors: around.neighbors,
+    outskirts: around.outskirts,
+    corner_count: around.corner_count,
+  }
+}
 
 // A patch is a set of bare cells that hang together. Given what's left of one after `cell` is
 // covered, this returns how many patches that makes, or 0 for the very first cell of the box.
