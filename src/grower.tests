@@ -13,7 +13,8 @@ fn grow_all<c, o>(first: Str, second: Str) -> Set<Cutout> {
     var grower = Grower<c, o>.new(tables, start)
     while not grower.is_done() { grower.run(tables, 1000) }
     for covering in grower.take_found() {
-      var layouts = Layouts.new(covering, tables.first, tables.second)
+      var layouts =
+        Layouts.new(layout.joints_of(covering, tables.first, tables.second), tables.first)
       while layouts.advance() {
         if Cutout.unfold(layouts.joints, tables.first) is some(cutout) { cutouts.push(cutout) }
       }

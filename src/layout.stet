@@ -32,20 +32,17 @@ pub type Layouts {
   gaps: List<Gap>,
   links: List<Link>,
   corners: List<Size>,  // the gaps that have one
+  // For each symmetry of the box that the covering has too, the edge that it takes each link's to.
+  echoes: List<List<Edge>> = [],
   turns: List<Turn> = [],
   has_begun: Bool = false,
   visit_count: Int = 0,
 }
 
-pub fn Layouts.new(covering: [Square], first: Surface, second: Surface) -> Layouts {
-  require covering.size == first.area()
+pub fn Layouts.new(joints: [Joints], first: Surface) -> Layouts {
+  require joints.size == first.area()
 
-  var layouts = Layouts {
-    joints: joints_of(covering, first, second),
-    gaps: [],
-    links: [],
-    corners: [],
-  }
+  var layouts = Layouts { joints, gaps: [], links: [], corners: [] }
 
   // An edge stands for the point at its start, going clockwise. This walks around each gap in turn.
   var gap_at = List.filled(first.rolls.size, -1)
@@ -56,7 +53,7 @@ pub fn Layouts.new(covering: [Square], first: Surface, second: Surface) -> Layou
     while gap_at[edge] < 0 {
       gap_at[edge] = gap
       if first.starts_at_corner(edge) { layouts.corners.push_unique(gap) }
-      if (layouts.joints[cell_of(edge)] >> (edge & 3)) & 1 == 1 {
+      if is_joint(joints, edge) {
         across = first.rolls[edge][0]
         layouts.links.push(Link { edges: [edge, turned(across, 2)], to: 0 })
         edge = turned(across, 3)
@@ -69,13 +66,22 @@ pub fn Layouts.new(covering: [Square], first: Surface, second: Surface) -> Layou
   }
 
   layouts.aim_links(gap_at)
+  itself = first.symmetries[0].images
+  for symmetry in first.symmetries[1..] {
+    if first_difference(joints, symmetry.images, itself) is none {
+      layouts.echoes.push(layouts.links.map(link => symmetry.images[link.edges[0]]))
+    }
+  }
+
   layouts
 }
 
-fn joints_of(covering: [Square], first: Surface, second: Surface) -> List<Joints> {
+// Returns a covering's joints, which are all that its cutouts depend on. They're turned or mirrored
+// so that coverings that differ by a symmetry of the first box give the same list.
+pub simd fn joints_of(covering: [Square], first: Surface, second: Surface) -> List<Joints> {
   var by_cell = copy covering
   for square in covering { by_cell[square.cell(0)] = square.upright() }
-  by_cell.map(square => {
+  as_found = by_cell.map(square => {
     var joints: Joints = 0
     for direction in 0..4 {
       next = square.next(direction, first, second)
@@ -83,6 +89,48 @@ fn joints_of(covering: [Square], first: Surface, second: Surface) -> List<Joints
     }
 
     joints
+  })
+
+  var best = 0
+  for number, symmetry in first.symmetries {
+    if number == best { continue }
+    edge = first_difference(as_found, symmetry.images, first.symmetries[best].images) else continue
+    if is_joint(as_found, symmetry.images[edge]) { best = number }
+  }
+
+  List.filled_by(as_found.size, cell => {
+    var joints: Joints = 0
+    for direction in 0..4 {
+      joints |= u8(Int(is_joint(as_found, first.symmetries[best].images[4 * cell + direction])))
+        << direction
+    }
+
+    joints
+  })
+}
+
+inline fn is_joint(joints: [Joints], edge: Edge) -> Bool {
+  (joints[cell_of(edge)] >> (edge & 3)) & 1 == 1
+}
+
+// Returns the first position at which one list of edges has a joint and the other hasn't.
+inline fn first_difference(joints: [Joints], one: [Edge], other: [Edge]) -> Int? {
+  for i, edge in one {
+    if is_joint(joints, edge) != is_joint(joints, other[i]) { return i }
+  }
+
+  none
+}
+
+// Says whether this layout is only a turn or a mirror image of another, which stands for both.
+pub fn Layouts.is_echo(self) -> Bool {
+  @echoes.any(images => {
+    for i, link in @links {
+      is_joined = is_joint(@joints, link.edges[0])
+      if is_joined != is_joint(@joints, images[i]) { return is_joined }
+    }
+
+    false
   })
 }
 

@@ -1,11 +1,14 @@
 import ./box { Cuboid }
 import ./cutout { Cutout }
 import ./plain { Boxes }
+import ./plain_cutout { picture_of }
+import ./samples { slit_net }
 
 // A box lies on itself with every pair of neighbors joined, which makes as many loops as can be.
 fn layouts_of_whole(surface: Surface) -> Layouts {
   stances = List.filled_by(surface.area(), cell => u16(4 * cell))
-  Layouts.new(stances.map(stance => Square { first: stance, second: stance }), surface, surface)
+  covering = stances.map(stance => Square { first: stance, second: stance })
+  Layouts.new(joints_of(covering, surface, surface), surface)
 }
 
 fn cutouts_of_whole(surface: Surface) -> List<Cutout> {
@@ -31,4 +34,44 @@ test "a box with flat loops opens into every net that the plain search finds" {
 test "a large box's layouts come one at a time, with no wait in a dead end" {
   var layouts = layouts_of_whole(Surface.new(Cuboid.of(8, 9, 10))), seen = Set<List<Joints>>()
   for _ in 0..200 { expect layouts.advance() and seen.add(layouts.joints) }
+}
+
+// Some nets of 1x1x2 fold into it in two ways, so it has more kinds of layout than nets.
+test "one layout of each kind isn't an echo, and those make all the nets" {
+  (box, net_count) = each((Cuboid.of(1, 1, 1), 11), (Cuboid.of(1, 1, 2), 723))
+  surface = Surface.new(box)
+  var layouts = layouts_of_whole(surface), nets = Set<Cutout>()
+  var kept_of_kind = Map<List<Bool>, Int>()
+  while layouts.advance() {
+    views = surface.symmetries.map(
+      symmetry => symmetry.images.map(edge => is_joint(layouts.joints, edge))
+    )
+    kept_of_kind.get_or_insert(views.min() else panic("a box has symmetries"), 0) += Int(
+      not layouts.is_echo()
+    )
+    if not layouts.is_echo() and Cutout.unfold(layouts.joints, surface) is some(net) {
+      nets.add(net)
+    }
+  }
+
+  expect kept_of_kind.all((_, kept) => kept == 1) and nets.size == net_count
+}
+
+test "a covering has the same joints however both boxes are turned or mirrored" {
+  (first, second) = (Surface.new(Cuboid.of(1, 1, 5)), Surface.new(Cuboid.of(1, 2, 3)))
+  picture = picture_of(slit_net())
+  shape = Boxes { first, second }.lay(picture, picture.squares()[0]) else panic("the sample folds")
+  var found = Set<List<Joints>>()
+  for one in first.symmetries {
+    for other in second.symmetries.filter(symmetry => symmetry.is_mirror == one.is_mirror) {
+      covering = shape.map(placed => Square {
+        first: one.images[placed.first],
+        second: other.images[placed.second],
+      })
+
+      found.add(joints_of(covering, first, second))
+    }
+  }
+
+  expect found.size == 1
 }

@@ -46,6 +46,8 @@ type Search<c, o> {
   crew: Crew<c, o>,
   coverings: Deque<Layouts> = Deque(),  // those that have layouts left
   turns_owed: Int = 0,
+  batch_size: Int = 16,  // in layouts. It starts small, for someone who wants just a few.
+  queued: Seen,
   listed: Seen,
   has_scouts: Bool,
   round: Int = 0,
@@ -63,6 +65,7 @@ fn Search.new<c, o>(take first: Surface, take second: Surface) -> Search<c, o> {
   Search {
     tables,
     crew: Crew<c, o>.new(),
+    queued: Seen.new(first.area()),
     listed: Seen.new(first.area()),
     has_scouts: first.area() >= least_area_to_scout,
     first,
@@ -126,25 +129,39 @@ fn Search.scout<c, o>(edit self) {
 
   @scouts_sent += count
   @scouts_drought += 1
-  for coverings in found { @queue(coverings) }
+  @queue(found.flatten())
 }
 
+// Queues the layouts of the coverings that are new.
 fn Search.queue<c, o>(edit self, found: [Shape]) {
-  for covering in found {
-    @coverings.push_back(Layouts.new(covering, @tables.first, @tables.second))
+  var key = List.filled(seen.key_size(@tables.area), u8(0))
+  var new =
+    parallel.map(found, covering => layout.joints_of(covering, @tables.first, @tables.second))
+  new.retain(joints => {
+    seen.pack(joints.size, cell => joints[cell], edit key)
+    @queued.add(key)
+  })
+
+  for layouts in take parallel.map(new, joints => Layouts.new(joints, @tables.first)) {
+    @coverings.push_back(layouts)
   }
 }
 
 // Takes a batch of layouts from the coverings in turn, and returns their joints end to end.
 fn Search.next_layouts<c, o>(edit self) -> List<Joints> {
-  var batch = List<Joints>()
-  while batch.size < squares_per_batch and @coverings.pop_front() is some(popped) {
+  var batch = List<Joints>(), room = @batch_size
+  while room > 0 and @coverings.pop_front() is some(popped) {
     var layouts = popped
     @turns_owed -= 1
-    while batch.size < squares_per_batch and layouts.advance() { batch.extend(layouts.joints) }
-    if batch.size >= squares_per_batch { @coverings.push_back(layouts) }
+    while room > 0 and layouts.advance() {
+      room -= 1
+      if not layouts.is_echo() { batch.extend(layouts.joints) }
+    }
+
+    if room == 0 { @coverings.push_back(layouts) }
   }
 
+  @batch_size = min(2 * @batch_size, squares_per_batch / @tables.area)
   batch
 }
 

@@ -1,4 +1,4 @@
-// The cutouts that have been listed, each kept exactly, in half a byte for each square.
+// A set of cutouts or of coverings, each kept exactly, as half a byte of joints for each square.
 import ./cutout { Cutout }
 
 // Keys are stored in blocks, so that none is ever moved and little room is spare.
@@ -16,10 +16,17 @@ pub type Seen {
 pub fn key_size(area: Size) -> Size { max(area.ceil_div(2), 8) }
 
 pub fn write_key(cutout: Cutout, edit key: [u8]) {
-  require cutout.is_one_piece, key.size == key_size(cutout.spots.size)
+  require cutout.is_one_piece
 
-  key.fill(0)
-  for i, spot in cutout.spots { key[i >> 1] |= spot.joints << (4 * (i & 1)) }
+  pack(cutout.spots.size, i => cutout.spots[i].joints, edit key)
+}
+
+pub inline fn pack(area: Size, joints_at: fn(Int) -> u8, edit key: [u8]) {
+  require key.size == key_size(area)
+
+  for i in 0..area / 2 { key[i] = joints_at(2 * i) | (joints_at(2 * i + 1) << 4) }
+  key[area / 2..].fill(0)
+  if area % 2 == 1 { key[area / 2] = joints_at(area - 1) }
 }
 
 pub fn Seen.new(area: Size) -> Seen {

@@ -25,7 +25,7 @@ pub type Surface {
   pub readonly rolls: List<[Stance; 4]>,
   // The face that each cell is on, from 0 to 5. Opposite faces add up to 5.
   pub readonly faces: List<u8>,
-  pub readonly symmetries: List<Symmetry>,
+  pub readonly symmetries: List<Symmetry>,  // The first changes nothing.
   // The stances that no turn of the box takes to a lower one.
   pub readonly distinct_stances: List<Stance>,
 }
