@@ -3,11 +3,10 @@
 // Prints the flat shapes that fold into either of two boxes.
 import cli
 import io
+import parallel
 import system
 import ./box { Cuboid, Pair }
-import ./printout { Printout }
-import ./search
-import ./surface { Surface }
+import ./printout { Pages, Printout }
 
 // Finds paper cutouts that fold into either of two boxes with the same surface area.
 // Give each box as its three sides, as in: onenet 1x1x5 1x2x3
@@ -57,22 +56,29 @@ fn too_large(name: Str) -> Text {
 
 // Prints the nets as they're found, and then how many there were.
 fn list_nets(pair: Pair, options: Options) {
-  (first, second) = (Surface.new(pair.first), Surface.new(pair.second))
-  var printout = Printout.new(is_drawn: not options.count)
-  search.each_batch(first, second, cutouts => {
-    wanted = if options.limit is some(limit) { limit - printout.count } else { cutouts.size }
-    printout.replace_pages(cutouts.first_items(wanted), first, second)
-    for page in printout.pages {
-      if not page.is_empty() { io.write_stdout(page) }
+  var printout = Printout.new(pair, options.limit, is_drawn: not options.count)
+  var ready: Pages = [], next: Pages = []
+  while not printout.is_over {
+    if ready.all(page => page.is_empty()) {
+      printout.fill(edit next)
+    } else {
+      // One core writes a batch while the others make the next.
+      _ = parallel.both_complete(() => write(ready), () => printout.fill(edit next))
     }
 
-    if options.limit == printout.count { :stop } else { :go_on }
-  })
+    swap(edit ready, edit next)
+  }
 
+  write(ready)
   count = printout.count
   ending = if options.limit == count { "Stopped at the limit of" } else { "The whole search found" }
   cutouts = count.with_noun("cutout", "cutouts")
   io.write_stdout("{ending} {cutouts} for {pair.first} and {pair.second}.\n")
+}
+
+fn write(pages: Pages) {
+  for page in pages { Stdout.write(page) }
+  if Stdout.flush() is :failed(reason) { fail io.Error { path: "standard output", reason } }
 }
 
 fn main() -> u8 {

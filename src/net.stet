@@ -7,7 +7,11 @@ import ./surface { Surface }
 
 pub data Plan { box: Cuboid, folding: Folding }
 
-pub type Net { pub readonly cutout: Cutout, pub readonly first: Plan, pub readonly second: Plan }
+pub type Net {
+  pub readonly cutout: read Cutout,
+  pub readonly first: Plan,
+  pub readonly second: Plan,
+}
   claim makes_box(@cutout, @first.folding, @first.box)
   claim makes_box(@cutout, @second.folding, @second.box)
 

@@ -14,7 +14,7 @@ import ./square { Shape }
 import ./surface { Surface }
 import ./tables { Tables }
 
-const squares_per_batch = 32_768
+const squares_per_batch = 16_384
 
 // The growers finish smaller boxes in a second or so, and scouts would only hold them up.
 const least_area_to_scout = 46
@@ -22,24 +22,30 @@ const most_scouts = 64
 const tries_per_scout = 3
 const steps_per_seed = 200
 
-pub type Next = go_on | stop
+// A search with the narrowest masks that fit its boxes.
+pub type AnySearch = small(Search<1, 2>) | medium(Search<2, 4>) | large(Search<16, 33>)
 
-// Passes the cutouts to `receive` in batches, as they're found, until it stops or there are no
-// more.
-pub fn each_batch<E>(first: Surface, second: Surface, receive: fn([Cutout]) -> Next fails E) {
+pub fn AnySearch.new(first: Surface, second: Surface) -> AnySearch {
   numbers = offer_numbers(first.area())
-  if numbers <= 64 {
-    Search<1, 1>.new(first, second).run(receive)
-  } else if numbers <= 128 {
-    Search<1, 2>.new(first, second).run(receive)
+  if numbers <= 128 {
+    :small(Search<1, 2>.new(first, second))
   } else if numbers <= 256 {
-    Search<2, 4>.new(first, second).run(receive)
+    :medium(Search<2, 4>.new(first, second))
   } else {
-    Search<16, 33>.new(first, second).run(receive)
+    :large(Search<16, 33>.new(first, second))
   }
 }
 
-type Search<c, o> {
+// Works for a moment, and returns the cutouts that are new, if any. Returns none at the end.
+pub fn AnySearch.next_batch(edit self) -> List<Cutout>? {
+  match edit self {
+    :small(search) => search.next_batch()
+    :medium(search) => search.next_batch()
+    :large(search) => search.next_batch()
+  }
+}
+
+pub type Search<c, o> {
   first: Surface,
   second: Surface,
   tables: Tables<c>,
@@ -51,6 +57,8 @@ type Search<c, o> {
   listed: Seen,
   has_scouts: Bool,
   round: Int = 0,
+  was_scouted: Bool = false,  // whether the latest round was the scouts'
+  is_stalled: Bool = false,   // whether the latest batch had nothing new
   scouts_sent: Int = 0,
   // How many of its own rounds each side has had since it last found anything. For the scouts that
   // has to be something new, so the growers take over when there's little left to scout.
@@ -73,32 +81,30 @@ fn Search.new<c, o>(take first: Surface, take second: Surface) -> Search<c, o> {
   }
 }
 
-fn Search.run<c, o, E>(take self, receive: fn([Cutout]) -> Next fails E) {
-  var is_stalled = false, was_scouted = false
-  loop {
-    // A covering may have a great many layouts that are all useless, and mustn't hold the search up
-    // once each has had a turn.
-    if @coverings.is_empty() or (is_stalled and @turns_owed <= 0) {
-      @round += 1
-      was_scouted = @is_scouts_round()
-      if was_scouted { @scout() } else { @grow() }
-      if @crew.has_finished(@tables) and @coverings.is_empty() { return }
-      @turns_owed = @coverings.size
-    }
-
-    batch = @next_layouts()
-    area = @tables.area
-    cutouts = admit(
-      batch.size / area,
-      @first,
-      @second,
-      edit @listed,
-      i => Cutout.unfold(batch[i * area..(i + 1) * area], @tables.first),
-    )
-    is_stalled = cutouts.is_empty()
-    if was_scouted and not is_stalled { @scouts_drought = 0 }
-    if not cutouts.is_empty() and receive(cutouts) is :stop { return }
+fn Search.next_batch<c, o>(edit self) -> List<Cutout>? {
+  // A covering may have a great many layouts that are all useless, and mustn't hold the search up
+  // once each has had a turn.
+  if @coverings.is_empty() or (@is_stalled and @turns_owed <= 0) {
+    @round += 1
+    @was_scouted = @is_scouts_round()
+    if @was_scouted { @scout() } else { @grow() }
+    if @crew.has_finished(@tables) and @coverings.is_empty() { return none }
+    @turns_owed = @coverings.size
   }
+
+  batch = @next_layouts()
+  area = @tables.area
+  cutouts = admit(
+    batch.size / area,
+    @first,
+    @second,
+    edit @listed,
+    i => Cutout.unfold(batch[i * area..(i + 1) * area], @tables.first),
+  )
+
+  @is_stalled = cutouts.is_empty()
+  if @was_scouted and not @is_stalled { @scouts_drought = 0 }
+  cutouts
 }
 
 fn Search.is_scouts_round<c, o>(self) -> Bool {

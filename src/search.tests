@@ -4,13 +4,14 @@ import ./samples { block, slit_net }
 
 fn surface_of(box: Str) -> Surface { Surface.new(Cuboid.parse(box)) }
 
-test "each cutout of the smallest pair comes once" {
+fn all_found(take search: AnySearch) -> List<Cutout> {
   var cutouts = List<Cutout>()
-  each_batch(surface_of("1x1x5"), surface_of("1x2x3"), batch => {
-    cutouts.extend(batch)
-    :go_on
-  })
+  while search.next_batch() is some(batch) { cutouts.extend(batch) }
+  cutouts
+}
 
+test "each cutout of the smallest pair comes once" {
+  cutouts = all_found(AnySearch.new(surface_of("1x1x5"), surface_of("1x2x3")))
   expect Set.of(cutouts).size == cutouts.size
   expect cutouts.count(cutout => cutout.slit_count == 0) == 2263
   expect cutouts.size == 2294 and cutouts.has(slit_net())
@@ -18,23 +19,8 @@ test "each cutout of the smallest pair comes once" {
 
 test "many growers find what the plain search does, with the widest masks too" {
   box = surface_of("1x1x2")
-  var cutouts = Set<Cutout>()
-  Search<16, 33>.new(box, box).run(batch => {
-    cutouts.extend(batch)
-    :go_on
-  })
-
+  cutouts = Set.of(all_found(:large(Search<16, 33>.new(box, box))))
   expect cutouts == Boxes { first: box, second: box }.all_cutouts()
-}
-
-test "a search stops when it's told to" {
-  var batches = 0
-  each_batch(surface_of("1x1x8"), surface_of("1x2x5"), _ => {
-    batches += 1
-    :stop
-  })
-
-  expect batches == 1
 }
 
 test "a repeat, or a cutout with a needless slit, isn't let through" {
@@ -44,19 +30,10 @@ test "a repeat, or a cutout with a needless slit, isn't let through" {
   expect admit(1, box, box, edit listed, _ => block(false)).is_empty()
 }
 
-fn all_found(take search: Search<1, 1>) -> List<Cutout> {
-  var cutouts = List<Cutout>()
-  search.run(batch => {
-    cutouts.extend(batch)
-    :go_on
-  })
-
-  cutouts
-}
-
 test "scouts change the order of a whole search, and nothing else" {
-  search = Search<1, 1>.new(surface_of("1x2x3"), surface_of("1x1x5"))
-  (in_order, scouted) = (all_found(search), all_found(Search { ..search, has_scouts: true }))
+  search = Search<1, 2>.new(surface_of("1x2x3"), surface_of("1x1x5"))
+  (in_order, scouted) =
+    (all_found(:small(search)), all_found(:small(Search { ..search, has_scouts: true })))
   expect scouted != in_order
   expect scouted.size == in_order.size and Set.of(scouted) == Set.of(in_order)
 }

@@ -14,3 +14,9 @@ status=0
 timeout 3 "$PROGRAM" 1x2x170 1x18x26 > /dev/null 2> errors || status=$?
 [ "$status" -eq 124 ]
 [ ! -s errors ]
+
+# Output that's lost is reported, though it's written while the search goes on.
+status=0
+"$PROGRAM" 1x1x5 1x2x3 > /dev/full 2> errors || status=$?
+[ "$status" -eq 3 ]
+[ "$(cat errors)" = 'onenet: output was lost: "standard output": the disk is full' ]
