@@ -1,5 +1,5 @@
-// The grower's search again, cut down for boxes of up to 64 squares, where a whole search is in
-// reach. Every mask is one word, and every table is an array inside one record.
+// The grower's search again, cut down for small boxes, whose whole search takes a moment.
+// Every mask is one word, and every table is an array inside one record.
 //
 // It keeps no list of patches, but only each patch's offers, one of which has to stay live. A shape
 // that has made more offers than a word has bits is handed to a grower, which seldom happens.
@@ -10,7 +10,8 @@ import ./surface { Surface, turned }
 import ./tables { Tables }
 import ./terrain { Terrain }
 
-pub const max_area = 64
+// A word has room for 64 cells, but on larger boxes than this the offers run out too often.
+pub const max_area = 44
 
 // A square's stance on the first box, below its stance on the second. Both are turned so that the
 // square was reached from its left.
