@@ -6,8 +6,9 @@
 // A scout only suggests. A grower finishes the shape in each way that it can, and the growers that
 // search in order would come to those too in the end, so nothing is lost if a scout misses it.
 import random { Rng }
+import ./mask { Mask }
 import ./square { Shape, Square }
-import ./surface { Stance, Surface, cell_of, turned }
+import ./surface { Stance, Surface, cell_of }
 
 // A try is given up after this many moves for each cell in which the shape hasn't grown.
 const patience = 5
@@ -15,36 +16,34 @@ const patience = 5
 // A square is known by its cell of the first box. The number after the last cell stands for none.
 type Cell = u16
 
-pub type Scout {
+// Masks of cells have c words.
+pub type Scout<c> {
   rng: Rng,
   nobody: Cell,
   squares: List<Square>,       // each is upright
   owners: List<[Cell; 2]>,     // the square on this cell of each box
-  joined: List<[Cell; 4]>,     // the square that's joined on in each direction
+  joined: List<Mask<c>>,       // the squares that are joined to this one
   bare: [List<Cell>; 2],       // in no order
   positions: List<[Cell; 2]>,  // where this cell is in each of `bare`
-  visits: List<Int>,
-  visit_count: Int = 0,
-  queue: List<Cell>,
 }
 
-pub fn Scout.new(area: Size, number: Int) -> Scout {
+pub fn Scout.new<c>(area: Size, number: Int) -> Scout<c> {
+  require area <= 64 * c
+
   nobody = Cell(area)
   Scout {
     rng: random.stream(0, number),
     nobody,
     squares: List.filled(area, Square { first: 0, second: 0 }),
     owners: List.filled(area, [nobody; 2]),
-    joined: List.filled(area + 1, [nobody; 4]),
+    joined: List.filled(area, Mask<c>.empty()),
     bare: [List<Cell>(), List<Cell>()],
     positions: List.filled(area, [nobody; 2]),
-    visits: List.filled(area + 1, 0),
-    queue: List.filled(area + 1, nobody),
   }
 }
 
 // Makes one try. If that covers both boxes, it returns the shape without its loose ends.
-pub simd fn Scout.find_seed(edit self, first: Surface, second: Surface) -> Shape? {
+pub simd fn Scout.find_seed<c>(edit self, first: Surface, second: Surface) -> Shape? {
   @grow_afresh(first, second)
   var moves_left = patience * first.area()
   var given_up = Square { first: 0, second: Stance.max_value() }
@@ -65,9 +64,8 @@ pub simd fn Scout.find_seed(edit self, first: Surface, second: Surface) -> Shape
   if @bare[0].is_empty() { @trimmed() } else { none }
 }
 
-fn Scout.grow_afresh(edit self, first: Surface, second: Surface) {
+fn Scout.grow_afresh<c>(edit self, first: Surface, second: Surface) {
   @owners.fill([@nobody; 2])
-  @joined.fill([@nobody; 4])
   for edit cells in @bare { cells.clear() }
   for cell in 0..@nobody {
     for edit cells in @bare { cells.push(Cell(cell)) }
@@ -90,12 +88,12 @@ fn Scout.grow_afresh(edit self, first: Surface, second: Surface) {
   }
 }
 
-inline fn Scout.fits(self, square: Square) -> Bool {
+inline fn Scout.fits<c>(self, square: Square) -> Bool {
   min(@owners[square.cell(0)][0], @owners[square.cell(1)][1]) == @nobody
 }
 
 // Picks an edge of a bare cell, and returns the square that could be joined on over it.
-inline fn Scout.pick_offer(edit self, first: Surface, second: Surface) -> Square? {
+inline fn Scout.pick_offer<c>(edit self, first: Surface, second: Surface) -> Square? {
   choice = @rng.below(8 * @bare[0].size)
   (box, direction) = (choice & 1, (choice >> 1) & 3)
   stance = 4 * @bare[box][choice >> 3]
@@ -108,7 +106,7 @@ inline fn Scout.pick_offer(edit self, first: Surface, second: Surface) -> Square
 }
 
 // Puts a new square in an older one's stead, unless the shape would fall apart.
-inline fn Scout.try_swap(
+inline fn Scout.try_swap<c>(
   edit self,
   older: Square,
   new: Square,
@@ -118,7 +116,7 @@ inline fn Scout.try_swap(
   loose = @joined[older.cell(0)]
   @part(older, first)
   @join(new, first, second)
-  if @hangs_together(Cell(new.cell(0)), loose) {
+  if @hangs_together(@joined[new.cell(0)], loose) {
     @uncover(older)
     @cover(new)
     return true
@@ -129,76 +127,60 @@ inline fn Scout.try_swap(
   false
 }
 
-// Says whether the shape is still in one piece, given the squares that have just lost a neighbor.
-inline fn Scout.hangs_together(edit self, new: Cell, loose: [Cell; 4]) -> Bool {
-  new_joints = @count_squares(@joined[new])
-  if new_joints == 0 { return false }
-  if @count_squares(loose) == 1 { return true }
-
-  // With one joint, the new square mends nothing. Only a loop would, and most loops are tiny.
-  if new_joints == 1 and not @are_any_close(loose) { return false }
-
-  @visit_count += 1
-  (@visits[@nobody], @visits[new], @queue[0]) = (@visit_count, @visit_count, new)
-  var at = 0, reached = 1
-  while at < reached {
-    for other in @joined[@queue[at]] {
-      @queue[reached] = other
-      reached += Int(replace(edit @visits[other], @visit_count) != @visit_count)
-    }
-
-    at += 1
+// Says whether the shape is still in one piece, given the squares that hold the new one, and those
+// that have just lost a neighbor.
+inline fn Scout.hangs_together<c>(self, holders: Mask<c>, parted: Mask<c>) -> Bool {
+  if holders.is_empty() { return false }
+  var loose = copy parted
+  while loose.count() > 1 {
+    one = loose.pop()
+    if not @are_linked(one, loose.first()) { return false }
   }
 
-  reached == @nobody - @bare[0].size
+  true
 }
 
-inline fn Scout.count_squares(self, cells: [Cell; 4]) -> Int {
-  var count = 0
-  for cell in cells { count += Int(cell != @nobody) }
-  count
-}
-
-// Says whether two of the squares are joined, or are both joined to a third.
-inline fn Scout.are_any_close(edit self, cells: [Cell; 4]) -> Bool {
-  @visit_count += 1
-  var is_close = false
-  for cell in cells {
-    is_close |= (cell != @nobody) & (@visits[cell] == @visit_count)
-    for other in @joined[cell] {
-      is_close |= (other != @nobody) & (replace(edit @visits[other], @visit_count) == @visit_count)
-    }
+// Spreads out from both squares by turns, so that it soon runs out if either is on a small part.
+inline fn Scout.are_linked<c>(self, one: Int, other: Int) -> Bool {
+  var ours = @joined[one].plus(one), theirs = @joined[other].plus(other)
+  var our_edge = copy @joined[one], their_edge = copy @joined[other]
+  while ours.common(theirs).is_empty() {
+    if our_edge.is_empty() | their_edge.is_empty() { return false }
+    (our_next, their_next) = (@joined[our_edge.pop()], @joined[their_edge.pop()])
+    (our_edge, their_edge) =
+      (our_edge.union(our_next.without(ours)), their_edge.union(their_next.without(theirs)))
+    (ours, theirs) = (ours.union(our_next), theirs.union(their_next))
   }
 
-  is_close
+  true
 }
 
-// The row of `joined` for nobody takes the writes that have no square, and is then put back.
-inline fn Scout.join(edit self, square: Square, first: Surface, second: Surface) {
-  cell = Cell(square.cell(0))
+inline fn Scout.join<c>(edit self, square: Square, first: Surface, second: Surface) {
+  cell = square.cell(0)
+  var holders = Mask<c>.empty()
   for direction in 0..4 {
     next = square.next(direction, first, second)
-    is_there = (@owners[next.cell(0)][0] != @nobody) & next.is_same(@squares[next.cell(0)])
-    other = @nobody - Cell(Int(is_there)) * (@nobody - Cell(next.cell(0)))
-    @joined[cell][direction] = other
-    @joined[other][turned(next.first, direction ^ 2) & 3] = cell
+    other = next.cell(0)
+    is_there = (@owners[other][0] != @nobody) & next.is_same(@squares[other])
+    holders = holders.union(mask.select(is_there, Mask<c>.only(other), Mask<c>.empty()))
+    @joined[other] =
+      @joined[other].union(mask.select(is_there, Mask<c>.only(cell), Mask<c>.empty()))
   }
 
-  @joined[@nobody] = [@nobody; 4]
+  @joined[cell] = holders
   @squares[cell] = square
-  (@owners[cell][0], @owners[square.cell(1)][1]) = (cell, cell)
+  (@owners[cell][0], @owners[square.cell(1)][1]) = (Cell(cell), Cell(cell))
 }
 
-inline fn Scout.part(edit self, square: Square, first: Surface) {
-  for direction in 0..4 {
-    next = first.rolls[square.first][direction]
-    @joined[cell_of(next)][turned(next, direction ^ 2) & 3] = @nobody
+inline fn Scout.part<c>(edit self, square: Square, first: Surface) {
+  for next in first.rolls[square.first] {
+    @joined[cell_of(next)] = @joined[cell_of(next)].minus(square.cell(0))
   }
 
   (@owners[square.cell(0)][0], @owners[square.cell(1)][1]) = (@nobody, @nobody)
 }
 
-inline fn Scout.cover(edit self, square: Square) {
+inline fn Scout.cover<c>(edit self, square: Square) {
   for box in 0..2 {
     position = @positions[square.cell(box)][box]
     @positions[@bare[box][@bare[box].size - 1]][box] = position
@@ -206,7 +188,7 @@ inline fn Scout.cover(edit self, square: Square) {
   }
 }
 
-inline fn Scout.uncover(edit self, square: Square) {
+inline fn Scout.uncover<c>(edit self, square: Square) {
   for box in 0..2 {
     @positions[square.cell(box)][box] = Cell(@bare[box].size)
     @bare[box].push(Cell(square.cell(box)))
@@ -214,13 +196,15 @@ inline fn Scout.uncover(edit self, square: Square) {
 }
 
 // Lists the squares that have more than one joint, each after one that it's joined to.
-fn Scout.trimmed(self) -> Shape? {
-  var is_left = @joined.map(others => @count_squares(others) > 1)
+fn Scout.trimmed<c>(self) -> Shape? {
+  var is_left = @joined.map(others => others.count() > 1)
   root = try is_left.find(true)
   var seed: Shape = [@squares[root]], at = 0
   is_left[root] = false
   while at < seed.size {
-    for other in @joined[seed[at].cell(0)] {
+    var others = copy @joined[seed[at].cell(0)]
+    while not others.is_empty() {
+      other = others.pop()
       if replace(edit is_left[other], false) { seed.push(@squares[other]) }
     }
 

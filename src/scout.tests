@@ -10,7 +10,7 @@ test "a seed is one piece that covers nothing twice, and a grower can finish it"
   (one, other) =
     each(("1x1x1", "1x1x1"), ("1x1x5", "1x2x3"), ("1x2x7", "1x3x5"), ("2x2x7", "2x4x4"))
   tables = tables_of(one, other)
-  var scout = Scout.new(tables.area, 0), seed_count = 0
+  var scout = Scout<2>.new(tables.area, 0), seed_count = 0
   for _ in 0..60 {
     seed = scout.find_seed(tables.first, tables.second) else continue
     seed_count += 1

@@ -122,7 +122,7 @@ fn Search.grow<c, o>(edit self) {
 fn Search.scout<c, o>(edit self) {
   count = min(8 + @scouts_sent / 4, most_scouts)
   found = parallel.filled_by(count, i => {
-    var scout = Scout.new(@tables.area, @scouts_sent + i), coverings = List<Shape>()
+    var scout = Scout<c>.new(@tables.area, @scouts_sent + i), coverings = List<Shape>()
     for _ in 0..tries_per_scout {
       seed = scout.find_seed(@tables.first, @tables.second) else continue
       var grower = Grower<c, o>.from_seed(@tables, seed)
