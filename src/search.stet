@@ -1,7 +1,8 @@
-// Runs many growers on all cores, and turns what they find into cutouts, each given once.
+// Has the crew and the scouts take turns, and turns the coverings that they find into cutouts, each
+// given once.
 //
-// The work goes in rounds, in which every grower takes the same number of steps. Nothing depends on
-// the clock or the number of cores, so every run gives the same cutouts in the same order.
+// The work goes in rounds, each of a fixed number of steps or tries. Nothing depends on the clock
+// or the number of cores, so every run gives the same cutouts in the same order.
 import parallel
 import ./crew { Crew }
 import ./cutout { Cutout }
@@ -16,11 +17,12 @@ import ./tables { Tables }
 
 const squares_per_batch = 16_384
 
-// The growers finish smaller boxes in a second or so, and scouts would only hold them up.
+// The crew finishes smaller boxes in a second or two, and scouts would only hold them up.
 const least_area_to_scout = 46
+const rounds_per_crew_turn = 16  // at most, however well the scouts are doing
 const most_scouts = 64
 const tries_per_scout = 3
-const steps_per_seed = 200
+const seed_steps_per_cell = 4
 
 // A search with the narrowest masks that fit its boxes.
 pub type AnySearch = small(Search<1, 2>) | medium(Search<2, 4>) | large(Search<16, 33>)
@@ -61,8 +63,8 @@ pub type Search<c, o> {
   is_stalled: Bool = false,   // whether the latest batch had nothing new
   scouts_sent: Int = 0,
   // How many of its own rounds each side has had since it last found anything. For the scouts that
-  // has to be something new, so the growers take over when there's little left to scout.
-  growers_drought: Int? = none,
+  // has to be something new, so the crew takes over when there's little left to scout.
+  crew_drought: Int? = none,
   scouts_drought: Int = 0,
 }
 
@@ -108,13 +110,16 @@ fn Search.next_batch<c, o>(edit self) -> List<Cutout>? {
 }
 
 fn Search.is_scouts_round<c, o>(self) -> Bool {
-  if not @has_scouts or @round % 16 == 0 or @crew.has_finished(@tables) { return false }
-  @scouts_drought <= (@growers_drought else Int.max_value())
+  if not @has_scouts or @round % rounds_per_crew_turn == 0 or @crew.has_finished(@tables) {
+    return false
+  }
+
+  @scouts_drought <= (@crew_drought else Int.max_value())
 }
 
 fn Search.grow<c, o>(edit self) {
   found = @crew.run_round(@tables)
-  @growers_drought = if found.is_empty() { @growers_drought.map(rounds => rounds + 1) } else { 0 }
+  @crew_drought = if found.is_empty() { @crew_drought.map(rounds => rounds + 1) } else { 0 }
   @queue(found)
 }
 
@@ -126,7 +131,7 @@ fn Search.scout<c, o>(edit self) {
     for _ in 0..tries_per_scout {
       seed = scout.find_seed(@tables.first, @tables.second) else continue
       var grower = Grower<c, o>.from_seed(@tables, seed)
-      grower.run(@tables, steps_per_seed)
+      grower.run(@tables, seed_steps_per_cell * @tables.area)
       coverings.append(grower.take_found())
     }
 

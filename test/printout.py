@@ -112,6 +112,9 @@ def check(first, second, expected, *options):
 
 check("1x1x5", "1x2x3", 2294)
 check("1x1x7", "1x3x3", 1080)
-# These need wider masks.
 check("1x1x8", "1x2x5", 500, "--limit", "500")
+# These come from scouts, and need wider masks.
+check("1x3x6", "3x3x3", 50, "--limit", "50")
 check("1x1x17", "1x5x5", 3, "--limit", "3")
+check("2x2x10", "1x4x8", 20, "--limit", "20")
+check("1x1x49", "3x3x15", 5, "--limit", "5")

@@ -6,8 +6,13 @@ STET_CORES=1 "$PROGRAM" 1x1x5 1x2x3 > one_core
 "$PROGRAM" 1x1x5 1x2x3 > all_cores
 cmp one_core all_cores
 
+# Here the scouts and the crew both find cutouts.
+STET_CORES=1 "$PROGRAM" 1x1x11 1x2x7 --limit 12000 > one_core
+"$PROGRAM" 1x1x11 1x2x7 --limit 12000 > all_cores
+cmp one_core all_cores
+
 # This search would take far too long to finish, so it has to print as it goes, and stop with head.
-timeout 60 "$PROGRAM" 1x1x11 1x3x5 | head -n 4 | grep -q '^Cutout 1'
+timeout 60 "$PROGRAM" 1x3x8 1x5x5 | head -n 4 | grep -q '^Cutout 1'
 
 # Boxes of 1,024 squares are searched until the time runs out, and nothing goes wrong meanwhile.
 status=0
