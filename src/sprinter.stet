@@ -67,15 +67,15 @@ pub type Sprinter {
   found: List<Shape>,
 }
 
-inline fn bit(number: Int) -> u64 { u64(1) << (number & 63) }
+inline fn bit(number: Int) -> u64 { u64(1) << number }
 
 inline fn as_mask(bits: u64) -> Mask<1> { Mask { words: [bits] } }
 
 inline fn ones_if(is_set: Bool) -> u64 { u64(0) -% u64(Int(is_set)) }
 
-inline fn lowest(mask: u64) -> Int { mask.trailing_zeros() & 63 }
+inline fn lowest(mask: u64) -> Int { mask.trailing_zeros() }
 
-inline fn highest(mask: u64) -> Int { (63 - mask.leading_zeros()) & 63 }
+inline fn highest(mask: u64) -> Int { 63 - mask.leading_zeros() }
 
 pub fn Track.new<c>(tables: Tables<c>) -> Track {
   require tables.area <= max_area
@@ -189,7 +189,7 @@ pub fn Sprinter.split(edit self) -> Sprinter {
 }
 
 inline fn Track.ways_on(self, from: Offer) -> u64 {
-  @grounds[0].ways_on[from.stance(0)] | (@grounds[1].ways_on[from.stance(1)] <<% 8)
+  @grounds[0].ways_on[from.stance(0)] | (@grounds[1].ways_on[from.stance(1)] << 8)
 }
 
 inline fn way_on(ways: u64, way: Int) -> Offer { Offer { bits: u16.wrap(ways >> (16 * way)) } }
@@ -207,7 +207,7 @@ inline fn Sprinter.write_offer(edit self, offer: Offer, edit next_offer: u64, ed
   }
 
   flipped |= next_offer & ones_if(offer.twist() & 2 != 0)
-  next_offer = next_offer +% next_offer
+  next_offer *= 2
 }
 
 // Tries at most this many more squares.
@@ -215,13 +215,13 @@ pub simd fn Sprinter.run(edit self, track: Track, steps: Int) {
   var count = @level_count
   for _ in 0..steps {
     if count == 0 { break }
-    top = (count - 1) & 63
+    top = count - 1
     number = highest(@levels[top].to_try)
     @levels[top].to_try ^= bit(number)
 
     // A level is dropped with its last offer, so the new one may take its place.
     count -= Int(@levels[top].to_try == 0)
-    if @try_offer(track, top, number, count & 63) { count += 1 }
+    if @try_offer(track, top, number, count) { count += 1 }
   }
 
   @level_count = count
@@ -246,10 +246,10 @@ inline fn Sprinter.try_offer(edit self, track: Track, from: Int, number: Int, to
   }
 
   if (open == 0) & (not has_arrived) { return false }
-  made = @levels[from].next_offer -% 1
-  var next_offer = made +% 1, flipped = @levels[from].flipped
+  made = @levels[from].next_offer - 1
+  var next_offer = made + 1, flipped = @levels[from].flipped
   size = @levels[from].size
-  @shape[size & 63] = square
+  @shape[size] = square
 
   // A square makes three offers at most, and `next_offer` needs a bit after those.
   if bare[0] == 0 or next_offer >= bit(61) {
@@ -258,7 +258,7 @@ inline fn Sprinter.try_offer(edit self, track: Track, from: Int, number: Int, to
   }
 
   while open != 0 {
-    offer = way_on(ways, open.trailing_zeros() & 3)
+    offer = way_on(ways, open.trailing_zeros())
     open &= open - 1
     alike = @offers_at[0][offer.cell(0)] & @offers_at[1][offer.cell(1)] & made
     same = alike & (flipped ^ ones_if(offer.twist() & 2 == 0))
@@ -266,7 +266,7 @@ inline fn Sprinter.try_offer(edit self, track: Track, from: Int, number: Int, to
     if same == 0 and @fits(offer, bare) { @write_offer(offer, edit next_offer, edit flipped) }
   }
 
-  fresh = (next_offer -% 1) ^ made
+  fresh = (next_offer - 1) ^ made
   live |= fresh
   var to_try = fresh, patches = [[u64(0); 8]; 2]
 
@@ -281,7 +281,7 @@ inline fn Sprinter.try_offer(edit self, track: Track, from: Int, number: Int, to
 
     for lane in 0..8 { patches[box][lane] = @levels[from].patches[box][lane] }
     for _ in 1..pieces {
-      (piece, into_piece) = @flood(ground, box, seeds & (0 -% seeds), bare[box])
+      (piece, into_piece) = @flood(ground, box, bit(lowest(seeds)), bare[box])
       ways_in = into_piece & live
       if ways_in == 0 { return false }
       add_patch(ways_in, edit patches[box])
@@ -308,8 +308,8 @@ inline fn Sprinter.try_offer(edit self, track: Track, from: Int, number: Int, to
     live,
     flipped,
     to_try,
-    shortcuts: taken -% 1,
-    size: size +% 1,
+    shortcuts: taken - 1,
+    size: size + 1,
   }
 
   if has_arrived { @aim(track, to) } else { to_try != 0 }
@@ -382,10 +382,10 @@ simd fn Sprinter.aim(edit self, track: Track, index: Int) -> Bool {
   var best = Int.max_value(), to_try: u64 = 0
   for box in 0..2 {
     ground = track.grounds[box]
-    near = ground.neighbors[@shape[(@levels[index].size - 1) & 63].cell(box)]
+    near = ground.neighbors[@shape[@levels[index].size - 1].cell(box)]
     var unseen = copy @levels[index].bare[box]
     while unseen != 0 {
-      (patch, offers) = @flood(ground, box, unseen & (0 -% unseen), unseen)
+      (patch, offers) = @flood(ground, box, bit(lowest(unseen)), unseen)
       unseen ^= patch
       ways_in = offers & live
       if ways_in == 0 { return false }
@@ -412,6 +412,6 @@ simd fn Sprinter.aim(edit self, track: Track, index: Int) -> Bool {
 
   target = (best & 127) ^ 63
   @levels[index].to_try = to_try
-  @levels[index].target = [bit(target) & ones_if(target < 64), bit(target) & ones_if(target >= 64)]
+  @levels[index].target = if target < 64 { [bit(target), 0] } else { [0, bit(target - 64)] }
   true
 }
