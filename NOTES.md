@@ -10,6 +10,10 @@
   folds follow the squares' edges.
 - **How large may a box be?** The spec gives no limit, but the masks have a fixed width, so a box of
   more than 1,024 squares is refused. That's far beyond what a search can finish.
+- **May something else choose where the growing starts?** Here it may. Every cutout is finished by
+  the search that the spec describes, which also runs in order to its end. But from 46 squares up,
+  the early cutouts come from shapes that a random scout suggests, which swaps a square out where
+  the spec's search would abandon the shape. Without that, the wait is far longer.
 
 ## Rules that must always hold
 1. Each set of folds makes its box, and covers every square of that box exactly once.
@@ -26,7 +30,8 @@
   apart with both, isn't a cutout.
 - A cutout may have a hole, and its squares may touch at a corner.
 - A cutout is drawn no wider, in squares, than it's tall.
-- The same command prints the same cutouts in the same order, on any number of cores.
+- The same command prints the same cutouts in the same order, on any number of cores, and `--limit`
+  gives the start of that list. The order has no meaning, and may change from version to version.
 - The last line says whether the search ran to its end or stopped at `--limit`. Finding no cutout
   isn't an error.
 - If the reader of a pipe goes away, the search ends quietly with 141, at its next cutout.
