@@ -1,0 +1,63 @@
+"""What each whole search should find, and how to boil a printout down to compare it with that."""
+import hashlib
+import os
+import subprocess
+
+# How many cutouts there are, and their digest. These come from slow/reference.stet, and never from
+# the program that they judge. slow/check_answers.py works them out again.
+ANSWERS = {
+    ("1x1x5", "1x2x3"): (2_294, "ae377746d0645f6f"),
+    ("1x1x7", "1x3x3"): (1_080, "97f536fe34241b7c"),
+    ("1x1x8", "1x2x5"): (35_700, "fabc7b17b4f8fa18"),
+    ("1x1x9", "1x3x4"): (4_509, "7be7e4a2dda0bd0e"),
+    ("1x1x10", "2x3x3"): (111_946, "10cea9260a9bd94f"),
+}
+
+SQUARES_AND_SLITS = bytes.maketrans(b"123456+-|.:", b"oooooo     ")
+
+
+def fingerprint(rows):
+    """Returns a number that's the same for all eight turns and mirror images of a sketch."""
+    flat, width = b"".join(rows), len(rows[0])
+    views = []
+    for lines in (rows, [flat[x::width] for x in range(width)]):
+        for view in (b"/".join(lines), b"/".join(lines[::-1])):
+            views += [view, view[::-1]]
+    return int.from_bytes(hashlib.sha256(min(views)).digest()[:12], "big")
+
+
+def digest(fingerprints):
+    return len(fingerprints), f"{sum(fingerprints) % 2**64:016x}"
+
+
+def sketches(first, second, *options):
+    """Yields the rows of each printed cutout, with o for a square and # for a slit."""
+    command = [os.environ["PROGRAM"], first, second, *options]
+    with subprocess.Popen(command, stdout=subprocess.PIPE) as process:
+        rest = b""
+        while chunk := process.stdout.read(1 << 20):
+            *paragraphs, rest = (rest + chunk).split(b"\n\n")
+            for paragraph in paragraphs:
+                if paragraph.startswith(b"Cutout "):
+                    _, titles, drawing = paragraph.split(b"\n", 2)
+                    end = titles.rindex(b" ") - 5
+                    lines = drawing.translate(SQUARES_AND_SLITS).split(b"\n")
+                    yield [line[2:end:2] for line in lines[1:-1]]
+    assert process.returncode == 0, command
+    assert rest.startswith(b"Stopped at the limit" if options else b"The whole search"), rest
+
+
+def printed(first, second, *options):
+    """Returns the fingerprints of the cutouts that the program prints, which mustn't repeat."""
+    seen = set()
+    for rows in sketches(first, second, *options):
+        number = fingerprint(rows)
+        assert number not in seen, f"{first} {second} has this twice: {rows}"
+        seen.add(number)
+    return seen
+
+
+def check(first, second):
+    expected = ANSWERS.get((first, second)) or ANSWERS[second, first]
+    found = digest(printed(first, second))
+    assert found == expected, f"{first} {second} gives {found}, and not {expected}"
