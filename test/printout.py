@@ -2,6 +2,7 @@
 """Reads what the built program prints as a person would: cuts out each drawing, and folds it."""
 import os
 import subprocess
+from functools import cache
 from itertools import product
 
 STEPS = [(1, 0), (0, 1), (-1, 0), (0, -1)]
@@ -28,27 +29,71 @@ def mix(*terms):
     return tuple(sum(factor * vector[axis] for factor, vector in terms) for axis in range(3))
 
 
+def across(tile, dx, dy, is_fold):
+    """Returns the tile over one of this one's edges. A fold bends it away from the printed side."""
+    center, right, down, front = tile
+    heading = mix((dx, right), (dy, down))
+    if not is_fold:
+        return mix((1, center), (2, heading)), right, down, front
+    return (
+        mix((1, center), (1, heading), (-1, front)),
+        mix((-dx, front)) if dx else right,
+        mix((-dy, front)) if dy else down,
+        heading,
+    )
+
+
+@cache
+def all_tiles(sides):
+    """Returns each way for a square to lie on a box, with the tiles that are next to it there."""
+
+    def is_on_box(tile):
+        return all(0 <= v <= 2 * side for v, side in zip(tile[0], sides))
+
+    waiting, beside = [((1, 1, 2 * sides[2]), (1, 0, 0), (0, 1, 0), (0, 0, 1))], {}
+    for tile in waiting:
+        if tile not in beside:
+            beside[tile] = {
+                step: across(tile, *step, not is_on_box(across(tile, *step, False)))
+                for step in STEPS
+            }
+            waiting += beside[tile].values()
+    assert len(beside) == 8 * sum(sides[axis] * sides[axis - 1] for axis in range(3))
+    return beside
+
+
+def can_fold(joints, sides):
+    """Says whether paper in one piece has any way at all to make a box, whatever was printed."""
+    beside, first = all_tiles(sides), min(joints)[:2]
+
+    def wraps(start):
+        placed, covered, waiting = {first: start}, {start[0]}, [first]
+        for x, y in waiting:
+            for (dx, dy), tile in beside[placed[x, y]].items():
+                if (x, y, dx, dy) not in joints or placed.get((x + dx, y + dy)) == tile:
+                    continue
+                if (x + dx, y + dy) in placed or tile[0] in covered:
+                    return False
+                placed[x + dx, y + dy] = tile
+                covered.add(tile[0])
+                waiting.append((x + dx, y + dy))
+        return 4 * len(covered) == len(beside)
+
+    return any(map(wraps, beside))
+
+
 def fold(faces, marks, sides):
     """Checks that the folds make the box, and returns where each square's edges end up."""
     first = min(faces)
     placed = {first: ((0, 0, 0), (1, 0, 0), (0, 1, 0), (0, 0, 1))}
     waiting, edges = [first], {}
     for x, y in waiting:
-        center, right, down, front = placed[x, y]
+        center, right, down, _ = placed[x, y]
         for dx, dy in STEPS:
-            heading = mix((dx, right), (dy, down))
-            edges[x, y, dx, dy] = mix((1, center), (1, heading))
-            if marks[x, y, dx, dy] == JOINED:
-                tile = (mix((1, center), (2, heading)), right, down, front)
-            elif marks[x, y, dx, dy] in FOLD:
-                tile = (
-                    mix((1, center), (1, heading), (-1, front)),
-                    mix((-dx, front)) if dx else right,
-                    mix((-dy, front)) if dy else down,
-                    heading,
-                )
-            else:
+            edges[x, y, dx, dy] = mix((1, center), (dx, right), (dy, down))
+            if marks[x, y, dx, dy] not in JOINED + FOLD:
                 continue
+            tile = across(placed[x, y], dx, dy, marks[x, y, dx, dy] in FOLD)
             if (x + dx, y + dy) not in placed:
                 waiting.append((x + dx, y + dy))
             assert placed.setdefault((x + dx, y + dy), tile) == tile, "the paper tears"
@@ -56,7 +101,7 @@ def fold(faces, marks, sides):
 
     centers = [tile[0] for tile in placed.values()]
     spans = [range(min(values), max(values) + 1) for values in zip(*centers)]
-    assert sorted(len(span) // 2 for span in spans) == sides, "it's another box"
+    assert tuple(sorted(len(span) // 2 for span in spans)) == sides, "it's another box"
     surface = [
         point
         for point in product(*spans)
@@ -81,10 +126,15 @@ def least_view(points):
     return tuple(min(views))
 
 
-def check(first, second, expected, *options):
+def check(first, second, expected, *options, with_slits=None):
+    """Given how many cutouts should have slits, this reads just those."""
+    boxes = [tuple(int(side) for side in box.split("x")) for box in (first, second)]
     command = [os.environ["PROGRAM"], first, second, *options]
     _, *entries, ending = subprocess.check_output(command, text=True).split("\n\n")
     assert len(entries) == expected and f" {expected:,} cutouts " in ending, ending
+    if with_slits is not None:
+        entries = [entry for entry in entries if SLIT in entry]
+        assert len(entries) == with_slits, len(entries)
     seen = set()
     for entry in entries:
         heading, titles, *lines = entry.split("\n")
@@ -94,25 +144,33 @@ def check(first, second, expected, *options):
         panels.append(read_panel([line[middle:] for line in lines]))
         slits = [{edge for edge, mark in marks.items() if mark == SLIT} for _, marks in panels]
         assert panels[0][0].keys() == panels[1][0].keys() and slits[0] == slits[1], entry
-        assert ("slit" in heading) == bool(slits[0])
+        count = len(slits[0]) // 2
+        note = f", with {count} slit" + "s" * (count > 1) if count else ""
+        assert heading.lstrip("Cutout 0123456789") == note, entry
 
-        foldings = [
-            fold(*panel, [int(side) for side in box.split("x")])
-            for panel, box in zip(panels, (first, second))
-        ]
+        foldings = [fold(*panel, box) for panel, box in zip(panels, boxes)]
+        joints = {edge for edge, mark in panels[0][1].items() if mark in JOINED + FOLD}
+        assert not count or all(can_fold(joints, box) for box in boxes), "can_fold missed a way"
         for x, y, dx, dy in slits[0]:
             parts = [at[x, y, dx, dy] != at[x + dx, y + dy, -dx, -dy] for at in foldings]
             assert any(parts), f"a needless slit in {entry}"
+            uncut = joints | {(x, y, dx, dy), (x + dx, y + dy, -dx, -dy)}
+            assert not all(can_fold(uncut, box) for box in boxes), f"other folds spare {entry}"
 
         points = {(2 * x, 2 * y) for x, y in panels[0][0]}
         points |= {(2 * x + dx, 2 * y + dy) for x, y, dx, dy in slits[0]}
         seen.add(least_view(points))
-    assert len(seen) == expected, "a cutout is listed twice"
+    assert len(seen) == len(entries), "a cutout is listed twice"
 
 
 check("1x1x5", "1x2x3", 2294)
 check("1x1x7", "1x3x3", 1080)
 check("1x1x8", "1x2x5", 500, "--limit", "500")
+check("1x1x8", "1x2x5", 35700, with_slits=25)
+check("1x1x9", "1x3x4", 4509, with_slits=40)
+check("1x1x10", "2x3x3", 111946, with_slits=559)
+check("1x1x11", "1x2x7", 14991, with_slits=20)
+check("1x2x6", "2x2x4", 2000, "--limit", "2000")
 # These come from scouts, and need wider masks.
 check("1x3x6", "3x3x3", 50, "--limit", "50")
 check("1x1x17", "1x5x5", 3, "--limit", "3")
