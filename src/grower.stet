@@ -121,6 +121,13 @@ pub fn Grower.split_depth<c, o>(self) -> Int? {
 pub fn Grower.split<c, o>(edit self, depth: Size) -> Grower<c, o> {
   require @split_depth() == depth
 
+  // The new grower has just those offers to try, and this one has all the others.
+  claim result.depth == depth and result.levels == old @levels and result.found.is_empty()
+  claim every i in 0..depth { result.levels[i].to_try.is_empty() }
+  claim @levels
+    == (old @levels).with_item_at(depth, Level { ..(old @levels)[depth], to_try: Mask<o>.empty() })
+  claim @depth == old @depth and @found == old @found
+
   other = Grower { ..self, depth, found: [] }
   @levels[depth].to_try = Mask<o>.empty()
   other

@@ -115,6 +115,12 @@ inline fn is_joint(joints: [Joints], edge: Edge) -> Bool {
 
 // Returns the first position at which one list of edges has a joint and the other hasn't.
 inline fn first_difference(joints: [Joints], one: [Edge], other: [Edge]) -> Int? {
+  claim every i in 0..(result else one.size) {
+    is_joint(joints, one[i]) == is_joint(joints, other[i])
+  }
+
+  claim if result is some(i) { is_joint(joints, one[i]) != is_joint(joints, other[i]) }
+
   for i, edge in one {
     if is_joint(joints, edge) != is_joint(joints, other[i]) { return i }
   }
@@ -122,8 +128,24 @@ inline fn first_difference(joints: [Joints], one: [Edge], other: [Edge]) -> Int?
   none
 }
 
+// Read link by link, the layout has a joint where it first differs from its image. That's a strict
+// order, so the least of a layout's images comes after none of the others.
+spec fn Layouts.comes_after(self, images: [Edge]) -> Bool {
+  any at in 0..min(@links.size, images.size) {
+    @has_joint(@links[at].edges[0])
+      and not @has_joint(images[at])
+      and every i in 0..at { @has_joint(@links[i].edges[0]) == @has_joint(images[i]) }
+  }
+}
+
+spec fn Layouts.has_joint(self, edge: Edge) -> Bool {
+  has_bit(@joints.get(edge / 4) else 0, edge % 4)
+}
+
 // Says whether this layout is only a turn or a mirror image of another, which stands for both.
 pub fn Layouts.is_echo(self) -> Bool {
+  claim result == any images in @echoes { @comes_after(images) }
+
   @echoes.any(images => {
     for i, link in @links {
       is_joined = is_joint(@joints, link.edges[0])

@@ -182,6 +182,13 @@ pub fn Sprinter.split_depth(self) -> Int? {
 pub fn Sprinter.split(edit self) -> Sprinter {
   require @level_count > 1
 
+  // Each level goes to one sprinter or the other, and both keep all that the levels refer to.
+  claim result.levels[..result.level_count] + @levels[..@level_count]
+    == (old @levels)[..old @level_count]
+  claim result.level_count == 1 and result.found.is_empty()
+  claim result == Sprinter { ..old self, level_count: 1, found: result.found }
+  claim self == Sprinter { ..old self, levels: @levels, level_count: @level_count }
+
   other = Sprinter { ..self, level_count: 1, found: [] }
   @level_count -= 1
   for i in 0..@level_count { @levels[i] = @levels[i + 1] }
@@ -281,6 +288,8 @@ inline fn Sprinter.try_offer(edit self, track: Track, from: Int, number: Int, to
 
     for lane in 0..8 { patches[box][lane] = @levels[from].patches[box][lane] }
     for _ in 1..pieces {
+      invariant seeds & ~bare[box] == 0
+
       (piece, into_piece) = @flood(ground, box, bit(lowest(seeds)), bare[box])
       ways_in = into_piece & live
       if ways_in == 0 { return false }
@@ -316,6 +325,8 @@ inline fn Sprinter.try_offer(edit self, track: Track, from: Int, number: Int, to
 }
 
 inline fn is_any_cut_off(patches: [Patches; 2], live: u64) -> Bool {
+  claim result == any lane in 0..8 { patches[0][lane] & live == 0 or patches[1][lane] & live == 0 }
+
   var cut_off: u8 = 0
   for lane in 0..8 {
     cut_off |= if min(patches[0][lane] & live, patches[1][lane] & live) == 0 {
@@ -329,6 +340,14 @@ inline fn is_any_cut_off(patches: [Patches; 2], live: u64) -> Bool {
 }
 
 inline fn add_patch(offers: u64, edit patches: Patches) {
+  // It only takes a spare lane, and takes one if there is one.
+  claim every lane in 0..8 {
+    patches[lane] == (old patches)[lane]
+      or (old patches)[lane] == no_patch and patches[lane] == offers
+  }
+
+  claim if (old patches).has(no_patch) { patches.has(offers) }
+
   var spare: u8 = 0
   for lane in 0..8 {
     spare |= if patches[lane] == no_patch { u8(1) << lane } else { 0 }
@@ -342,13 +361,65 @@ inline fn add_patch(offers: u64, edit patches: Patches) {
 
 // Returns the patch that has a cell, and the offers that would cover any of it.
 inline fn Sprinter.flood(self, ground: Ground, box: Which, cell: u64, bare: u64) -> (u64, u64) {
+  proved require cell & ~bare == 0
+  claim cell & ~result.0 == 0 and result.0 & ~bare == 0
+
+  // It leaves out no bare neighbor of the patch, and no offer into it.
+  claim every i in 0..64 {
+    every j in 0..64 {
+      if has_bit(result.0, i) {
+        (has_bit(result.0, j) or not has_bit(ground.neighbors[i], j) or not has_bit(bare, j))
+          and (has_bit(result.1, j) or not has_bit(@offers_at[box][i], j))
+      }
+    }
+  }
+
   var waiting = cell, unseen = bare ^ cell, offers: u64 = 0
   loop {
+    invariant (unseen | waiting) & ~bare == 0 and (cell | waiting) & unseen == 0
+    invariant every i in 0..64 {
+      every j in 0..64 {
+        if has_bit(bare, i) and not has_bit(unseen, i) and not has_bit(waiting, i) {
+          not (has_bit(ground.neighbors[i], j) and has_bit(unseen, j))
+            and (has_bit(offers, j) or not has_bit(@offers_at[box][i], j))
+        }
+      }
+    }
+
+    spec was_waiting = waiting
+    spec was_unseen = unseen
+    spec had = offers
     (low, high) = (lowest(waiting), highest(waiting))
     offers |= @offers_at[box][low] | @offers_at[box][high]
     reached = (ground.neighbors[low] | ground.neighbors[high]) & unseen
     waiting = (waiting & (waiting - 1) & ~bit(high)) | reached
     unseen ^= reached
+    prove every i in 0..64 {
+      has_bit(waiting, i)
+        == (has_bit(reached, i) or has_bit(was_waiting, i) and i != low and i != high)
+    }
+
+    prove every i in 0..64 {
+      has_bit(unseen, i) == (has_bit(was_unseen, i) and not has_bit(reached, i))
+    }
+
+    prove every i in 0..64 {
+      has_bit(reached, i)
+        == (has_bit(was_unseen, i)
+          and (has_bit(ground.neighbors[low], i) or has_bit(ground.neighbors[high], i)))
+    }
+
+    prove every i in 0..64 {
+      has_bit(offers, i)
+        == (has_bit(had, i)
+          or has_bit(@offers_at[box][low], i)
+          or has_bit(@offers_at[box][high], i))
+    }
+
+    prove every i in 0..64 {
+      has_bit(bare ^ unseen, i) == (has_bit(bare, i) and not has_bit(unseen, i))
+    }
+
     if waiting == 0 { return (bare ^ unseen, offers) }
   }
 }

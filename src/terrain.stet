@@ -76,17 +76,60 @@ pub inline fn Terrain.count_pieces<n>(self, cell: Int, rest: Mask<n>) -> Int {
   pieces
 }
 
+// No cell of `rest` that's beside one of the piece's is left out of it, so the only way into the
+// piece is from a cell that's covered.
+pub spec fn Terrain.is_walled_in<n>(self, piece: Mask<n>, rest: Mask<n>) -> Bool {
+  every cell in 0..@cells.size {
+    every other in 0..64 * n {
+      if piece.holds(cell) and @cells[cell].neighbors.holds(other) and rest.holds(other) {
+        piece.holds(other)
+      }
+    }
+  }
+}
+
 // Returns the cells of `rest` that hang together with its last one, and calls `visit` with each,
 // at least once.
 pub inline fn Terrain.last_piece<n>(self, rest: Mask<n>, visit: fn(Int)) -> Mask<n> {
+  claim result.holds(rest.last())
+  claim every cell in 0..64 * n {
+    if result.holds(cell) { rest.holds(cell) }
+  }
+
+  claim @is_walled_in(result, rest)
+
   var waiting = Mask<n>.only(rest.last())
   var unseen = rest.without(waiting)
   while not waiting.is_empty() {
+    invariant not unseen.holds(rest.last())
+    invariant every cell in 0..64 * n {
+      if unseen.holds(cell) { rest.holds(cell) }
+    }
+
+    invariant every cell in 0..64 * n {
+      if waiting.holds(cell) { rest.holds(cell) and not unseen.holds(cell) }
+    }
+
+    invariant every cell in 0..@cells.size {
+      every other in 0..64 * n {
+        if rest.holds(cell) and @cells[cell].neighbors.holds(other) and unseen.holds(other) {
+          unseen.holds(cell) or waiting.holds(cell)
+        }
+      }
+    }
+
     // Each pass has to wait for the last one's lookups, so two cells cost little more than one.
     (low, high) = (waiting.first(), waiting.last())
+    prove waiting.holds(low) and waiting.holds(high)
     visit(low)
     visit(high)
     reached = @cells[low].neighbors.union(@cells[high].neighbors).common(unseen)
+    prove every cell in 0..64 * n {
+      reached.holds(cell)
+        == (unseen.holds(cell)
+          and (@cells[low].neighbors.holds(cell) or @cells[high].neighbors.holds(cell)))
+    }
+
     waiting = waiting.minus(low).minus(high).union(reached)
     unseen = unseen.without(reached)
   }
