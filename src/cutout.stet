@@ -29,6 +29,15 @@ pub type Cutout {
   pub readonly slit_count: Size,
   pub readonly is_one_piece: Bool,
 }
+  claim are_apart(@spots, @spots.size)
+  claim @columns <= @rows
+
+// None of the first `count` spots lies on another.
+pub spec fn are_apart(spots: [Spot], count: Int) -> Bool {
+  every i in 0..min(count, spots.size) {
+    every j in 0..i { spots[i].x != spots[j].x or spots[i].y != spots[j].y }
+  }
+}
 
 pub Cutout is Equal
 
@@ -166,11 +175,16 @@ inline fn Grid.has_paper_sooner(self, one: View, other: View) -> Bool {
 
 // Lists the squares as a view has them, following the joints outward from the first.
 inline fn Grid.trace(edit self, view: View, size: Size) -> Cutout {
+  proved require size <= max_area
+
   (columns, rows) = (min(@columns, @rows), max(@columns, @rows))
   var spots =
     List.filled(size, Spot { x: 0, y: 0, parent: 0, to_left: 0, above: 0, heading: 0, joints: 0 })
   var count = 0, piece_count = 0
   for i in 0..size {
+    invariant i <= count <= size and spots.size == size
+    invariant are_apart(spots, count) and @has_numbered(view, spots, count)
+
     var ways: u8 = 15
     if i == count {
       (spots[i].x, spots[i].y) = @first_untraced(view, columns)
@@ -187,6 +201,9 @@ inline fn Grid.trace(edit self, view: View, size: Size) -> Cutout {
     spots[i].joints = joints
     ways &= joints
     while ways != 0 {
+      invariant i < count <= size and spots.size == size
+      invariant are_apart(spots, count) and @has_numbered(view, spots, count)
+
       direction = ways.trailing_zeros()
       ways &= ways - 1
       next = Spot {
@@ -209,6 +226,8 @@ inline fn Grid.trace(edit self, view: View, size: Size) -> Cutout {
 
   var slit_count = 0
   for i, edit spot in spots {
+    invariant are_apart(spots, size)
+
     place = view.place_of(spot)
     to_left = Int(@places[place - view.right] >> number_shift)
     above = Int(@places[place - view.down] >> number_shift)
@@ -223,11 +242,22 @@ inline fn Grid.trace(edit self, view: View, size: Size) -> Cutout {
   Cutout { columns, rows, spots, slit_count, is_one_piece: piece_count == 1 }
 }
 
+spec fn Grid.has_numbered(self, view: View, spots: [Spot], count: Int) -> Bool {
+  every i in 0..min(count, spots.size) {
+    place = view.origin + Int(spots[i].x) * view.right + Int(spots[i].y) * view.down
+    0 <= place < @places.size and @places[place] >> number_shift != 0
+  }
+}
+
 inline fn View.place_of(self, spot: Spot) -> Int {
   @origin + Int(spot.x) * @right + Int(spot.y) * @down
 }
 
 inline fn Grid.first_untraced(self, view: View, columns: Size) -> (u16, u16) {
+  claim @places[view.origin + Int(result.0) * view.right + Int(result.1) * view.down]
+      >> number_shift
+    == 0
+
   var y = 0
   loop {
     for x in 0..columns {
