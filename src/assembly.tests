@@ -1,3 +1,4 @@
+import ./cutout { Scrap }
 import ./plain_assembly
 import ./plain_cutout { Point, picture_of }
 import ./plain_folding
@@ -56,6 +57,16 @@ test "a cube needs six squares in one piece, each on its own face" {
     sketch(["o", "|", "o-o-o-o-o", "|", "o"]),
   )
   expect not makes_box(wrong, fold_everywhere(wrong), cube)
+}
+
+// The drawing might show such a joint as a slit, and the cutout would fall apart.
+test "a joint that only one of its squares has doesn't hold" {
+  (spot, direction) = (each(0..6), each(0..4))
+  var scraps = cross().spots.map(one => Scrap { x: i16(one.x), y: i16(one.y), joints: one.joints })
+  scraps[spot].joints &= ~(u8(1) << direction)
+  cutout = Cutout.of(scraps) else panic("no square has moved")
+  expect makes_box(cutout, fold_everywhere(cutout), Cuboid.of(1, 1, 1))
+    == (not cross().spots[spot].is_joined(direction))
 }
 
 test "it agrees with the plain check, on nets and on spoiled ones" (

@@ -3,6 +3,7 @@ import ./assembly { makes_box }
 import ./box { Cuboid }
 import ./cutout { Cutout }
 import ./folding { Folding }
+import ./meaning { folds_into }
 import ./surface { Surface }
 
 pub data Plan { box: Cuboid, folding: Folding }
@@ -12,8 +13,8 @@ pub type Net {
   pub readonly first: Plan,
   pub readonly second: Plan,
 }
-  claim makes_box(@cutout, @first.folding, @first.box)
-  claim makes_box(@cutout, @second.folding, @second.box)
+  claim folds_into(@cutout.spots, @first.folding.faces, @first.box)
+  claim folds_into(@cutout.spots, @second.folding.faces, @second.box)
 
 // Adds the folds to a cutout that's known to fold into both boxes.
 pub fn Net.of(cutout: Cutout, first: Surface, second: Surface) -> Net {
@@ -24,7 +25,7 @@ pub fn Net.of(cutout: Cutout, first: Surface, second: Surface) -> Net {
 }
 
 fn plan(cutout: Cutout, surface: Surface) -> Plan {
-  claim makes_box(cutout, result.folding, result.box) and result.box == surface.box
+  claim folds_into(cutout.spots, result.folding.faces, result.box) and result.box == surface.box
 
   folding = Folding.find(cutout, surface) else panic("a cutout that was found doesn't fold")
   if not makes_box(cutout, folding, surface.box) { panic("a set of folds doesn't make its box") }
