@@ -10,7 +10,9 @@ ANSWERS = {
     ("1x1x7", "1x3x3"): (1_080, "97f536fe34241b7c"),
     ("1x1x8", "1x2x5"): (35_700, "fabc7b17b4f8fa18"),
     ("1x1x9", "1x3x4"): (4_509, "7be7e4a2dda0bd0e"),
+    ("1x2x6", "2x2x4"): (518_764, "d8d58fb684f3c7d9"),
     ("1x1x10", "2x3x3"): (111_946, "10cea9260a9bd94f"),
+    ("1x1x11", "1x2x7"): (14_991, "bda05c0ebfd7f9c0"),
 }
 
 SQUARES_AND_SLITS = bytes.maketrans(b"123456+-|.:", b"oooooo     ")
