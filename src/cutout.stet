@@ -30,6 +30,7 @@ pub type Cutout {
   pub readonly is_one_piece: Bool,
 }
   claim are_apart(@spots, @spots.size)
+  claim every spot in @spots { spot.joints < 16 }
   claim @columns <= @rows
 
 // None of the first `count` spots lies on another.
