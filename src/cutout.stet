@@ -1,5 +1,7 @@
 // A flat piece of paper made of squares, in the one position that stands for all eight of its turns
 // and mirror images.
+part proofs/cutout
+
 import ./box { max_area }
 import ./layout { Joints }
 import ./surface { Direction, Stance, Surface, cell_of }
@@ -81,13 +83,7 @@ pub simd fn Cutout.of(scraps: [Scrap]) -> Cutout? {
   require 0 < scraps.size <= max_area
 
   var grid = try Grid.of(scraps)
-  var best = grid.view(if grid.columns <= grid.rows { 0 } else { 4 })
-  for number in best.number + 1..if grid.columns < grid.rows { 4 } else { 8 } {
-    view = grid.view(number)
-    if grid.has_paper_sooner(view, best) { best = view }
-  }
-
-  grid.trace(best, scraps.size)
+  grid.trace(grid.upright_view(), scraps.size)
 }
 
 // Returns the cutouts that have one slit fewer.
@@ -146,6 +142,8 @@ const as_seen: List<u8> = List.filled_by(8 * 32, i => {
 })
 
 inline fn Grid.view(self, number: Int) -> View {
+  claim result.number == number and @shows(result)
+
   (right, down) = view_axes[number]
   steps = [1, @columns + 2, -1, -@columns - 2]
   x = if right == left or down == left { @columns } else { 1 }
@@ -157,15 +155,62 @@ inline fn Grid.seen(self, view: View, place: Int) -> u8 {
   as_seen[32 * view.number + Int(@places[place] & 31)]
 }
 
+// Of the ways to turn or mirror the page that leave it no wider than it's tall, picks the one that
+// reads soonest. That depends only on what each way shows, and not on how the page lay at first.
+inline fn Grid.upright_view(self) -> View {
+  claim @is_upright(result.number) and @shows(result)
+  claim every turn in 0..8 {
+    if @is_upright(turn) { not @reads_sooner(turn, result.number) }
+  }
+
+  var best = @view(if @columns <= @rows { 0 } else { 4 })
+  for number in best.number + 1..if @columns < @rows { 4 } else { 8 } {
+    invariant @is_upright(best.number) and @shows(best)
+    invariant every turn in 0..number {
+      if @is_upright(turn) { not @reads_sooner(turn, best.number) }
+    }
+
+    view = @view(number)
+    prove every turn in 0..number {
+      if @reads_sooner(turn, number) and @reads_sooner(number, best.number) {
+        @reads_sooner(turn, best.number)
+      }
+    } by {
+      sooner_is_transitive(self, turn, number, best.number)
+    }
+
+    if @has_paper_sooner(view, best) { best = view }
+  }
+
+  best
+}
+
 // Reads two views of one width side by side: each row's squares and the joints between them, and
 // then the joints below it. Says whether the first is the one with paper where they first differ.
 inline fn Grid.has_paper_sooner(self, one: View, other: View) -> Bool {
+  proved require @shows(one) and @shows(other)
+  claim result == @reads_sooner(one.number, other.number)
+
   for y in 0..max(@columns, @rows) {
-    for bits in [u8(paper) | 1, 2] {
+    invariant @agree_before(one.number, other.number, 2 * y, 0)
+
+    for half, bits in [u8(paper) | 1, 2] {
+      invariant @agree_before(one.number, other.number, 2 * y + half, 0)
+
       var here = one.origin + y * one.down, there = other.origin + y * other.down
-      for _ in 0..min(@columns, @rows) {
+      for x in 0..min(@columns, @rows) {
+        invariant @agree_before(one.number, other.number, 2 * y + half, x)
+        invariant here == one.origin + y * one.down + x * one.right
+        invariant there == other.origin + y * other.down + x * other.right
+
         (mine, theirs) = (@seen(one, here) & bits, @seen(other, there) & bits)
-        if mine != theirs { return mine > theirs }
+        proof sees_the_mark(self, one, y, half, x)
+        proof sees_the_mark(self, other, y, half, x)
+        if mine != theirs {
+          proof first_difference_decides(self, one.number, other.number, 2 * y + half, x)
+          return mine > theirs
+        }
+
         (here, there) = (here + one.right, there + other.right)
       }
     }
@@ -241,13 +286,6 @@ inline fn Grid.trace(edit self, view: View, size: Size) -> Cutout {
   }
 
   Cutout { columns, rows, spots, slit_count, is_one_piece: piece_count == 1 }
-}
-
-spec fn Grid.has_numbered(self, view: View, spots: [Spot], count: Int) -> Bool {
-  every i in 0..min(count, spots.size) {
-    place = view.origin + Int(spots[i].x) * view.right + Int(spots[i].y) * view.down
-    0 <= place < @places.size and @places[place] >> number_shift != 0
-  }
 }
 
 inline fn View.place_of(self, spot: Spot) -> Int {

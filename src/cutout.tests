@@ -22,6 +22,53 @@ test "turned, mirrored and shifted copies are equal" (
   }
 }
 
+fn all_turns(points: [Point]) -> List<List<Point>> {
+  List.filled_by(8, turn => points.map(point => {
+    (x, y) = (point.x * [1, -1][turn % 2], point.y * [1, -1][turn / 2 % 2])
+    if turn < 4 { Point { x, y } } else { Point { x: y, y: x } }
+  }))
+}
+
+// The outline looks the same from every side, so only the slits can decide which way is up. The
+// numbers of kinds come from Burnside's lemma.
+test "a block with any slits at all is one cutout, however it's turned" {
+  (columns, rows, kind_count) = each((2, 2, 6), (2, 3, 48), (3, 3, 570))
+  places = List.filled_by((2 * columns - 1) * (2 * rows - 1), i => Point {
+    x: i % (2 * columns - 1),
+    y: i / (2 * columns - 1),
+  })
+
+  edges = places.filter(point => (point.x + point.y) % 2 == 1)
+  var kinds = Set<Cutout>()
+  for kept in 0..1 << edges.size {
+    var points = places.filter(point => point.is_center())
+    for i, edge in edges {
+      if (kept >> i) & 1 == 1 { points.push(edge) }
+    }
+
+    cutout = cutout_of(points)
+    if kinds.add(cutout) {
+      expect picture_of(cutout) == Picture.of(points)
+      expect all_turns(points).all(turned => cutout_of(turned) == cutout)
+    }
+  }
+
+  expect kinds.size == kind_count
+}
+
+test "a net is one cutout with its joints and slits, however it's turned" (
+  a: SmallSide,
+  b: SmallSide,
+  c: SmallSide,
+  seed: u64,
+) {
+  cutout = any_net(Surface.new(Cuboid.of(a, b, c)), seed)
+  picture = picture_of(cutout)
+  for turned in all_turns(picture.points_where(point => picture.has(point))) {
+    expect cutout_of(turned) == cutout
+  }
+}
+
 test "different shapes aren't equal" {
   expect sketch(["o-o-o", "|", "o"]) != sketch(["o-o-o", "  |", "  o"])
   expect cross().spots.size == 6 and cross().slit_count == 0
