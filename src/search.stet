@@ -84,6 +84,11 @@ fn Search.new<c, o>(take first: Surface, take second: Surface) -> Search<c, o> {
 }
 
 fn Search.next_batch<c, o>(edit self) -> List<Cutout>? {
+  claim are_newly_listed(result else [], old @listed.keys, @listed.keys)
+
+  // It only ends once the crew has no start or shape left, and every covering has been laid out.
+  claim if result is none { @crew.has_finished(@tables) and @coverings.is_empty() }
+
   // A covering may have a great many layouts that are all useless, and mustn't hold the search up
   // once each has had a turn.
   if @coverings.is_empty() or (@is_stalled and @turns_owed <= 0) {
@@ -176,6 +181,16 @@ fn Search.next_layouts<c, o>(edit self) -> List<Joints> {
   batch
 }
 
+// Each cutout has added its own key to the list, and no key is in a `Seen` twice. So none of them
+// has the joints of another, or of one that was listed before.
+spec fn are_newly_listed(cutouts: [Cutout], before: [List<u8>], after: [List<u8>]) -> Bool {
+  after.size == before.size + cutouts.size
+    and before.is_prefix_of(after)
+    and every i, cutout in cutouts {
+      seen.has_joints(after[before.size + i], cutout.spots.map(spot => spot.joints))
+    }
+}
+
 // Makes some cutouts on all cores, and returns those that are new. One with a needless slit is
 // dropped, since the search also finds it with that slit uncut.
 inline fn admit(
@@ -185,9 +200,17 @@ inline fn admit(
   edit listed: Seen,
   make: pure fn(Int) -> Cutout?,
 ) -> List<Cutout> {
+  claim are_newly_listed(result, old listed.keys, listed.keys)
+
   key_size = seen.key_size(first.area())
   var keys = List.filled(count * key_size, u8(0)), made = List<Cutout?>.filled(count, none)
   parallel.each_index(count, i => {
+    invariant every k in 0..count {
+      if made[k] is some(one) {
+        seen.has_joints(keys[k * key_size..(k + 1) * key_size], one.spots.map(spot => spot.joints))
+      }
+    }
+
     cutout = make(i) else return
     if cutout.slit_count > 0 and has_needless_slit(cutout, first, second) { return }
     seen.write_key(cutout, edit keys.chunk(i, key_size))
@@ -196,6 +219,13 @@ inline fn admit(
 
   var new = List<Cutout>()
   for i in 0..count {
+    invariant are_newly_listed(new, old listed.keys, listed.keys)
+    invariant every k in 0..count {
+      if made[k] is some(one) {
+        seen.has_joints(keys[k * key_size..(k + 1) * key_size], one.spots.map(spot => spot.joints))
+      }
+    }
+
     if made[i].take() is some(cutout) and listed.add(keys.chunk(i, key_size)) { new.push(cutout) }
   }
 
