@@ -1,9 +1,11 @@
+import random
 import ./box { Cuboid }
 import ./cutout { Cutout }
 import ./layout { Layouts }
 import ./plain { Boxes }
 import ./plain_cutout { picture_of }
 import ./samples { cross }
+import ./scout { Scout }
 import ./surface { Surface }
 
 fn grow_all<c, o>(first: Str, second: Str) -> Set<Cutout> {
@@ -92,4 +94,132 @@ test "splitting the work loses nothing and repeats nothing" (steps: FewSteps) {
   }
 
   expect split_count > 0 and unclaimed.all((_, copies) => copies.is_empty())
+}
+
+fn in_order(shape: Shape) -> Shape {
+  shape.map(square => square.upright()).sorted_by(square => square.first)
+}
+
+fn finish<c, o>(take grower: Grower<c, o>, tables: Tables<c>) -> Set<Shape> {
+  while not grower.is_done() { grower.run(tables, 1000) }
+  Set.of(grower.take_found().map(in_order))
+}
+
+// Returns the first covering that each of a few scouts leads to.
+fn scouted<c, o>(tables: Tables<c>, count: Int) -> List<Shape> {
+  var found = List<Shape>(), scout = Scout<c>.new(tables.area, 0)
+  while found.size < count {
+    seed = scout.find_seed(tables.first, tables.second) else continue
+    var grower = Grower<c, o>.from_seed(tables, seed)
+    while grower.found.is_empty() and not grower.is_done() { grower.run(tables, 1) }
+    found.push(in_order(grower.found.first() else panic("a scout's seed can be finished")))
+  }
+
+  found
+}
+
+// Returns how many coverings were compared.
+fn compare_regrowth<c, o>(plain: Boxes, tables: Tables<c>, coverings: [Shape]) -> Int {
+  var rng = random.new(1), count = 0
+  for covering in coverings {
+    for _ in 0..4 {
+      seed = plain.worn_down(covering, 16, edit rng)
+      expected = plain.coverings(seed)
+      expect expected.has(covering)
+      expect finish(Grower<c, o>.from_seed(tables, seed), tables) == expected
+      count += expected.size
+    }
+  }
+
+  count
+}
+
+fn compare_scouted<c, o>(first: Str, second: Str) -> Int {
+  plain = boxes(first, second)
+  tables = Tables<c>.new(plain.first, plain.second)
+  compare_regrowth<c, o>(plain, tables, scouted<c, o>(tables, 4))
+}
+
+test "on boxes that fill its masks, it regrows a shape in every way that the plain search does" {
+  set_time_limit(120s)
+  counts = [
+    compare_scouted<1, 2>("1x3x7", "2x3x5"),
+    compare_scouted<2, 4>("1x3x8", "1x5x5"),
+    compare_scouted<2, 4>("1x3x15", "1x7x7"),
+    compare_scouted<16, 33>("1x1x49", "3x3x15"),
+  ]
+
+  // Most shapes can only be finished in the way that they came from, but some have to have more.
+  expect counts.sum() > 4 * 16
+}
+
+test "it regrows the largest box on itself as the plain search does" {
+  plain = boxes("8x16x16", "8x16x16")
+  itself = List.filled_by(1024, cell => Square { first: u16(4 * cell), second: u16(4 * cell) })
+  tables = Tables<16>.new(plain.first, plain.second)
+  expect compare_regrowth<16, 33>(plain, tables, [itself]) == 4
+}
+
+// Runs a whole search from one start, but only lets it try the squares of one covering. Whatever
+// it prunes or skips on the way, it has to get there.
+fn can_follow<c, o>(tables: Tables<c>, start: Int, covering: Shape) -> Bool {
+  var grower = Grower<c, o>.new(tables, start)
+  while grower.found.is_empty() and not grower.is_done() {
+    edit level = grower.levels[grower.depth]
+    for number, offer in grower.offers[..level.made.count()] {
+      if not covering[offer.cell(0)].is_same(offer) {
+        level.to_try = level.to_try.minus(number)
+      } else if level.bare[0].has(offer.cell(0)) and not level.live.has(number) {
+        level.to_try = Mask<o>.empty()  // This strip has given the square up, so try another.
+      }
+    }
+
+    grower.run(tables, 1)
+  }
+
+  grower.found.map(in_order) == [covering]
+}
+
+fn expect_to_follow_scouted<c, o>(first: Str, second: Str) {
+  plain = boxes(first, second)
+  tables = Tables<c>.new(plain.first, plain.second)
+  for covering in scouted<c, o>(tables, 4) {
+    expect plain.first.symmetries.any(one => plain.second.symmetries.any(other => {
+      if one.is_mirror != other.is_mirror { return false }
+      image = in_order(covering.map(square => Square {
+        first: one.images[square.first],
+        second: other.images[square.second],
+      }))
+
+      start = tables.starts.stances.find(image[tables.starts.root / 4].second) else return false
+      can_follow<c, o>(tables, start, image)
+    }))
+  }
+}
+
+test "on boxes too large to search, nothing stops it from reaching a known covering" {
+  match each(0..4) {
+    0 => expect_to_follow_scouted<1, 2>("1x3x7", "2x3x5")
+    1 => expect_to_follow_scouted<2, 4>("1x3x8", "1x5x5")
+    2 => expect_to_follow_scouted<2, 4>("1x3x15", "1x7x7")
+    else => expect_to_follow_scouted<16, 33>("1x1x49", "3x3x15")
+  }
+}
+
+// Searches from the first start as if so many offers had been made, and had died, beforehand.
+fn search_after_offers<c, o>(plain: Boxes, dead_count: Int) -> Set<Shape> {
+  tables = Tables<c>.new(plain.first, plain.second)
+  var grower = Grower<c, o>.new(tables, 0)
+  grower.offers.grow_to(64 * o, copy grower.offers[0])
+  grower.levels[0].made = Mask<o>.below(1 + dead_count)
+  finish(grower, tables)
+}
+
+test "a search finds the same when its offers' numbers cross from one word to the next" {
+  plain = boxes("1x1x5", "1x2x3")
+  expected = search_after_offers<1, 1>(plain, 0)
+  expect not expected.is_empty()
+  expect search_after_offers<1, 2>(plain, 50) == expected
+  expect search_after_offers<2, 4>(plain, each(114, 178)) == expected
+  expect search_after_offers<16, 33>(plain, 2034) == expected
 }

@@ -1,7 +1,9 @@
 // The search done the slow and obvious way: add every square that fits to every shape, one size at
 // a time. It has no masks, no patches and no symmetries, and abandons nothing early.
+import random { Rng }
 import ./cutout { Cutout }
 import ./plain_cutout { Picture, Point, cutout_of }
+import ./square { Square }
 import ./surface { Stance, Surface, cell_of }
 
 pub data Placed { x: Int, y: Int, first: Stance, second: Stance }
@@ -96,4 +98,67 @@ pub fn Boxes.lay(self, cutout: Picture, from: Point) -> Shape? {
   }
 
   none
+}
+
+// Returns every covering that has a seed's squares, each as its upright squares in order of cell.
+// There's no page here, so two squares may lie on each other.
+pub fn Boxes.coverings(self, seed: [Square]) -> Set<List<Square>> {
+  var found = Set<List<Square>>()
+  shape = seed.map(square => square.upright())
+  spares = @reach_from(shape, square => is_free(seed, square))[seed.size..]
+  @add_coverings(shape, spares, edit found)
+  found
+}
+
+// Tries each spare square that would cover one bare cell, as long as all could still be joined.
+fn Boxes.add_coverings(self, shape: [Square], spares: [Square], edit found: Set<List<Square>>) {
+  usable = Set.of(shape + spares)
+  joined = Set.of(@reach_from(shape[..1], square => usable.has(square)))
+  by_cell = spares.filter(square => joined.has(square)).group_by(square => square.cell(0)).values()
+  if shape.size + by_cell.size < @first.area() or not joined.has_all(Set.of(shape)) { return }
+  choices = by_cell.min_by(squares => squares.size) else {
+    found.add(shape.sorted_by(square => square.first))
+    return
+  }
+
+  for new in choices {
+    @add_coverings(shape + [new], spares.filter(other => is_free([new], other)), edit found)
+  }
+}
+
+// Lists some squares, and then all the allowed ones that a chain of joints leads to.
+fn Boxes.reach_from(self, squares: [Square], is_allowed: fn(Square) -> Bool) -> List<Square> {
+  var reached = copy squares, seen = Set.of(squares), at = 0
+  while at < reached.size {
+    for next in @squares_beside(reached[at]) {
+      if seen.add(next) and is_allowed(next) { reached.push(next) }
+    }
+
+    at += 1
+  }
+
+  reached
+}
+
+fn Boxes.squares_beside(self, square: Square) -> List<Square> {
+  [0, 1, 2, 3].map(direction => square.next(direction, @first, @second).upright())
+}
+
+fn is_free(shape: [Square], new: Square) -> Bool {
+  shape.all(square => square.cell(0) != new.cell(0) and square.cell(1) != new.cell(1))
+}
+
+// Takes squares off a shape at random, keeping each of the rest after one that it's joined to.
+pub fn Boxes.worn_down(self, shape: [Square], count: Int, edit rng: Rng) -> List<Square> {
+  var unused = Set.of(shape.map(square => square.upright())), kept = List<Square>()
+  var offers: List<Square> = [shape[rng.below(shape.size)].upright()]
+  while kept.size < shape.size - count {
+    square = offers.swap_remove(rng.below(offers.size))
+    if not unused.has(square) { continue }
+    unused.swap_remove(square)
+    kept.push(square)
+    offers.append(@squares_beside(square))
+  }
+
+  kept
 }

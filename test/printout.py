@@ -176,3 +176,8 @@ check("1x3x6", "3x3x3", 50, "--limit", "50")
 check("1x1x17", "1x5x5", 3, "--limit", "3")
 check("2x2x10", "1x4x8", 20, "--limit", "20")
 check("1x1x49", "3x3x15", 5, "--limit", "5")
+# These are the last sizes for one width of mask, and the first for the next.
+check("1x3x7", "2x3x5", 20, "--limit", "20")
+check("2x2x7", "2x4x4", 20, "--limit", "20")
+check("3x3x9", "3x5x6", 10, "--limit", "10")
+check("2x2x15", "4x4x6", 10, "--limit", "10")
