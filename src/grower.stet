@@ -48,6 +48,18 @@ pub type Grower<c, o> {
   offers_at: List<[Mask<o>; 2]>,
   found: List<Shape>,
 }
+  // No offer is ever taken for one that covers a cell, unless it does.
+  claim is_true_index(@offers_at, @offers)
+  claim every level in @levels { level.made.has_no_gap() }
+
+spec fn is_true_index<o>(offers_at: [[Mask<o>; 2]], offers: [Square]) -> Bool {
+  every cell in 0..offers_at.size {
+    every number in 0..offers.size {
+      (not offers_at[cell][0].holds(number) or offers[number].cell(0) == cell)
+        and (not offers_at[cell][1].holds(number) or offers[number].cell(1) == cell)
+    }
+  }
+}
 
 // Each edge of the first box makes one offer at most. The first square takes another number, and
 // one is spare, for an offer that's written down before it's judged.
@@ -216,12 +228,48 @@ inline fn Grower.make_offers<c, o>(
   tables: Tables<c>,
   edit level: Level<c, o>,
 ) -> Mask<o> {
+  proved require level.made.has_no_gap()
+  claim level.made.has_no_gap()
+  claim level == Level { ..old level, made: level.made, live: level.live }
+
+  // Each square that fits beside the newest has been offered, unless an earlier start has it.
+  claim every direction in 0..4 { @has_offered(tables, level, direction) }
+
+  // The new offers are live, and the old ones are as they were.
+  claim every number in 0..64 * o {
+    if (old level).made.holds(number) {
+      level.made.holds(number)
+        and level.live.holds(number) == (old level).live.holds(number)
+        and @offers.get(number) == (old @offers).get(number)
+    } else {
+      level.live.holds(number) or not level.made.holds(number)
+    }
+  }
+
   var open = level.opening(tables, 0)
     | level.opening(tables, 1)
     | level.opening(tables, 2)
     | level.opening(tables, 3)
   var offered_again = Mask<o>.empty()
   while open != 0 {
+    invariant open < 16 and level.made.has_no_gap() and @start == old @start
+    invariant level == Level { ..old level, made: level.made, live: level.live }
+    invariant every direction in 0..4 {
+      has_bit(open, direction) or @has_offered(tables, level, direction)
+    }
+
+    invariant every number in 0..64 * o {
+      if (old level).made.holds(number) {
+        level.made.holds(number)
+          and level.live.holds(number) == (old level).live.holds(number)
+          and @offers.get(number) == (old @offers).get(number)
+      } else {
+        level.live.holds(number) or not level.made.holds(number)
+      }
+    }
+
+    spec (before, level_before, was_open) = (self, level, open)
+    spec way = open.trailing_zeros()
     offer = tables.next_to(level.newest, open.trailing_zeros())
     open &= open - 1
     is_twin = tables.starts.is_left_to_earlier(@start, offer.first, offer.second)
@@ -232,9 +280,49 @@ inline fn Grower.make_offers<c, o>(
     added = mask.select(same.is_empty() & (not is_twin), Mask<o>.only(number), Mask<o>.empty())
     level.made = level.made.union(added)
     level.live = level.live.union(added)
+    prove not level_before.made.holds(number)
+    prove every k in 0..@offers.size {
+      if level_before.made.holds(k) { level.made.holds(k) and @offers[k] == before.offers[k] }
+    }
+
+    prove if not same.is_empty() {
+      same.holds(same.last())
+        and @offers[same.last()].is_same(offer)
+        and level.made.holds(same.last())
+    }
+
+    prove if same.is_empty() and not is_twin {
+      level.made.holds(number) and @offers[number].is_same(offer)
+    }
+
+    prove @has_offered(tables, level, way)
+    prove every direction in 0..4 {
+      if before.has_offered(tables, level_before, direction) {
+        @has_offered(tables, level, direction)
+      }
+    }
+
+    prove every direction in 0..4 {
+      has_bit(open, direction) or direction == way or not has_bit(was_open, direction)
+    }
   }
 
   offered_again
+}
+
+spec fn Grower.has_offered<c, o>(
+  self,
+  tables: Tables<c>,
+  level: Level<c, o>,
+  direction: Direction,
+) -> Bool {
+  on_first = tables.first.rolls.get(level.newest.first) else return true
+  on_second = tables.second.rolls.get(level.newest.second) else return true
+  next = Square { first: on_first[direction], second: on_second[direction] }
+  not level.bare[0].holds(next.cell(0))
+    or not level.bare[1].holds(next.cell(1))
+    or tables.starts.has_earlier_twin(@start, next.first, next.second)
+    or any number, offer in @offers { level.made.holds(number) and offer.is_same(next) }
 }
 
 // Returns the direction's bit if the next square that way would cover a bare cell of both boxes.
@@ -245,6 +333,12 @@ inline fn Level.opening<c, o>(self, tables: Tables<c>, direction: Direction) -> 
 
 // Another neighbor may have offered the very same square, which may have died since.
 inline fn Grower.same_offer<c, o>(self, offer: Square, made: Mask<o>) -> Mask<o> {
+  claim every number in 0..64 * o {
+    if result.holds(number) {
+      made.holds(number) and @offers.get(number) is some(one) and one.is_same(offer)
+    }
+  }
+
   var alike = @offers_at[offer.cell(0)][0].common(@offers_at[offer.cell(1)][1]).common(made)
   while not alike.is_empty() {
     number = alike.pop()
@@ -255,6 +349,18 @@ inline fn Grower.same_offer<c, o>(self, offer: Square, made: Mask<o>) -> Mask<o>
 }
 
 inline fn Grower.write_offer<c, o>(edit self, number: Int, offer: Square) {
+  claim @offers == (old @offers).with_item_at(number, offer)
+
+  // The offer can be found from both its cells, and the others still can.
+  claim @offers_at[offer.cell(0)][0].holds(number) and @offers_at[offer.cell(1)][1].holds(number)
+  claim @offers_at.size == old @offers_at.size and every cell, masks in old @offers_at {
+    every box in 0..2 {
+      every other in 0..64 * o {
+        other == number or @offers_at[cell][box].holds(other) == masks[box].holds(other)
+      }
+    }
+  }
+
   stale = replace(edit @offers[number], offer)
   @offers_at[stale.cell(0)][0] = @offers_at[stale.cell(0)][0].minus(number)
   @offers_at[stale.cell(1)][1] = @offers_at[stale.cell(1)][1].minus(number)

@@ -7,6 +7,13 @@ pub spec fn Mask.holds<n>(self, number: Int) -> Bool {
   0 <= number < 64 * n and has_bit(@words[number / 64], number % 64)
 }
 
+// Says whether the members are all the numbers up to some point.
+pub spec fn Mask.has_no_gap<n>(self) -> Bool {
+  every i in 0..64 * n {
+    every j in 0..i { @holds(j) or not @holds(i) }
+  }
+}
+
 inline fn Mask.of_words<n>(word: fn(Int) -> u64) -> Mask<n> {
   // Storing to an item would keep even a single word in a vector register.
   if n == 1 { return Mask { words: [word(0); n] } }
@@ -58,9 +65,41 @@ pub inline fn Mask.is_empty<n>(self) -> Bool {
 }
 
 pub inline fn Mask.count<n>(self) -> Int {
+  claim if @has_no_gap() {
+    every i in 0..64 * n { @holds(i) == (i < result) }
+  }
+
   var count = 0
-  for i in 0..n { count += @words[i].count_ones() }
+  for i in 0..n {
+    invariant 0 <= count <= 64 * i
+    invariant if @has_no_gap() {
+      every j in 0..64 * i { @holds(j) == (j < count) }
+    }
+
+    prove if @has_no_gap() {
+      every j in 0..64 { has_bit(@words[i], j) == (j < @words[i].count_ones()) }
+    } by {
+      prove every j in 0..63 { has_bit(@words[i], j) or not has_bit(@words[i], j + 1) } by {
+        prove @holds(64 * i + j) or not @holds(64 * i + j + 1)
+      }
+
+      ones_come_first(@words[i])
+    }
+
+    prove if @has_no_gap() and count < 64 * i {
+      not @holds(count) and every j in 0..64 { not @holds(64 * i + j) }
+    }
+
+    prove if @has_no_gap() and count < 64 * i { not has_bit(@words[i], 0) }
+    count += @words[i].count_ones()
+  }
+
   count
+}
+
+proof fn ones_come_first(word: u64) {
+  require every j in 0..63 { has_bit(word, j) or not has_bit(word, j + 1) }
+  claim every j in 0..64 { has_bit(word, j) == (j < word.count_ones()) } by bits
 }
 
 pub inline fn Mask.union<n>(self, other: Mask<n>) -> Mask<n> {

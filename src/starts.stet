@@ -68,6 +68,12 @@ inline fn Starts.twin(self, first: Stance, second: Stance) -> u16 {
 
 pub fn Starts.has_twins(self, first: Stance) -> Bool { @rows[first] != 0 }
 
+pub spec fn Starts.has_earlier_twin(self, start: Int, first: Stance, second: Stance) -> Bool {
+  @rows.get(first) is some(row)
+    and @twins.get(Int(row) + Int(second)) is some(twin)
+    and Int(twin) < start
+}
+
 // Says whether every cutout that has a square in these stances is found from a start before this
 // one, so that this one can pass over them.
 pub inline fn Starts.is_left_to_earlier(self, start: Int, first: Stance, second: Stance) -> Bool {
