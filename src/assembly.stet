@@ -97,7 +97,6 @@ pub fn makes_box(cutout: Cutout, folding: Folding, box: Cuboid) -> Bool {
   if [shortest, middle, longest] != times(2, box.sides()) { return false }
 
   sides = [extents[0] / 2, extents[1] / 2, extents[2] / 2]
-  prove meaning.has_sides(box, triple_of(sides))
   if not covers_exactly(tiles, low, sides) { return false }
   proof tiles_make_box(tiles, cutout.spots, folding.faces, box, triple_of(low), triple_of(sides))
   true
@@ -116,7 +115,6 @@ fn fold_up(cutout: Cutout, folding: Folding, edit tiles: [Tile]) -> Bool {
   }
 
   for i in 1..tiles.size {
-    invariant tiles[0] == first_tile
     invariant every k in 0..i { is_near(tiles[k], k) }
     invariant every k in 1..i {
       Int(cutout.spots[k].parent) < k
@@ -168,9 +166,7 @@ inline fn bounds_of(tiles: [Tile]) -> (Vector, Vector) {
   claim every tile in tiles { is_between(tile, result.0, result.1) }
 
   var low = [0xffff; 3], high = [0; 3]
-  for i, tile in tiles {
-    invariant every k in 0..i { is_between(tiles[k], low, high) }
-
+  for tile in tiles {
     for axis in 0..3 {
       low[axis] = min(low[axis], coordinate(tile, axis))
       high[axis] = max(high[axis], coordinate(tile, axis))
@@ -195,7 +191,6 @@ inline fn covers_exactly(tiles: [Tile], low: Vector, sides: Vector) -> Bool {
   first_numbers = [0, 2 * sides[1] * sides[2], 2 * sides[2] * (sides[0] + sides[1])]
   var is_covered = List.filled(tiles.size, false)
   for i, tile in tiles {
-    invariant is_covered.size == tiles.size
     invariant are_on_own_squares(tiles, i, triple_of(low), triple_of(sides))
     invariant every k in 0..i {
       is_covered.get(number_of(center_of(tiles[k]).minus(triple_of(low)), triple_of(sides))) == true
@@ -219,8 +214,8 @@ inline fn covers_exactly(tiles: [Tile], low: Vector, sides: Vector) -> Bool {
       and coordinate(tile, 1) == center_of(tile).y
       and coordinate(tile, 2) == center_of(tile).z
     prove u % 2 == 1 and v % 2 == 1
-    prove is_on_box(at, triple_of(sides)) by { cases facing.axis }
-    prove number == number_of(at, triple_of(sides)) by { cases facing.axis }
+    prove is_on_box(at, triple_of(sides))
+    prove number == number_of(at, triple_of(sides))
     if replace(edit is_covered[number], true) { return false }
   }
 

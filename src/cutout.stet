@@ -165,7 +165,6 @@ inline fn Grid.upright_view(self) -> View {
 
   var best = @view(if @columns <= @rows { 0 } else { 4 })
   for number in best.number + 1..if @columns < @rows { 4 } else { 8 } {
-    invariant @is_upright(best.number) and @shows(best)
     invariant every turn in 0..number {
       if @is_upright(turn) { not @reads_sooner(turn, best.number) }
     }
@@ -192,13 +191,10 @@ inline fn Grid.has_paper_sooner(self, one: View, other: View) -> Bool {
   claim result == @reads_sooner(one.number, other.number)
 
   for y in 0..max(@columns, @rows) {
-    invariant @agree_before(one.number, other.number, 2 * y, 0)
-
     for half, bits in [u8(paper) | 1, 2] {
-      invariant @agree_before(one.number, other.number, 2 * y + half, 0)
-
       var here = one.origin + y * one.down, there = other.origin + y * other.down
       for x in 0..min(@columns, @rows) {
+        // The two views are alike in all that's been read.
         invariant @agree_before(one.number, other.number, 2 * y + half, x)
         invariant here == one.origin + y * one.down + x * one.right
         invariant there == other.origin + y * other.down + x * other.right
@@ -247,7 +243,6 @@ inline fn Grid.trace(edit self, view: View, size: Size) -> Cutout {
     spots[i].joints = joints
     ways &= joints
     while ways != 0 {
-      invariant i < count <= size and spots.size == size
       invariant are_apart(spots, count) and @has_numbered(view, spots, count)
 
       direction = ways.trailing_zeros()
@@ -272,8 +267,6 @@ inline fn Grid.trace(edit self, view: View, size: Size) -> Cutout {
 
   var slit_count = 0
   for i, edit spot in spots {
-    invariant are_apart(spots, size)
-
     place = view.place_of(spot)
     to_left = Int(@places[place - view.right] >> number_shift)
     above = Int(@places[place - view.down] >> number_shift)

@@ -134,11 +134,11 @@ pub fn Grower.split<c, o>(edit self, depth: Size) -> Grower<c, o> {
   require @split_depth() == depth
 
   // The new grower has just those offers to try, and this one has all the others.
-  claim result.depth == depth and result.levels == old @levels and result.found.is_empty()
+  claim result == Grower { ..old self, depth, found: result.found } and result.found.is_empty()
   claim every i in 0..depth { result.levels[i].to_try.is_empty() }
   claim @levels
     == (old @levels).with_item_at(depth, Level { ..(old @levels)[depth], to_try: Mask<o>.empty() })
-  claim @depth == old @depth and @found == old @found
+  claim self == Grower { ..old self, levels: @levels }
 
   other = Grower { ..self, depth, found: [] }
   @levels[depth].to_try = Mask<o>.empty()
@@ -229,22 +229,10 @@ inline fn Grower.make_offers<c, o>(
   edit level: Level<c, o>,
 ) -> Mask<o> {
   proved require level.made.has_no_gap()
-  claim level.made.has_no_gap()
-  claim level == Level { ..old level, made: level.made, live: level.live }
+  claim level.made.has_no_gap() and only_adds_offers(old level, old @offers, level, @offers)
 
   // Each square that fits beside the newest has been offered, unless an earlier start has it.
   claim every direction in 0..4 { @has_offered(tables, level, direction) }
-
-  // The new offers are live, and the old ones are as they were.
-  claim every number in 0..64 * o {
-    if (old level).made.holds(number) {
-      level.made.holds(number)
-        and level.live.holds(number) == (old level).live.holds(number)
-        and @offers.get(number) == (old @offers).get(number)
-    } else {
-      level.live.holds(number) or not level.made.holds(number)
-    }
-  }
 
   var open = level.opening(tables, 0)
     | level.opening(tables, 1)
@@ -253,19 +241,9 @@ inline fn Grower.make_offers<c, o>(
   var offered_again = Mask<o>.empty()
   while open != 0 {
     invariant open < 16 and level.made.has_no_gap() and @start == old @start
-    invariant level == Level { ..old level, made: level.made, live: level.live }
+    invariant only_adds_offers(old level, old @offers, level, @offers)
     invariant every direction in 0..4 {
       has_bit(open, direction) or @has_offered(tables, level, direction)
-    }
-
-    invariant every number in 0..64 * o {
-      if (old level).made.holds(number) {
-        level.made.holds(number)
-          and level.live.holds(number) == (old level).live.holds(number)
-          and @offers.get(number) == (old @offers).get(number)
-      } else {
-        level.live.holds(number) or not level.made.holds(number)
-      }
     }
 
     spec (before, level_before, was_open) = (self, level, open)
@@ -308,6 +286,24 @@ inline fn Grower.make_offers<c, o>(
   }
 
   offered_again
+}
+
+// The new offers are live, and all else is as it was.
+spec fn only_adds_offers<c, o>(
+  before: Level<c, o>,
+  offers_before: [Square],
+  after: Level<c, o>,
+  offers: [Square],
+) -> Bool {
+  after == Level { ..before, made: after.made, live: after.live } and every number in 0..64 * o {
+    if before.made.holds(number) {
+      after.made.holds(number)
+        and after.live.holds(number) == before.live.holds(number)
+        and offers.get(number) == offers_before.get(number)
+    } else {
+      after.live.holds(number) or not after.made.holds(number)
+    }
+  }
 }
 
 spec fn Grower.has_offered<c, o>(

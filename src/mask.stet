@@ -86,10 +86,6 @@ pub inline fn Mask.count<n>(self) -> Int {
       ones_come_first(@words[i])
     }
 
-    prove if @has_no_gap() and count < 64 * i {
-      not @holds(count) and every j in 0..64 { not @holds(64 * i + j) }
-    }
-
     prove if @has_no_gap() and count < 64 * i { not has_bit(@words[i], 0) }
     count += @words[i].count_ones()
   }
@@ -147,7 +143,6 @@ pub inline fn Mask.first<n>(self) -> Int {
 
   var first = 64 * (n - 1) + @words[n - 1].trailing_zeros()
   for i in reverse 0..n - 1 {
-    invariant first == 64 * n or @holds(first)
     invariant every number in 64 * i..first { not @holds(number) }
 
     if @words[i] != 0 { first = 64 * i + @words[i].trailing_zeros() }

@@ -219,13 +219,6 @@ inline fn admit(
 
   var new = List<Cutout>()
   for i in 0..count {
-    invariant are_newly_listed(new, old listed.keys, listed.keys)
-    invariant every k in 0..count {
-      if made[k] is some(one) {
-        seen.has_joints(keys[k * key_size..(k + 1) * key_size], one.spots.map(spot => spot.joints))
-      }
-    }
-
     if made[i].take() is some(cutout) and listed.add(keys.chunk(i, key_size)) { new.push(cutout) }
   }
 

@@ -76,7 +76,6 @@ pub fn Seen.add(edit self, key: [u8]) -> Bool {
 
   var slot = home_of(key, @slots.size)
   while @slots[slot] != 0 {
-    invariant 0 <= slot < @slots.size
     invariant every other in 0..@slots.size {
       if is_on_the_way(home_of(key, @slots.size), other, slot) {
         @slots[other] != 0 and @keys[Int(@slots[other]) - 1] != key
@@ -89,7 +88,7 @@ pub fn Seen.add(edit self, key: [u8]) -> Bool {
 
   proof is_missing(@keys, @slots, key, slot)
   store(key, @count, edit @blocks, proof_only(@keys))
-  spec (keys_before, slots_before) = (@keys, @slots)
+  spec slots_before = @slots
   @keys = proof_only(@keys + [key])
   @count += 1
   @slots[slot] = u32(@count)
@@ -103,14 +102,11 @@ fn Seen.grow(edit self) {
 
   @slots = List.filled(2 * @slots.size, 0)
   for number in 0..@count {
+    // The keys go back in order, and each can be found once it's in.
     invariant is_power_of_two(@slots.size) and can_find_all(@keys, number, @slots)
 
     var slot = home_of(key_at(@blocks, @key_size, number), @slots.size)
-    while @slots[slot] != 0 {
-      invariant 0 <= slot < @slots.size and is_full_between(@slots, @keys[number], slot)
-
-      slot = after(slot, @slots.size)
-    }
+    while @slots[slot] != 0 { slot = after(slot, @slots.size) }
 
     proof can_find_one_more(@keys, number, @slots, slot)
     @slots[slot] = u32(number + 1)

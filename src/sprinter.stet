@@ -386,14 +386,14 @@ inline fn Sprinter.flood(self, ground: Ground, box: Which, cell: u64, bare: u64)
       }
     }
 
-    spec was_waiting = waiting
-    spec was_unseen = unseen
-    spec had = offers
+    spec (was_waiting, was_unseen, had) = (waiting, unseen, offers)
     (low, high) = (lowest(waiting), highest(waiting))
     offers |= @offers_at[box][low] | @offers_at[box][high]
     reached = (ground.neighbors[low] | ground.neighbors[high]) & unseen
     waiting = (waiting & (waiting - 1) & ~bit(high)) | reached
     unseen ^= reached
+
+    // These say what the lines above do to each bit.
     prove every i in 0..64 {
       has_bit(waiting, i)
         == (has_bit(reached, i) or has_bit(was_waiting, i) and i != low and i != high)

@@ -102,14 +102,6 @@ pub inline fn Terrain.last_piece<n>(self, rest: Mask<n>, visit: fn(Int)) -> Mask
   var unseen = rest.without(waiting)
   while not waiting.is_empty() {
     invariant not unseen.holds(rest.last())
-    invariant every cell in 0..64 * n {
-      if unseen.holds(cell) { rest.holds(cell) }
-    }
-
-    invariant every cell in 0..64 * n {
-      if waiting.holds(cell) { rest.holds(cell) and not unseen.holds(cell) }
-    }
-
     invariant every cell in 0..@cells.size {
       every other in 0..64 * n {
         if rest.holds(cell) and @cells[cell].neighbors.holds(other) and unseen.holds(other) {
@@ -120,16 +112,9 @@ pub inline fn Terrain.last_piece<n>(self, rest: Mask<n>, visit: fn(Int)) -> Mask
 
     // Each pass has to wait for the last one's lookups, so two cells cost little more than one.
     (low, high) = (waiting.first(), waiting.last())
-    prove waiting.holds(low) and waiting.holds(high)
     visit(low)
     visit(high)
     reached = @cells[low].neighbors.union(@cells[high].neighbors).common(unseen)
-    prove every cell in 0..64 * n {
-      reached.holds(cell)
-        == (unseen.holds(cell)
-          and (@cells[low].neighbors.holds(cell) or @cells[high].neighbors.holds(cell)))
-    }
-
     waiting = waiting.minus(low).minus(high).union(reached)
     unseen = unseen.without(reached)
   }

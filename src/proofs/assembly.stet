@@ -44,11 +44,9 @@ proof fn moves_follow_folds(tile: Int, is_fold: Bool, corner: Triple) {
   require is_near(tile, max_area)
 
   spec pose = pose_of(tile, corner)
-  claim pose_of(moved(tile, 2, is_fold), corner) == pose.to_left(is_fold) by {
-    cases tile % 0x1_0000
-  }
+  claim pose_of(moved(tile, 2, is_fold), corner) == pose.to_left(is_fold)
 
-  claim pose_of(moved(tile, 3, is_fold), corner) == pose.above(is_fold) by { cases tile % 0x1_0000 }
+  claim pose_of(moved(tile, 3, is_fold), corner) == pose.above(is_fold)
 }
 
 // Each joint that's drawn on a spot's left or top leads to the neighbor that the spot names.
@@ -102,8 +100,6 @@ spec fn are_on_own_squares(tiles: [Int], count: Int, low: Triple, sides: Triple)
 proof fn rows_are_apart(row: Int, column: Int, other_row: Int, other_column: Int, width: Int) {
   require 0 <= column < width, 0 <= other_column
   claim if row < other_row { row * width + column < other_row * width + other_column }
-
-  if row < other_row { mul_monotonic(row + 1, other_row, width) }
 }
 
 // Each pair of faces has its own run of numbers.
@@ -113,6 +109,7 @@ proof fn number_is_in_its_run(at: Triple, sides: Triple) {
   claim (at.x % 2 == 0) == (number_of(at, sides) < 2 * sides.y * sides.z)
   claim (at.z % 2 == 0) == (number_of(at, sides) >= 2 * sides.z * (sides.x + sides.y))
 
+  // A face's last number comes before the row that would follow it.
   if at.x % 2 == 0 {
     rows_are_apart(at.y / 2, at.z / 2, sides.y, 0, sides.z)
   } else if at.y % 2 == 0 {
@@ -129,6 +126,8 @@ proof fn numbers_differ(a: Triple, b: Triple, sides: Triple) {
 
   number_is_in_its_run(a, sides)
   number_is_in_its_run(b, sides)
+
+  // They're on the same pair of faces, and neither is in an earlier row than the other.
   if a.x % 2 == 0 {
     rows_are_apart(a.y / 2, a.z / 2, b.y / 2, b.z / 2, sides.z)
     rows_are_apart(b.y / 2, b.z / 2, a.y / 2, a.z / 2, sides.z)
@@ -147,6 +146,7 @@ proof fn none_is_bare(poses: [Pose], sides: Triple) {
   require poses.all_distinct(pose => number_of(pose.center, sides))
   claim meaning.covers_once(poses, sides)
 
+  // There are as many poses as numbers, so every square's number is some pose's.
   prove every pose in poses { 0 <= number_of(pose.center, sides) < area_of(sides) } by {
     number_is_in_its_run(pose.center, sides)
   }
@@ -185,7 +185,6 @@ proof fn tiles_make_box(
   claim folds_into(spots, faces, box)
 
   poses = tiles.map(tile => pose_of(tile, low))
-  prove area_of(sides) == box.area()
   none_is_bare(poses, sides)
   prove every i in 0..spots.size {
     every j in 0..spots.size {
@@ -201,6 +200,4 @@ proof fn tiles_make_box(
   }
 
   prove meaning.follows_the_folds(poses, spots, faces)
-  model = Model { poses, sides }
-  prove meaning.covers_once(model.poses, model.sides)
 }

@@ -72,9 +72,7 @@ proof fn sees_the_mark(grid: Grid, view: View, y: Int, half: Int, x: Int) {
       == grid.mark(view.number, 2 * y + half, x)
   }
 
-  prove view.origin + y * view.down + x * view.right == grid.turned_place(view.number, x, y) by {
-    cases view.number
-  }
+  prove view.origin + y * view.down + x * view.right == grid.turned_place(view.number, x, y)
 
   if grid.places.get(grid.turned_place(view.number, x, y)) is some(place) {
     table_is_right(place, view.number)
@@ -83,8 +81,8 @@ proof fn sees_the_mark(grid: Grid, view: View, y: Int, half: Int, x: Int) {
 
 proof fn table_is_right(place: u16, turn: Int) {
   require 0 <= turn < 8
-  claim Int(as_seen[32 * turn + Int(place & 31)] & 17) == mark_of(place, turn, 0) by { cases turn }
-  claim Int(as_seen[32 * turn + Int(place & 31)] & 2) == mark_of(place, turn, 1) by { cases turn }
+  claim Int(as_seen[32 * turn + Int(place & 31)] & 17) == mark_of(place, turn, 0)
+  claim Int(as_seen[32 * turn + Int(place & 31)] & 2) == mark_of(place, turn, 1)
 }
 
 spec fn Grid.has_numbered(self, view: View, spots: [Spot], count: Int) -> Bool {
