@@ -41,6 +41,15 @@ pub type Layouts {
 
 pub fn Layouts.new(joints: [Joints], first: Surface) -> Layouts {
   require joints.size == first.area()
+  claim result.joints == joints
+
+  // An echo only ever comes from a symmetry that takes each of the covering's joints to a joint.
+  claim every images in result.echoes {
+    any symmetry in first.symmetries {
+      are_alike(joints, symmetry.images, first.symmetries[0].images)
+        and are_images(images, result.links, symmetry.images)
+    }
+  }
 
   var layouts = Layouts { joints, gaps: [], links: [], corners: [] }
 
@@ -68,12 +77,32 @@ pub fn Layouts.new(joints: [Joints], first: Surface) -> Layouts {
   layouts.aim_links(gap_at)
   itself = first.symmetries[0].images
   for symmetry in first.symmetries[1..] {
+    invariant every images in layouts.echoes {
+      any one in first.symmetries {
+        are_alike(joints, one.images, itself) and are_images(images, layouts.links, one.images)
+      }
+    }
+
     if first_difference(joints, symmetry.images, itself) is none {
       layouts.echoes.push(layouts.links.map(link => symmetry.images[link.edges[0]]))
     }
   }
 
   layouts
+}
+
+spec fn has_joint(joints: [Joints], edge: Edge) -> Bool {
+  has_bit(joints.get(edge / 4) else 0, edge % 4)
+}
+
+spec fn are_alike(joints: [Joints], one: [Edge], other: [Edge]) -> Bool {
+  every i, edge in one {
+    other.get(i) is some(counterpart) and has_joint(joints, edge) == has_joint(joints, counterpart)
+  }
+}
+
+spec fn are_images(images: [Edge], links: [Link], symmetry: [Edge]) -> Bool {
+  images.size == links.size and every i, link in links { symmetry.get(link.edges[0]) == images[i] }
 }
 
 // Returns a covering's joints, which are all that its cutouts depend on. They're turned or mirrored
@@ -115,11 +144,8 @@ inline fn is_joint(joints: [Joints], edge: Edge) -> Bool {
 
 // Returns the first position at which one list of edges has a joint and the other hasn't.
 inline fn first_difference(joints: [Joints], one: [Edge], other: [Edge]) -> Int? {
-  claim every i in 0..(result else one.size) {
-    is_joint(joints, one[i]) == is_joint(joints, other[i])
-  }
-
-  claim if result is some(i) { is_joint(joints, one[i]) != is_joint(joints, other[i]) }
+  claim are_alike(joints, one[..result else one.size], other)
+  claim if result is some(i) { has_joint(joints, one[i]) != has_joint(joints, other[i]) }
 
   for i, edge in one {
     if is_joint(joints, edge) != is_joint(joints, other[i]) { return i }
@@ -132,14 +158,12 @@ inline fn first_difference(joints: [Joints], one: [Edge], other: [Edge]) -> Int?
 // order, so the least of a layout's images comes after none of the others.
 spec fn Layouts.comes_after(self, images: [Edge]) -> Bool {
   any at in 0..min(@links.size, images.size) {
-    @has_joint(@links[at].edges[0])
-      and not @has_joint(images[at])
-      and every i in 0..at { @has_joint(@links[i].edges[0]) == @has_joint(images[i]) }
+    has_joint(@joints, @links[at].edges[0])
+      and not has_joint(@joints, images[at])
+      and every i in 0..at {
+        has_joint(@joints, @links[i].edges[0]) == has_joint(@joints, images[i])
+      }
   }
-}
-
-spec fn Layouts.has_joint(self, edge: Edge) -> Bool {
-  has_bit(@joints.get(edge / 4) else 0, edge % 4)
 }
 
 // Says whether this layout is only a turn or a mirror image of another, which stands for both.

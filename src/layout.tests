@@ -2,7 +2,7 @@ import ./box { Cuboid }
 import ./cutout { Cutout }
 import ./plain { Boxes }
 import ./plain_cutout { picture_of }
-import ./samples { slit_net }
+import ./samples { SmallSide, any_net_with_joints, slit_net }
 
 // A box lies on itself with every pair of neighbors joined, which makes as many loops as can be.
 fn layouts_of_whole(surface: Surface) -> Layouts {
@@ -74,4 +74,32 @@ test "a covering has the same joints however both boxes are turned or mirrored" 
   }
 
   expect found.size == 1
+}
+
+// A net of a fatter box has so many flat loops that one more joint gives it millions of layouts.
+type Width = Int where 1 <= it <= 2
+
+test "a net with more joints, which make loops, is laid out as that net again" (
+  width: Width,
+  length: SmallSide,
+  seed: u64,
+  more: List<u16>,
+) {
+  surface = Surface.new(Cuboid.of(1, width, length))
+  (net, own_joints) = any_net_with_joints(surface, seed)
+  var joints = copy own_joints
+  for number in more.first_items(2) {
+    edge = u16(Int(number) % surface.rolls.size)
+    for side in [edge, turned(surface.rolls[edge][0], 2)] {
+      joints[cell_of(side)] |= u8(1) << (side & 3)
+    }
+  }
+
+  var layouts = Layouts.new(joints, surface), seen = Set<List<Joints>>(), is_kept = false
+  while layouts.advance() {
+    expect seen.add(layouts.joints)
+    is_kept = is_kept or not layouts.is_echo() and Cutout.unfold(layouts.joints, surface) == net
+  }
+
+  expect seen.has(own_joints) and is_kept
 }

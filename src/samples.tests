@@ -7,7 +7,10 @@ import ./surface { Stance, Surface, cell_of }
 pub type SmallSide = Int where 1 <= it <= 4
 
 // Grows a net of one box at random. It may have slits, loops and holes.
-pub fn any_net(surface: Surface, seed: u64) -> Cutout {
+pub fn any_net(surface: Surface, seed: u64) -> Cutout { any_net_with_joints(surface, seed).0 }
+
+// Also returns a bit for each edge of each cell, which is set where the net is joined.
+pub fn any_net_with_joints(surface: Surface, seed: u64) -> (Cutout, List<u8>) {
   var rng = random.new(seed)
   loop {
     var placed = Map<Point, Stance>(), cells = Set<Int>(), points = List<Point>()
@@ -24,7 +27,17 @@ pub fn any_net(surface: Surface, seed: u64) -> Cutout {
       }
     }
 
-    if placed.size == surface.area() { return cutout_of(points) }
+    if placed.size < surface.area() { continue }
+    var joints = List.filled(surface.area(), u8(0))
+    for center, stance in placed {
+      for direction in 0..4 {
+        if placed.get(center.moved(direction, 2)) == surface.rolls[stance][direction] {
+          joints[cell_of(stance)] |= u8(1) << ((Int(stance) + direction) % 4)
+        }
+      }
+    }
+
+    return (cutout_of(points), joints)
   }
 }
 
