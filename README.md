@@ -84,24 +84,66 @@ squares lie on the page. Each such *covering* is then laid flat in every way tha
 | search.stet, seen.stet | Taking those in turn, and dropping repeats |
 | cutout.stet, folding.stet, net.stet | A shape, its folds, and the two together |
 | assembly.stet | The last check, which folds a result in space without the tables |
+| meaning.stet, proofs/ | What folding into a box means, for the claims, and the lemmas behind them |
 | drawing.stet, printout.stet, main.stet | The printout and the command line |
 | plain.tests, plain_*.tests | Slow and obvious versions, for the tests to compare with |
 
 ## What's proved, checked and tested
-**Proved:** two boxes are accepted for a search exactly when they differ and have the same area, of
-at most 1,024 squares. Reading their sides from the command line is only tested.
+The numbers are those of the rules in NOTES.md. A proof covers the calls that return, so none says
+that the program can't stop with an error, or that a search ends.
 
-**Checked on every cutout before it's printed:** it's one piece, and each set of folds makes its
-box, covering every square once and tearing nowhere, so no slit is missing. A cutout that failed
-would stop the program. It's proved that no result can be made without passing this check. The check
-itself, and the drawing, are only tested.
+**The folds make the box (1), from one flat piece (2), with no slit missing (3).**
+- *Proved:* no square of a cutout lies on another on the page.
+- *Checked on every cutout* before it's printed or counted: a last check folds it in space, and one
+  that failed would stop the program. It's proved what passing means, and that no result can be made
+  otherwise: the squares are one piece, and with a right angle at each fold they cover every square
+  of the box exactly once and tear nowhere. src/meaning.stet spells that out.
+- *Only tested:* that good cutouts pass, that the faces have the right numbers, and that the drawing
+  shows what was checked. test/printout.py reads the printed drawings and folds them, for every
+  cutout of the two smallest pairs, and some of larger ones up to 198 squares.
 
-**Only tested:**
-- No cutout is missed. The search is compared with a plain one that prunes nothing: in full on tiny
-  boxes paired with themselves, and from half-grown shapes on 1x1x5 and 1x2x3. For the four smallest
-  pairs, test/same_as_plain.py checks that every drawing is the one that this program's first
-  version printed, which searched in another way.
-- No cutout is listed twice, and no slit is needless. test/printout.py reads the printed drawings,
-  folds them and compares them, for every cutout of the two smallest pairs and some of larger ones.
-- Turning a cutout upright, finding its folds, checking them and drawing them give what the plain
-  versions do, on random nets.
+**No slit is needless (3)** is *only tested*. For each slit in the drawings that it reads,
+test/printout.py tries every way to fold both boxes with that slit uncut. The reference search,
+below, does that too.
+
+**No cutout is listed twice (4).**
+- *Proved:* a search never gives two cutouts with the same list of joints. A cutout's key keeps
+  every joint, and the set of keys never loses one or makes one up. A cutout is turned the way that
+  comes first in a fixed order, among those that leave its page no wider than it's tall.
+- *Only tested:* that turned or mirrored copies therefore get the same list, and different cutouts
+  different ones. Scripts look for repeats in the whole searches below, and in the first 5,000 to
+  50,000 cutouts of seven pairs of 46 to 128 squares.
+
+**No cutout is missed (5)** is *only tested* as a whole.
+- slow/reference.stet is a second search that shares no code with this one, though it too grows in
+  strips. test/whole_searches.py checks that the program prints exactly its cutouts for all six
+  pairs of under 46 squares, which is every pair that the sprinter is used for, and for 1x1x11 with
+  1x2x7. No other whole search has a second source, not even the last one in the table above.
+  The answers are kept as digests, and slow/check_answers.py takes minutes to work them out again.
+- For the four smallest pairs, test/same_as_plain.py checks that every drawing is the one that this
+  program's first version printed, which searched in another way.
+- A plain search that prunes nothing finds the same on tiny boxes paired with themselves, and
+  nothing more from half-grown shapes on 1x1x5 and 1x2x3.
+- On boxes of 62 to 198 squares, which need each width of mask, the grower has to reach known
+  coverings from its first square. On those, and on 1,024 squares, it has to finish a shape that
+  lacks 16 squares in just the ways that a plain search does.
+- *Proved,* of the parts:
+  - Masks act as sets, at every width. Counting their members is only proved for a run from 0.
+  - Each square that fits beside the grower's newest is offered, unless that's been done before or
+    the table of starts leaves it to an earlier one. No offer is filed under the wrong cell.
+  - A flooded patch leaves out no bare neighbor, and in the sprinter no offer that's filed under one
+    of its cells. The sprinter's test of its patches fires just when one has no live offer.
+  - Splitting a grower or a sprinter in two loses no untried offer, and a search only reports its
+    end when it has no start, worker or covering left.
+  - A layout is only skipped as an echo if a listed symmetry of its covering takes it to one that's
+    strictly earlier in a fixed order.
+- *Not proved:* that those parts add up. That leaves to the tests the tables of rolls, symmetries
+  and starts, keeping each patch up to date, which offers die as shortcuts, the handover from
+  sprinter to grower, and listing all of a covering's layouts.
+
+**Unequal areas are refused (6).** It's *proved* that two boxes are accepted for a search exactly
+when they differ and have the same area, of at most 1,024 squares. Reading their sides from the
+command line is only tested.
+
+Turning a cutout upright, finding its folds, checking them and drawing them are also compared with
+their plain versions, on random nets.

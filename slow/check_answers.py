@@ -1,7 +1,7 @@
 #!/usr/bin/env python3
 """Works out test/answers.py's table again with the reference search, and checks the program too.
 
-    slow/check_answers.py                 every pair in the table
+    slow/check_answers.py                 every pair in the table, in about five minutes
     slow/check_answers.py 1x1x8 1x2x5     one pair, which needn't be in the table yet
 """
 import os
