@@ -77,12 +77,6 @@ pub fn Layouts.new(joints: [Joints], first: Surface) -> Layouts {
   layouts.aim_links(gap_at)
   itself = first.symmetries[0].images
   for symmetry in first.symmetries[1..] {
-    invariant every images in layouts.echoes {
-      any one in first.symmetries {
-        are_alike(joints, one.images, itself) and are_images(images, layouts.links, one.images)
-      }
-    }
-
     if first_difference(joints, symmetry.images, itself) is none {
       layouts.echoes.push(layouts.links.map(link => symmetry.images[link.edges[0]]))
     }

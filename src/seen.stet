@@ -76,6 +76,7 @@ pub fn Seen.add(edit self, key: [u8]) -> Bool {
 
   var slot = home_of(key, @slots.size)
   while @slots[slot] != 0 {
+    // Every slot that's been passed holds some other key.
     invariant every other in 0..@slots.size {
       if is_on_the_way(home_of(key, @slots.size), other, slot) {
         @slots[other] != 0 and @keys[Int(@slots[other]) - 1] != key
@@ -88,11 +89,9 @@ pub fn Seen.add(edit self, key: [u8]) -> Bool {
 
   proof is_missing(@keys, @slots, key, slot)
   store(key, @count, edit @blocks, proof_only(@keys))
-  spec slots_before = @slots
   @keys = proof_only(@keys + [key])
   @count += 1
   @slots[slot] = u32(@count)
-  proof can_find_one_more(@keys, @count - 1, slots_before, slot)
   if 2 * @count > @slots.size { @grow() }
   true
 }

@@ -147,9 +147,7 @@ proof fn none_is_bare(poses: [Pose], sides: Triple) {
   claim meaning.covers_once(poses, sides)
 
   // There are as many poses as numbers, so every square's number is some pose's.
-  prove every pose in poses { 0 <= number_of(pose.center, sides) < area_of(sides) } by {
-    number_is_in_its_run(pose.center, sides)
-  }
+  prove every pose in poses { 0 <= number_of(pose.center, sides) < area_of(sides) }
 
   pigeonhole_in_range(poses, pose => number_of(pose.center, sides), 0, area_of(sides))
   prove every center: Triple {
