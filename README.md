@@ -133,8 +133,9 @@ below, does that too.
     the table of starts leaves it to an earlier one. No offer is filed under the wrong cell.
   - A flooded patch leaves out no bare neighbor, and in the sprinter no offer that's filed under one
     of its cells. The sprinter's test of its patches fires just when one has no live offer.
-  - Splitting a grower or a sprinter in two loses no untried offer, and a search only reports its
-    end when it has no start, worker or covering left.
+  - Splitting a grower or a sprinter in two loses no untried offer, and the crew gains a worker for
+    every split and every start. A search only reports its end when it has no start, worker or
+    covering left.
   - A layout is only skipped as an echo if a listed symmetry of its covering takes it to one that's
     strictly earlier in a fixed order.
 - *Not proved:* that those parts add up. That leaves to the tests the tables of rolls, symmetries

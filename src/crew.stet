@@ -47,6 +47,9 @@ pub fn Crew.run_round<c, o>(edit self, tables: Tables<c>) -> List<Shape> {
 
 // New workers take the starts that are left, and then work that's split off from the others.
 fn Crew.fill_vacancies<c, o>(edit self, tables: Tables<c>) {
+  // The crew gains a worker for every start that it takes, and for every split.
+  claim @workers.size - old @workers.size == @next_start - old @next_start + Worker.split.calls.size
+
   if @track is none and tables.area <= sprinters.max_area { @track = Box.of(Track.new(tables)) }
   while @workers.size < worker_count and @next_start < tables.starts.stances.size {
     @workers.push(
