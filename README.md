@@ -100,7 +100,7 @@ that the program can't stop with an error, or that a search ends.
   of the box exactly once and tear nowhere. src/meaning.stet spells that out.
 - *Only tested:* that good cutouts pass, that the faces have the right numbers, and that the drawing
   shows what was checked. test/printout.py reads the printed drawings and folds them, for every
-  cutout of the two smallest pairs, and some of larger ones up to 198 squares.
+  cutout of the two smallest pairs, and some of larger ones up to 1,024 squares.
 
 **No slit is needless (3)** is *only tested*. For each slit in the drawings that it reads,
 test/printout.py tries every way to fold both boxes with that slit uncut. The reference search,

@@ -181,3 +181,5 @@ check("1x3x7", "2x3x5", 20, "--limit", "20")
 check("2x2x7", "2x4x4", 20, "--limit", "20")
 check("3x3x9", "3x5x6", 10, "--limit", "10")
 check("2x2x15", "4x4x6", 10, "--limit", "10")
+# These are as large as boxes can be.
+check("1x2x170", "1x8x56", 3, "--limit", "3")
