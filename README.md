@@ -108,10 +108,11 @@ below, does that too.
 
 **No cutout is listed twice (4).**
 - *Proved:* a search never gives two cutouts with the same list of joints. A cutout's key keeps
-  every joint, and the set of keys never loses one or makes one up. A cutout is turned the way that
-  comes first in a fixed order, among those that leave its page no wider than it's tall.
-- *Only tested:* that turned or mirrored copies therefore get the same list, and different cutouts
-  different ones. Scripts look for repeats in the whole searches below, and in the first 5,000 to
+  every joint, and the set of keys never loses one or makes one up. The way up that's picked for a
+  cutout comes first in a fixed order, among those that leave its page no wider than it's tall.
+- *Only tested:* that the joints are then listed that way up, so that turned or mirrored copies get
+  the same list and different cutouts different ones, and that the printout has each of the search's
+  cutouts once. Scripts look for repeats in the whole searches below, and in the first 5,000 to
   50,000 cutouts of seven pairs of 46 to 128 squares.
 
 **No cutout is missed (5)** is *only tested* as a whole.
@@ -130,7 +131,7 @@ below, does that too.
 - *Proved,* of the parts:
   - Masks act as sets, at every width. Counting their members is only proved for a run from 0.
   - Each square that fits beside the grower's newest is offered, unless that's been done before or
-    the table of starts leaves it to an earlier one. No offer is filed under the wrong cell.
+    the table of starts leaves it to an earlier one. The grower files no offer under the wrong cell.
   - A flooded patch leaves out no bare neighbor, and in the sprinter no offer that's filed under one
     of its cells. The sprinter's test of its patches fires just when one has no live offer.
   - Splitting a grower or a sprinter in two loses no untried offer, and the crew gains a worker for
@@ -139,8 +140,9 @@ below, does that too.
   - A layout is only skipped as an echo if a listed symmetry of its covering takes it to one that's
     strictly earlier in a fixed order.
 - *Not proved:* that those parts add up. That leaves to the tests the tables of rolls, symmetries
-  and starts, keeping each patch up to date, which offers die as shortcuts, the handover from
-  sprinter to grower, and listing all of a covering's layouts.
+  and starts, keeping each patch up to date, which offers die as shortcuts, the sprinter's offers and
+  its handover to a grower, keeping each worker until it's done, listing all of a covering's layouts,
+  and whether the printout's last line is right to say "The whole search".
 
 **Unequal areas are refused (6).** It's *proved* that two boxes are accepted for a search exactly
 when they differ and have the same area, of at most 1,024 squares. Reading their sides from the
