@@ -119,8 +119,11 @@ below, does that too.
 - slow/reference.stet is a second search that shares no code with this one, though it too grows in
   strips. test/whole_searches.py checks that the program prints exactly its cutouts for all six
   pairs of under 46 squares, which is every pair that the sprinter is used for, and for 1x1x11 with
-  1x2x7. No other whole search has a second source, not even the last one in the table above.
-  The answers are kept as digests, and slow/check_answers.py takes minutes to work them out again.
+  1x2x7. The answers are kept as digests, and slow/check_answers.py takes minutes to work them out
+  again.
+- A third search, which also grew in strips and isn't kept, gave the digests for six more pairs of 46
+  to 58 squares, including the last in the table above. slow/larger_searches.py checks all six, and
+  test/whole_searches.py checks 1x1x13 with 3x3x3. No other whole search has a second source.
 - For the four smallest pairs, test/same_as_plain.py checks that every drawing is the one that this
   program's first version printed, which searched in another way.
 - A plain search that prunes nothing finds the same on tiny boxes paired with themselves, and

@@ -15,6 +15,16 @@ ANSWERS = {
     ("1x1x11", "1x2x7"): (14_991, "bda05c0ebfd7f9c0"),
 }
 
+# These would take the reference too long. They come from a reviewer's own search, which isn't kept.
+LARGER_ANSWERS = {
+    ("1x1x11", "1x3x5"): (4_300_160, "6dfaa82b1da430ff"),
+    ("1x2x7", "1x3x5"): (3_389_795, "266d72da5240e889"),
+    ("1x4x4", "2x2x5"): (266_960, "ff5b56cace88e53c"),
+    ("1x1x13", "1x3x6"): (51_889, "9bf02cc1a370910c"),
+    ("1x1x13", "3x3x3"): (3_078, "26786dd2bc4f5aaf"),
+    ("1x1x14", "1x2x9"): (551_931, "2acde0834106aec4"),
+}
+
 SQUARES_AND_SLITS = bytes.maketrans(b"123456+-|.:", b"oooooo     ")
 
 
@@ -60,6 +70,7 @@ def printed(first, second, *options):
 
 
 def check(first, second):
-    expected = ANSWERS.get((first, second)) or ANSWERS[second, first]
+    known = ANSWERS | LARGER_ANSWERS
+    expected = known.get((first, second)) or known[second, first]
     found = digest(printed(first, second))
     assert found == expected, f"{first} {second} gives {found}, and not {expected}"

@@ -1,5 +1,5 @@
 #!/usr/bin/env python3
-"""Whole searches print just the cutouts that the reference search finds, each of them once."""
+"""Whole searches print just the cutouts that another search finds, each of them once."""
 from answers import check
 
 check("1x1x5", "1x2x3")
@@ -12,3 +12,5 @@ check("1x1x10", "2x3x3")
 # These are left to the growers and the scouts.
 check("1x1x11", "1x2x7")
 check("1x2x7", "1x1x11")
+# A cube has three times as many symmetries as any box above.
+check("3x3x3", "1x1x13")
