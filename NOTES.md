@@ -14,6 +14,9 @@
   the search that the spec describes, which also runs in order to its end. But from 46 squares up,
   the early cutouts come from shapes that a random scout suggests, which swaps a square out where
   the spec's search would abandon the shape. Without that, the wait is far longer.
+- **Should a search that can't finish stop by itself?** Here it doesn't. With no `--limit` it goes on
+  until it's interrupted or memory runs out, and `--count` then prints nothing. The alternative is a
+  default limit, or a count so far on Ctrl-C.
 
 ## Rules that must always hold
 1. Each set of folds makes its box, and covers every square of that box exactly once.
@@ -34,4 +37,4 @@
   gives the start of that list. The order has no meaning, and may change from version to version.
 - The last line says whether the search ran to its end or stopped at `--limit`. Finding no cutout
   isn't an error.
-- If the reader of a pipe goes away, the search ends quietly with 141, at its next cutout.
+- If the reader of a pipe goes away, the search ends quietly with 141, the next time that it prints.

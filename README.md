@@ -44,7 +44,7 @@ Stopped at the limit of 1 cutout for 1x1x5 and 1x2x3.
 
 A grid square with no number in it isn't paper. A slit, drawn as `###` or `#`, is a cut between two
 squares that stay side by side. The exit code is 0 after a search, 2 if the boxes or the options are
-refused, and 3 if the output couldn't be written.
+refused, 3 if the output couldn't be written, and 102 if memory is refused.
 
 ## How long it takes
 These times are for four cores, and for counting. Printing the 78 MB for 34 squares takes 0.1 s and
@@ -64,7 +64,11 @@ These times are for four cores, and for counting. Printing the 78 MB for 34 squa
 The whole search grows very quickly with the area, so give larger boxes a `--limit`, or stop with
 Ctrl-C. The first five cutouts of each pair of 46 to 70 squares take about 2 ms and 2 MB. They take
 0.03 s for 1x1x49 and 3x3x15 (198 squares), and 0.3 s for 1x7x15 and 1x3x31 (254). Further on, even
-the first may be out of reach. A box can have at most 1,024 squares.
+the first may be out of reach: 1x1x73 and 7x7x7 (294) give none in a minute. A box can have at most
+1,024 squares.
+
+Every cutout is remembered so that none is repeated, even with `--count`. So a search with no limit
+can use up the machine's memory: 1x3x8 and 1x5x5 take about 20 MB more each second.
 
 ## How it works
 The search grows shapes across both boxes until they cover them, with no regard for where the
