@@ -44,7 +44,7 @@ Stopped at the limit of 1 cutout for 1x1x5 and 1x2x3.
 
 A grid square with no number in it isn't paper. A slit, drawn as `###` or `#`, is a cut between two
 squares that stay side by side. The exit code is 0 after a search, 2 if the boxes or the options are
-refused, 3 if the output couldn't be written, and 102 if memory is refused.
+refused, 3 if the output couldn't be written, and 102 if it can't get more memory.
 
 ## How long it takes
 These times are for four cores, and for counting. Printing the 78 MB for 34 squares takes 0.1 s and
