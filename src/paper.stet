@@ -1,0 +1,71 @@
+// The user's paper, and how large a cutout can be drawn on it.
+
+// A length in millimetres, in whole tenths.
+pub type Length = Decimal(1)
+
+type PageSide = Length where 100 <= it <= 2000
+
+// A page that stands upright.
+pub data Paper { width: PageSide, height: PageSide } where width <= height
+
+pub const a4 = Paper { width: 210, height: 297 }
+
+pub const margin: Length = 10  // at the top and the sides
+pub const foot_margin: Length = 30
+const least_square: Length = 5
+
+// Reads a paper's name, or its sides in whole millimetres and either order, as in 305x305.
+pub fn Paper.parse(text: Str) -> Paper? {
+  match text {
+    "A4" => a4
+    "A3" => Paper { width: 297, height: 420 }
+    "letter" => Paper { width: 215.9, height: 279.4 }
+    else => {
+      [one, other] = text.split('x').list() else return none
+      (a, b) = (try parse_side(one), try parse_side(other))
+      Paper { width: min(a, b), height: max(a, b) }
+    }
+  }
+}
+
+fn parse_side(text: Str) -> PageSide? {
+  number = try text.parse_digits(10)
+  if 100 <= number <= 2000 { Length(Int(number)) } else { none }
+}
+
+// The size of a cutout's squares on a page, and whether it's given a quarter turn there.
+pub data Fit { square: Length, is_turned: Bool }
+
+// Says whether a block of squares of some size lies within the margins. The numbers are the
+// owner's, and on purpose aren't taken from the constants above.
+pub spec fn Paper.holds(self, across: Int, down: Int, tenths: Int) -> Bool {
+  100 + across * tenths + 100 <= @width.units and 100 + down * tenths + 300 <= @height.units
+}
+
+spec fn Paper.holds_either_way(self, columns: Int, rows: Int, tenths: Int) -> Bool {
+  @holds(columns, rows, tenths) or @holds(rows, columns, tenths)
+}
+
+// Returns the largest squares at which a cutout fits, or none if they'd be too small.
+pub fn Paper.fit(self, columns: Size, rows: Size) -> Fit? {
+  require columns > 0 and rows > 0
+  claim (result is not none) == @holds_either_way(columns, rows, 50)
+  claim if result is some(fit) {
+    tenths = fit.square.units
+    tenths >= 50
+      and @holds_either_way(columns, rows, tenths)
+      and not @holds_either_way(columns, rows, tenths + 1)
+      and fit.is_turned == not @holds(columns, rows, tenths)
+  }
+
+  (upright, turned) = (@largest_square(columns, rows), @largest_square(rows, columns))
+  square = max(upright, turned)
+  if square < least_square { none } else { Fit { square, is_turned: turned > upright } }
+}
+
+fn Paper.largest_square(self, across: Size, down: Size) -> Length {
+  require across > 0 and down > 0
+  claim every tenths: Int { @holds(across, down, tenths) == (tenths <= result.units) }
+
+  min((@width - 2 * margin).div(across, :down), (@height - margin - foot_margin).div(down, :down))
+}
