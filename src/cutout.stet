@@ -102,6 +102,24 @@ pub fn Cutout.with_a_slit_uncut(self) -> List<Cutout> {
   found
 }
 
+// Counts the grid points that have exactly two squares around them, diagonally opposite.
+pub fn Cutout.pinch_count(self) -> Int {
+  // There's a blank column on each side, and a blank row below.
+  width = @columns + 2
+  var is_paper = List.filled(width * (@rows + 1), false)
+  for spot in @spots { is_paper[Int(spot.y) * width + Int(spot.x) + 1] = true }
+
+  // Each pinch is counted from its upper square.
+  var count = 0
+  for spot in @spots {
+    here = Int(spot.y) * width + Int(spot.x) + 1
+    if is_paper[here + width] { continue }
+    for side in [here - 1, here + 1] { count += Int(is_paper[side + width] & (not is_paper[side])) }
+  }
+
+  count
+}
+
 // The page around some scraps, with a blank margin. A place holds a square's joints, `paper`, and
 // above those its spot's number plus 1 once it has one.
 type Grid { columns: Size, rows: Size, places: List<u16> }

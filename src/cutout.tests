@@ -100,3 +100,22 @@ test "a net lies as the plain version has it, with the same slits" (
 test "two squares in one place aren't a cutout" {
   expect Cutout.of([Scrap { x: 3, y: -1, joints: 0 }, Scrap { x: 3, y: -1, joints: 0 }]) is none
 }
+
+test "squares that touch only at a corner make a pinch" {
+  expect cross().pinch_count() == 0
+  expect sketch(["o-o-o", "|   |", "o   o", "|", "o-o"]).pinch_count() == 1
+  expect sketch(["o   o", "", "  o", "", "o   o"]).pinch_count() == 4
+
+  // A third square spoils it, even one that's slit off from both.
+  expect sketch(["o o", "", "  o"]).pinch_count() == 0
+}
+
+test "a net has the pinches that a look at every grid point finds" (
+  a: SmallSide,
+  b: SmallSide,
+  c: SmallSide,
+  seed: u64,
+) {
+  cutout = any_net(Surface.new(Cuboid.of(a, b, c)), seed)
+  expect cutout.pinch_count() == picture_of(cutout).pinches().size
+}

@@ -85,6 +85,19 @@ pub fn Picture.squares(self) -> List<Point> {
 
 pub fn Picture.slits(self) -> List<Point> { @points_where(point => @is_slit(point)) }
 
+// Lists the grid points with exactly two squares around them, diagonally opposite.
+pub fn Picture.pinches(self) -> List<Point> {
+  @points_where(point => {
+    around = [(-1, -1), (1, -1), (1, 1), (-1, 1)].filter(((dx, dy)) => @has(Point {
+      x: point.x + dx,
+      y: point.y + dy,
+    }))
+
+    is_corner = point.x % 2 == 1 and point.y % 2 == 1
+    is_corner and around is [(x, y), opposite] and opposite == (-x, -y)
+  })
+}
+
 // Returns the same cutout with one of its slits left uncut.
 pub fn Picture.without_slit(self, slit: Point) -> Picture {
   require @is_slit(slit)
