@@ -104,14 +104,25 @@ pub fn Cutout.with_a_slit_uncut(self) -> List<Cutout> {
 
 // Counts the grid points that have exactly two squares around them, diagonally opposite.
 pub fn Cutout.pinch_count(self) -> Int {
+  require every spot in @spots { spot.x < @columns and spot.y < @rows }
+  claim result == pinches_among(@spots)
+
   // There's a blank column on each side, and a blank row below.
   width = @columns + 2
   var is_paper = List.filled(width * (@rows + 1), false)
-  for spot in @spots { is_paper[Int(spot.y) * width + Int(spot.x) + 1] = true }
+  for i, spot in @spots {
+    invariant is_paper.size == width * (@rows + 1)
+    invariant every y in 0..=@rows {
+      every x in -1..=@columns { is_paper[y * width + x + 1] == has_square(@spots[..i], x, y) }
+    }
 
-  // Each pinch is counted from its upper square.
+    is_paper[Int(spot.y) * width + Int(spot.x) + 1] = true
+  }
+
   var count = 0
-  for spot in @spots {
+  for i, spot in @spots {
+    invariant count == @spots[..i].sum(one => pinches_below(@spots, one))
+
     here = Int(spot.y) * width + Int(spot.x) + 1
     if is_paper[here + width] { continue }
     for side in [here - 1, here + 1] { count += Int(is_paper[side + width] & (not is_paper[side])) }

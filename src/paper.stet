@@ -42,20 +42,24 @@ pub spec fn Paper.holds(self, across: Int, down: Int, tenths: Int) -> Bool {
   100 + across * tenths + 100 <= @width.units and 100 + down * tenths + 300 <= @height.units
 }
 
-spec fn Paper.holds_either_way(self, columns: Int, rows: Int, tenths: Int) -> Bool {
+pub spec fn Paper.holds_either_way(self, columns: Int, rows: Int, tenths: Int) -> Bool {
   @holds(columns, rows, tenths) or @holds(rows, columns, tenths)
+}
+
+// The squares are at least 5 mm, and as large as they can be. It's only turned if it has to be.
+pub spec fn Paper.is_best_fit(self, columns: Int, rows: Int, fit: Fit) -> Bool {
+  fit.square.units >= 50
+    and fit.is_turned == (not @holds(columns, rows, fit.square.units))
+    and every tenths: Int { @holds_either_way(columns, rows, tenths) == (tenths <= fit.square.units) }
 }
 
 // Returns the largest squares at which a cutout fits, or none if they'd be too small.
 pub fn Paper.fit(self, columns: Size, rows: Size) -> Fit? {
   require columns > 0 and rows > 0
-  claim (result is not none) == @holds_either_way(columns, rows, 50)
   claim if result is some(fit) {
-    tenths = fit.square.units
-    tenths >= 50
-      and @holds_either_way(columns, rows, tenths)
-      and not @holds_either_way(columns, rows, tenths + 1)
-      and fit.is_turned == not @holds(columns, rows, tenths)
+    @is_best_fit(columns, rows, fit)
+  } else {
+    every tenths: Int { if tenths >= 50 { not @holds_either_way(columns, rows, tenths) } }
   }
 
   (upright, turned) = (@largest_square(columns, rows), @largest_square(rows, columns))

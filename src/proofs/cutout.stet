@@ -91,3 +91,21 @@ spec fn Grid.has_numbered(self, view: View, spots: [Spot], count: Int) -> Bool {
     0 <= place < @places.size and @places[place] >> number_shift != 0
   }
 }
+
+// Each pinch is counted from the upper of its two squares.
+pub spec fn pinches_among(spots: [Spot]) -> Int {
+  claim result >= 0
+
+  spots.sum(spot => pinches_below(spots, spot))
+}
+
+spec fn pinches_below(spots: [Spot], spot: Spot) -> Int {
+  (x, y) = (Int(spot.x), Int(spot.y))
+  if has_square(spots, x, y + 1) { return 0 }
+  Int(has_square(spots, x - 1, y + 1) and not has_square(spots, x - 1, y))
+    + Int(has_square(spots, x + 1, y + 1) and not has_square(spots, x + 1, y))
+}
+
+spec fn has_square(spots: [Spot], x: Int, y: Int) -> Bool {
+  any spot in spots { spot.x == x and spot.y == y }
+}

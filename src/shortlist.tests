@@ -1,0 +1,60 @@
+import ./box { Cuboid }
+import ./paper { a4 }
+import ./plain_cutout { picture_of }
+import ./samples { SmallSide, any_net, cross, sketch }
+import ./surface { Surface }
+
+fn numbers_chosen(cutouts: [Cutout], paper: Paper, wanted: Wanted) -> List<Int> {
+  var shortlist = Shortlist.new(paper, wanted)
+  for cutout in cutouts { shortlist.offer(cutout) }
+  shortlist.chosen.map(choice => choice.number)
+}
+
+test "size counts first, then slits, then pinches, then the order" {
+  tall = sketch(["o", "|", "o", "|", "o", "|", "o", "|", "o"])
+  slit = sketch(["o-o-o", "|", "o-o", "|", "o", "|", "o"])
+  pinched = sketch(["o-o-o", "|   |", "o   o", "|", "o-o", "|", "o"])
+  cutouts = [tall, slit, pinched, cross(), cross()]
+  expect numbers_chosen(cutouts, a4, 100) == [4, 5, 3, 2, 1]
+  expect numbers_chosen(cutouts, a4, 3) == [4, 5, 3]
+  expect numbers_chosen(cutouts, a4, 1) == [4]
+  expect numbers_chosen([], a4, 1).is_empty()
+}
+
+test "a cutout that doesn't fit is never chosen, but still has its number" {
+  strip = sketch(["o" + "-o".repeat(16)])
+  expect numbers_chosen([strip, cross(), strip], Paper { width: 100, height: 100 }, 3) == [2]
+}
+
+type Few = Int where 1 <= it <= 12
+type Millimetres = Int where 100 <= it <= 200
+
+test "it chooses what sorting every cutout would" (
+  side: SmallSide,
+  seeds: List<u64>,
+  wanted: Few,
+  sides: (Millimetres, Millimetres),
+) {
+  (width, height) = (min(sides.0, sides.1), max(sides.0, sides.1))
+  surface = Surface.new(Cuboid.of(1, 3, side))
+  cutouts = seeds.map(seed => any_net(surface, seed))
+  var ranks = List<(Int, Int, Int, Int)>()
+  for i, cutout in cutouts {
+    picture = picture_of(cutout)
+    (a, b) = ((picture.width + 1) / 2, (picture.height + 1) / 2)
+    var tenths = 0
+    while [(a, b), (b, a)].any(((across, down)) => {
+      across * (tenths + 1) <= 10 * (width - 20) and down * (tenths + 1) <= 10 * (height - 40)
+    }) {
+      tenths += 1
+    }
+
+    if tenths >= 50 {
+      ranks.push((-tenths, picture.slits().size, picture.pinches().size, i + 1))
+    }
+  }
+
+  paper = Paper { width: Length(width), height: Length(height) }
+  expect numbers_chosen(cutouts, paper, wanted)
+    == ranks.sorted().first_items(wanted).map(rank => rank.3)
+}
