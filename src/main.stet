@@ -1,4 +1,4 @@
-// onenet BOX OTHER_BOX [--limit N] [--count]
+// onenet BOX OTHER_BOX [--limit N] [--count] [--best N] [--paper SIZE]
 //
 // Prints the flat shapes that fold into either of two boxes.
 import cli
@@ -6,21 +6,31 @@ import io
 import parallel
 import system
 import ./box { Cuboid, Pair }
+import ./paper { Paper }
 import ./printout { Pages, Printout }
+import ./shortlist { Shortlist, Wanted }
 
 // Finds paper cutouts that fold into either of two boxes with the same surface area.
 // Give each box as its three sides, as in: onenet 1x1x5 1x2x3
+// Large boxes need --limit with --best, which prints nothing until the search ends.
 data Options {
   first: Text,
   second: Text,
   limit: Limit?,  // stop after N cutouts
   count: Bool,    // print only how many there are
+  best: Wanted?,  // print only the N that make the biggest boxes, from 1 to 100
+  paper: Text?,   // A4 (the default), A3, letter, or mm as in 305x305; implies --best 1
 }
 
 type Limit = Int where it >= 1, "must be at least 1"
 
 Options is cli.Cli {
-  first as "BOX", second as "OTHER_BOX", limit as "-n --limit N", count as "-c --count"
+  first as "BOX",
+  second as "OTHER_BOX",
+  limit as "-n --limit N",
+  count as "-c --count",
+  best as "--best N",
+  paper as "--paper SIZE"
 }
 
 type Refused { message: Text }
@@ -54,9 +64,20 @@ fn too_large(name: Str) -> Text {
   "{name} is too large: a box can have at most {box.max_area} squares"
 }
 
-// Prints the nets as they're found, and then how many there were.
-fn list_nets(pair: Pair, options: Options) {
-  var printout = Printout.new(pair, options.limit, is_drawn: not options.count)
+// Returns none if every cutout is to be listed.
+fn read_shortlist(options: Options) -> Shortlist? {
+  if options.best is none and options.paper is none { return none }
+  size = Paper.parse(options.paper else "A4") else fail Refused {
+    message: "--paper must be A4, A3, letter, or two whole sides of 100 to 2000 mm, as in 305x305",
+  }
+
+  Shortlist.new(size, options.best else 1)
+}
+
+// Prints the nets as they're found, or the best at the end, and then how many there were.
+fn list_nets(pair: Pair, take shortlist: Shortlist?, options: Options) {
+  var printout =
+    Printout.new(pair, options.limit, is_drawn: not options.count, shortlist: shortlist)
   var ready: Pages = [], next: Pages = []
   while not printout.is_over {
     if ready.all(page => page.is_empty()) {
@@ -70,6 +91,7 @@ fn list_nets(pair: Pair, options: Options) {
   }
 
   write(ready)
+  if printout.shortlist is some(best) { io.write_stdout(printout.report_best(best.chosen)) }
   count = printout.count
   ending = if options.limit == count { "Stopped at the limit of" } else { "The whole search found" }
   cutouts = count.with_noun("cutout", "cutouts")
@@ -83,11 +105,11 @@ fn write(pages: Pages) {
 
 fn main() -> u8 {
   options = cli.read<Options>("onenet") catch e { return cli.report(e) }
-  pair = read_pair(options) catch e {
+  (pair, shortlist) = (read_pair(options), read_shortlist(options)) catch e {
     return io.report(2, "onenet: {system.unquoted_line(e.message)}")
   }
 
-  list_nets(pair, options) catch e {
+  list_nets(pair, shortlist, options) catch e {
     // A reader such as `head` has seen enough, which needs no message.
     if e.reason is :closed { return 141 }
     return io.report(3, "onenet: output was lost: {e}")

@@ -54,3 +54,99 @@ test "a reader that goes away ends the search" with scenarios {
     expect process.wait_for_exit(1m) == 141
   })
 }
+
+// Each line's text comes with how many times in a row it's expected.
+fn best_lines(runs: [(Int, Str)]) -> Text {
+  var text = "", place = 0
+  for (count, line) in runs {
+    for _ in 0..count {
+      place += 1
+      text.add("Best {place}: {line} mm\n")
+    }
+  }
+
+  text
+}
+
+test "larger squares rank above fewer pinches, on A4 unless told otherwise" with scenarios {
+  with_tool(() => {
+    lines = best_lines([
+      (5, "36.7 mm squares, 0 slits, 1 pinch, boxes 36.7x36.7x183.5 and 36.7x73.4x110.1"),
+      (1, "31.6 mm squares, 0 slits, 0 pinches, boxes 31.6x31.6x158.0 and 31.6x63.2x94.8"),
+    ])
+
+    expect run_command("1x1x5 1x2x3 --best 6 --count") == CommandResult {
+      stdout: "{lines}The whole search found 2,294 cutouts for 1x1x5 and 1x2x3.\n",
+    }
+  })
+}
+
+test "a chosen cutout has its ordinary entry, and there may be fewer than were asked for"
+    with scenarios {
+  with_tool(() => {
+    result = run_command("1x1x5 1x2x3 --limit 1 --best 3 --paper A3")
+    expect result.exit_code == 0 and result.stderr == ""
+    expect result.stdout == """
+      Cut along --- and |, slit along ### and #, and fold away from you along ... and :
+      Squares with the same number make one face, and opposite faces add up to 7.
+
+      Best 1: 31.6 mm squares, 0 slits, 0 pinches, boxes 31.6x31.6x158.0 and 31.6x63.2x94.8 mm
+      Cutout 1
+      1x1x5                            1x2x3
+          +---+                            +---+
+          | 1 |                            | 1 |
+      +---+...+---+                    +---+...+---+
+      | 2   2   2 |                    | 5   5 : 3 |
+      +---+---+...+---+                +---+---+...+---+
+              | 6   6 |                        | 6   6 |
+              +---+...+---+                    +---+   +---+
+                  | 5 : 4 |                        | 6 : 2 |
+                  +---+...+---+                    +---+   +---+
+                      | 1 : 2 |                        | 2 : 1 |
+                  +---+   +---+                    +---+...+---+
+                  | 5 : 1 |                        | 6 : 4 |
+              +---+   +---+                    +---+   +---+
+              | 6 : 5 |                        | 6   6 |
+              +---+   +---+                    +---+...+---+
+                  | 5 : 1 |                        | 5 : 4 |
+                  +---+   +                        +---+...+
+                      | 1 |                            | 1 |
+                      +...+---+                        +   +---+
+                      | 3 : 2 |                        | 1   1 |
+                      +---+...+---+                    +---+   +---+
+                          | 6   6 |                        | 1 : 2 |
+                          +...+---+                        +...+---+
+                          | 5 |                            | 3 |
+                          +---+                            +---+
+
+      Stopped at the limit of 1 cutout for 1x1x5 and 1x2x3.
+
+      """
+  })
+}
+
+test "it says so if no cutout fits the paper" with scenarios {
+  with_tool(() => {
+    expect run_command("1x1x49 3x3x15 --limit 5 --paper 100x100") == CommandResult {
+      stdout: "No cutout fits the paper.\nStopped at the limit of 5 cutouts for 1x1x49 and 3x3x15.\n",
+    }
+  })
+}
+
+test "a bad paper or a bad number of cutouts is refused" with scenarios {
+  with_tool(() => {
+    expect run_command("1x1x5 1x2x3 --paper 99x297") == refusal(
+      "--paper must be A4, A3, letter, or two whole sides of 100 to 2000 mm, as in 305x305"
+    )
+    for number in ["0", "101", "-1", "1.5", "many"] {
+      result = run_command("1x1x5 1x2x3 --best {number}")
+      expect result.exit_code == 2 and result.stdout == "" and result.stderr.contains("--best")
+    }
+  })
+}
+
+test "the help warns that large boxes need a limit" with scenarios {
+  with_tool(() => {
+    expect run_command("--help").stdout.contains("Large boxes need --limit with --best")
+  })
+}

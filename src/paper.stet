@@ -1,4 +1,5 @@
 // The user's paper, and how large a cutout can be drawn on it.
+import ./box { Cuboid }
 
 // A length in millimetres, in whole tenths.
 pub type Length = Decimal(1)
@@ -8,8 +9,6 @@ type PageSide = Length where 100 <= it <= 2000
 // A page that stands upright.
 pub data Paper { width: PageSide, height: PageSide } where width <= height
 
-pub const a4 = Paper { width: 210, height: 297 }
-
 pub const margin: Length = 10  // at the top and the sides
 pub const foot_margin: Length = 30
 const least_square: Length = 5
@@ -17,7 +16,7 @@ const least_square: Length = 5
 // Reads a paper's name, or its sides in whole millimetres and either order, as in 305x305.
 pub fn Paper.parse(text: Str) -> Paper? {
   match text {
-    "A4" => a4
+    "A4" => Paper { width: 210, height: 297 }
     "A3" => Paper { width: 297, height: 420 }
     "letter" => Paper { width: 215.9, height: 279.4 }
     else => {
@@ -31,6 +30,11 @@ pub fn Paper.parse(text: Str) -> Paper? {
 fn parse_side(text: Str) -> PageSide? {
   number = try text.parse_digits(10)
   if 100 <= number <= 2000 { Length(Int(number)) } else { none }
+}
+
+// Returns a finished box's sides, as in 36.7x73.4x110.1.
+pub fn finished_size(box: Cuboid, square: Length) -> Text {
+  "{square * box.short}x{square * box.middle}x{square * box.long}"
 }
 
 // The size of a cutout's squares on a page, and whether it's given a quarter turn there.
@@ -50,7 +54,9 @@ pub spec fn Paper.holds_either_way(self, columns: Int, rows: Int, tenths: Int) -
 pub spec fn Paper.is_best_fit(self, columns: Int, rows: Int, fit: Fit) -> Bool {
   fit.square.units >= 50
     and fit.is_turned == (not @holds(columns, rows, fit.square.units))
-    and every tenths: Int { @holds_either_way(columns, rows, tenths) == (tenths <= fit.square.units) }
+    and every tenths: Int {
+      @holds_either_way(columns, rows, tenths) == (tenths <= fit.square.units)
+    }
 }
 
 // Returns the largest squares at which a cutout fits, or none if they'd be too small.
@@ -59,7 +65,9 @@ pub fn Paper.fit(self, columns: Size, rows: Size) -> Fit? {
   claim if result is some(fit) {
     @is_best_fit(columns, rows, fit)
   } else {
-    every tenths: Int { if tenths >= 50 { not @holds_either_way(columns, rows, tenths) } }
+    every tenths: Int {
+      if tenths >= 50 { not @holds_either_way(columns, rows, tenths) }
+    }
   }
 
   (upright, turned) = (@largest_square(columns, rows), @largest_square(rows, columns))

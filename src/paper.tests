@@ -1,3 +1,5 @@
+import ./samples { a4 }
+
 test "paper is given by name, or by its sides in either order" {
   expect Paper.parse("A4") == Paper { width: 210, height: 297 }
   expect Paper.parse("A3") == Paper { width: 297, height: 420 }

@@ -2,7 +2,9 @@
 import ./box { Pair }
 import ./drawing
 import ./net { Net }
+import ./paper { finished_size }
 import ./search { AnySearch }
+import ./shortlist { Choice, Shortlist }
 import ./surface { Surface }
 
 const page_count = 16
@@ -19,6 +21,7 @@ const page_room = 256 * 1024
 pub type Printout {
   pub readonly count: Int = 0,
   pub readonly is_over: Bool = false,
+  pub readonly shortlist: Shortlist?,
   first: Surface,
   second: Surface,
   search: AnySearch,
@@ -26,10 +29,16 @@ pub type Printout {
   is_drawn: Bool,
 }
 
-// Nets are checked and counted even if they aren't drawn.
-pub fn Printout.new(pair: Pair, limit: Int?, is_drawn: Bool) -> Printout {
+// Nets are checked and counted even if they aren't drawn. With a shortlist, they're offered to
+// that, and nothing is drawn until `report_best`.
+pub fn Printout.new(
+  pair: Pair,
+  limit: Int?,
+  is_drawn: Bool,
+  take shortlist: Shortlist? = none,
+) -> Printout {
   (first, second) = (Surface.new(pair.first), Surface.new(pair.second))
-  Printout { search: AnySearch.new(first, second), first, second, limit, is_drawn }
+  Printout { search: AnySearch.new(first, second), first, second, limit, is_drawn, shortlist }
 }
 
 // Searches for a moment, and puts the entries for what's found in place of the pages' text.
@@ -41,27 +50,55 @@ pub fn Printout.fill(edit self, edit pages: Pages) {
   }
 
   cutouts = found.first_items(if @limit is some(limit) { limit - @count } else { found.size })
+  is_listed = @is_drawn and @shortlist is none
   on_a_page = max(cutouts.size.ceil_div(page_count), fewest_on_a_page)
   used = cutouts.size.ceil_div(on_a_page)
   pages.grow_to(used, [])
   pages[..used].parallel_each((index, edit page) => {
     // The pages' sizes are side by side in memory, where the cores would fight over them.
     var text = page.take()
-    if @is_drawn { text.reserve_exact(page_room) }
+    if is_listed { text.reserve_exact(page_room) }
     for i in index * on_a_page..min((index + 1) * on_a_page, cutouts.size) {
       net = Net.of(cutouts[i], @first, @second)
-      if @is_drawn { add_entry(@count + i + 1, net, edit text) }
+      if not is_listed { continue }
+      if @count + i == 0 { add_legend(edit text) }
+      add_entry(@count + i + 1, net, edit text)
     }
 
     page = text
   })
 
+  if edit @shortlist is some(shortlist) {
+    for cutout in cutouts { shortlist.offer(cutout) }
+  }
+
   @count += cutouts.size
   @is_over = @limit == @count
 }
 
+// Returns a line for each chosen cutout, with its entry if those are drawn.
+pub fn Printout.report_best(self, chosen: [Choice]) -> List<u8> {
+  if chosen.is_empty() { return copy "No cutout fits the paper.\n".bytes }
+
+  var page = List<u8>()
+  if @is_drawn { add_legend(edit page) }
+  for i, choice in chosen {
+    square = choice.fit.square
+    slits = choice.cutout.slit_count.with_noun("slit", "slits")
+    pinches = choice.pinch_count.with_noun("pinch", "pinches")
+    sizes = "{finished_size(@first.box, square)} and {finished_size(@second.box, square)}"
+    page.extend("Best {i + 1}: {square} mm squares, {slits}, {pinches}, boxes {sizes} mm\n")
+    if @is_drawn {
+      add_entry(choice.number, Net.of(choice.cutout, @first, @second), edit page)
+    }
+  }
+
+  page
+}
+
+fn add_legend(edit page: List<u8>) { page.extend("{drawing.legend}\n\n") }
+
 fn add_entry(number: Int, net: Net, edit page: List<u8>) {
-  if number == 1 { page.extend("{drawing.legend}\n\n") }
   page.extend("Cutout ")
   page.extend_number(number, 10)
   slits = net.cutout.slit_count

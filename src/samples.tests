@@ -1,8 +1,11 @@
 // Cutouts that several tests share.
 import random
 import ./cutout { Cutout }
+import ./paper { Paper }
 import ./plain_cutout { Point, cutout_of }
 import ./surface { Stance, Surface, cell_of }
+
+pub const a4 = Paper { width: 210, height: 297 }
 
 pub type SmallSide = Int where 1 <= it <= 4
 

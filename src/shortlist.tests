@@ -1,7 +1,6 @@
 import ./box { Cuboid }
-import ./paper { a4 }
 import ./plain_cutout { picture_of }
-import ./samples { SmallSide, any_net, cross, sketch }
+import ./samples { SmallSide, a4, any_net, cross, sketch }
 import ./surface { Surface }
 
 fn numbers_chosen(cutouts: [Cutout], paper: Paper, wanted: Wanted) -> List<Int> {
