@@ -25,6 +25,14 @@ def read_panel(lines):
     return faces, marks
 
 
+def read_panels(entry):
+    """Reads an entry's drawings for the first box and for the second."""
+    _, titles, *lines = entry.split("\n")
+    middle = titles.rindex(" ") + 1
+    left, right = [line[:middle] for line in lines], [line[middle:] for line in lines]
+    return read_panel(left), read_panel(right)
+
+
 def mix(*terms):
     return tuple(sum(factor * vector[axis] for factor, vector in terms) for axis in range(3))
 
@@ -137,11 +145,9 @@ def check(first, second, expected, *options, with_slits=None):
         assert len(entries) == with_slits, len(entries)
     seen = set()
     for entry in entries:
-        heading, titles, *lines = entry.split("\n")
+        heading, titles, *_ = entry.split("\n")
         assert titles.split() == [first, second]
-        middle = titles.rindex(second)
-        panels = [read_panel([line[:middle] for line in lines])]
-        panels.append(read_panel([line[middle:] for line in lines]))
+        panels = read_panels(entry)
         slits = [{edge for edge, mark in marks.items() if mark == SLIT} for _, marks in panels]
         assert panels[0][0].keys() == panels[1][0].keys() and slits[0] == slits[1], entry
         count = len(slits[0]) // 2
@@ -163,23 +169,24 @@ def check(first, second, expected, *options, with_slits=None):
     assert len(seen) == len(entries), "a cutout is listed twice"
 
 
-check("1x1x5", "1x2x3", 2294)
-check("1x1x7", "1x3x3", 1080)
-check("1x1x8", "1x2x5", 500, "--limit", "500")
-check("1x1x8", "1x2x5", 35700, with_slits=25)
-check("1x1x9", "1x3x4", 4509, with_slits=40)
-check("1x1x10", "2x3x3", 111946, with_slits=559)
-check("1x1x11", "1x2x7", 14991, with_slits=20)
-check("1x2x6", "2x2x4", 2000, "--limit", "2000")
-# These come from scouts, and need wider masks.
-check("1x3x6", "3x3x3", 50, "--limit", "50")
-check("1x1x17", "1x5x5", 3, "--limit", "3")
-check("2x2x10", "1x4x8", 20, "--limit", "20")
-check("1x1x49", "3x3x15", 5, "--limit", "5")
-# These are the last sizes for one width of mask, and the first for the next.
-check("1x3x7", "2x3x5", 20, "--limit", "20")
-check("2x2x7", "2x4x4", 20, "--limit", "20")
-check("3x3x9", "3x5x6", 10, "--limit", "10")
-check("2x2x15", "4x4x6", 10, "--limit", "10")
-# These are as large as boxes can be.
-check("1x2x170", "1x8x56", 3, "--limit", "3")
+if __name__ == "__main__":
+    check("1x1x5", "1x2x3", 2294)
+    check("1x1x7", "1x3x3", 1080)
+    check("1x1x8", "1x2x5", 500, "--limit", "500")
+    check("1x1x8", "1x2x5", 35700, with_slits=25)
+    check("1x1x9", "1x3x4", 4509, with_slits=40)
+    check("1x1x10", "2x3x3", 111946, with_slits=559)
+    check("1x1x11", "1x2x7", 14991, with_slits=20)
+    check("1x2x6", "2x2x4", 2000, "--limit", "2000")
+    # These come from scouts, and need wider masks.
+    check("1x3x6", "3x3x3", 50, "--limit", "50")
+    check("1x1x17", "1x5x5", 3, "--limit", "3")
+    check("2x2x10", "1x4x8", 20, "--limit", "20")
+    check("1x1x49", "3x3x15", 5, "--limit", "5")
+    # These are the last sizes for one width of mask, and the first for the next.
+    check("1x3x7", "2x3x5", 20, "--limit", "20")
+    check("2x2x7", "2x4x4", 20, "--limit", "20")
+    check("3x3x9", "3x5x6", 10, "--limit", "10")
+    check("2x2x15", "4x4x6", 10, "--limit", "10")
+    # These are as large as boxes can be.
+    check("1x2x170", "1x8x56", 3, "--limit", "3")
