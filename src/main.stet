@@ -91,7 +91,10 @@ fn list_nets(pair: Pair, take shortlist: Shortlist?, options: Options) {
   }
 
   write(ready)
-  if printout.shortlist is some(best) { io.write_stdout(printout.report_best(best.chosen)) }
+  if printout.shortlist is some(best) {
+    printout.report_best(best.chosen, page => io.write_stdout(page))
+  }
+
   count = printout.count
   ending = if options.limit == count { "Stopped at the limit of" } else { "The whole search found" }
   cutouts = count.with_noun("cutout", "cutouts")

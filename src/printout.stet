@@ -76,13 +76,13 @@ pub fn Printout.fill(edit self, edit pages: Pages) {
   @is_over = @limit == @count
 }
 
-// Returns a line for each chosen cutout, with its entry if those are drawn.
-pub fn Printout.report_best(self, chosen: [Choice]) -> List<u8> {
-  if chosen.is_empty() { return copy "No cutout fits the paper.\n".bytes }
-
-  var page = List<u8>()
-  if @is_drawn { add_legend(edit page) }
+// Gives a line for each chosen cutout, with its entry if those are drawn. Large entries would take
+// more memory than the search, so they're passed on one at a time.
+pub fn Printout.report_best<E>(self, chosen: [Choice], write: fn([u8]) fails E) {
+  if chosen.is_empty() { write("No cutout fits the paper.\n") }
   for i, choice in chosen {
+    var page = List<u8>()
+    if @is_drawn and i == 0 { add_legend(edit page) }
     square = choice.fit.square
     slits = choice.cutout.slit_count.with_noun("slit", "slits")
     pinches = choice.pinch_count.with_noun("pinch", "pinches")
@@ -91,9 +91,9 @@ pub fn Printout.report_best(self, chosen: [Choice]) -> List<u8> {
     if @is_drawn {
       add_entry(choice.number, Net.of(choice.cutout, @first, @second), edit page)
     }
-  }
 
-  page
+    write(page)
+  }
 }
 
 fn add_legend(edit page: List<u8>) { page.extend("{drawing.legend}\n\n") }
