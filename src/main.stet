@@ -1,4 +1,4 @@
-// onenet BOX OTHER_BOX [--limit N] [--count] [--best N] [--paper SIZE]
+// onenet BOX OTHER_BOX [--limit N] [--count] [--best N] [--paper SIZE] [--sheets FOLDER]
 //
 // Prints the flat shapes that fold into either of two boxes.
 import cli
@@ -8,6 +8,7 @@ import system
 import ./box { Cuboid, Pair }
 import ./paper { Paper }
 import ./printout { Pages, Printout }
+import ./sheet
 import ./shortlist { Shortlist, Wanted }
 
 // Finds paper cutouts that fold into either of two boxes with the same surface area.
@@ -16,10 +17,11 @@ import ./shortlist { Shortlist, Wanted }
 data Options {
   first: Text,
   second: Text,
-  limit: Limit?,  // stop after N cutouts
-  count: Bool,    // print only how many there are
-  best: Wanted?,  // print only the N that make the biggest boxes, from 1 to 100
-  paper: Text?,   // A4 (the default), A3, letter, or mm as in 305x305; implies --best 1
+  limit: Limit?,      // stop after N cutouts
+  count: Bool,        // print only how many there are
+  best: Wanted?,      // print only the N that make the biggest boxes, from 1 to 100
+  paper: Text?,       // A4 (the default), A3, letter, or mm as in 305x305; implies --best 1
+  sheets: cli.File?,  // also write their sheets to print, as 1.svg and so on; implies --best 1
 }
 
 type Limit = Int where it >= 1, "must be at least 1"
@@ -30,7 +32,8 @@ Options is cli.Cli {
   limit as "-n --limit N",
   count as "-c --count",
   best as "--best N",
-  paper as "--paper SIZE"
+  paper as "--paper SIZE",
+  sheets as "--sheets FOLDER"
 }
 
 type Refused { message: Text }
@@ -66,7 +69,7 @@ fn too_large(name: Str) -> Text {
 
 // Returns none if every cutout is to be listed.
 fn read_shortlist(options: Options) -> Shortlist? {
-  if options.best is none and options.paper is none { return none }
+  if options.best is none and options.paper is none and options.sheets is none { return none }
   size = Paper.parse(options.paper else "A4") else fail Refused {
     message: "--paper must be A4, A3, letter, or two whole sides of 100 to 2000 mm, as in 305x305",
   }
@@ -74,10 +77,8 @@ fn read_shortlist(options: Options) -> Shortlist? {
   Shortlist.new(size, options.best else 1)
 }
 
-// Prints the nets as they're found, or the best at the end, and then how many there were.
-fn list_nets(pair: Pair, take shortlist: Shortlist?, options: Options) {
-  var printout =
-    Printout.new(pair, options.limit, is_drawn: not options.count, shortlist: shortlist)
+// Runs the search, and prints any entries as they're found.
+fn list_nets(edit printout: Printout) {
   var ready: Pages = [], next: Pages = []
   while not printout.is_over {
     if ready.all(page => page.is_empty()) {
@@ -91,12 +92,16 @@ fn list_nets(pair: Pair, take shortlist: Shortlist?, options: Options) {
   }
 
   write(ready)
+}
+
+// Prints any cutouts that were chosen, and then how many were found.
+fn print_ending(printout: Printout, pair: Pair, limit: Int?) {
   if printout.shortlist is some(best) {
     printout.report_best(best.chosen, page => io.write_stdout(page))
   }
 
   count = printout.count
-  ending = if options.limit == count { "Stopped at the limit of" } else { "The whole search found" }
+  ending = if limit == count { "Stopped at the limit of" } else { "The whole search found" }
   cutouts = count.with_noun("cutout", "cutouts")
   io.write_stdout("{ending} {cutouts} for {pair.first} and {pair.second}.\n")
 }
@@ -106,17 +111,39 @@ fn write(pages: Pages) {
   if Stdout.flush() is :failed(reason) { fail io.Error { path: "standard output", reason } }
 }
 
+fn save_sheets(printout: Printout, folder: Path) {
+  best = printout.shortlist else panic("--sheets implies --best")
+  for i, choice in best.chosen {
+    io.save("{folder}/{i + 1}.svg", sheet.draw(printout.net_of(choice), best.paper, choice.fit))
+  }
+}
+
+fn report_lost_output(e: io.Error) -> u8 {
+  // A reader such as `head` has seen enough, which needs no message.
+  if e.reason is :closed { 141 } else { io.report(3, "onenet: output was lost: {e}") }
+}
+
 fn main() -> u8 {
   options = cli.read<Options>("onenet") catch e { return cli.report(e) }
   (pair, shortlist) = (read_pair(options), read_shortlist(options)) catch e {
     return io.report(2, "onenet: {system.unquoted_line(e.message)}")
   }
 
-  list_nets(pair, shortlist, options) catch e {
-    // A reader such as `head` has seen enough, which needs no message.
-    if e.reason is :closed { return 141 }
-    return io.report(3, "onenet: output was lost: {e}")
+  sheets = options.sheets?.path()
+  if sheets is some(folder) {
+    io.make_folders(folder) catch e { return io.report(3, "onenet: can't make the folder {e}") }
   }
 
-  0
+  var printout =
+    Printout.new(pair, options.limit, is_drawn: not options.count, shortlist: shortlist)
+  list_nets(edit printout) catch e { return report_lost_output(e) }
+
+  // The search may have been long, so neither the sheets nor the printout is lost with the other.
+  var unsaved: io.Error? = none, exit_code: u8 = 0
+  if sheets is some(folder) {
+    save_sheets(printout, folder) catch e { unsaved = e }
+  }
+
+  print_ending(printout, pair, options.limit) catch e { exit_code = report_lost_output(e) }
+  if unsaved is some(e) { io.report(3, "onenet: can't write the sheet {e}") } else { exit_code }
 }

@@ -1,5 +1,5 @@
 // These tests run the real main on a simulated machine.
-import server/scenarios { CommandResult, run_command, start_command }
+import server/scenarios { CommandResult, read_file, run_command, start_command, write_file }
 import ./drawing
 
 fn with_tool(scene: fn()) { scenarios.run(main, autostart: false, scene) }
@@ -127,9 +127,11 @@ test "a chosen cutout has its ordinary entry, and there may be fewer than were a
 
 test "it says so if no cutout fits the paper" with scenarios {
   with_tool(() => {
-    expect run_command("1x1x49 3x3x15 --limit 5 --paper 100x100") == CommandResult {
+    expect run_command("1x1x49 3x3x15 --limit 5 --paper 100x100 --sheets out") == CommandResult {
       stdout: "No cutout fits the paper.\nStopped at the limit of 5 cutouts for 1x1x49 and 3x3x15.\n",
     }
+
+    expect read_file("out/1.svg") is none
   })
 }
 
@@ -148,5 +150,63 @@ test "a bad paper or a bad number of cutouts is refused" with scenarios {
 test "the help warns that large boxes need a limit" with scenarios {
   with_tool(() => {
     expect run_command("--help").stdout.contains("Large boxes need --limit with --best")
+  })
+}
+
+fn is_sheet(path: Str) -> Bool { read_file(path) is some(text) and text.starts_with("<svg ") }
+
+test "a count still writes sheets, which replace only the files of their names" with scenarios {
+  with_tool(() => {
+    for name in ["1.svg", "8.svg", "notes.txt"] { write_file("out/{name}", "mine") }
+    lines = best_lines([
+      (6, "40.7 mm squares, 0 slits, 0 pinches, boxes 40.7x40.7x203.5 and 40.7x81.4x122.1"),
+      (1, "40.7 mm squares, 0 slits, 1 pinch, boxes 40.7x40.7x203.5 and 40.7x81.4x122.1"),
+    ])
+
+    expect run_command("1x1x5 1x2x3 --paper 305x305 --best 7 --count --sheets out")
+      == CommandResult {
+        stdout: "{lines}The whole search found 2,294 cutouts for 1x1x5 and 1x2x3.\n",
+      }
+
+    for number in 1..=7 { expect is_sheet("out/{number}.svg") }
+    expect read_file("out/8.svg") == "mine" and read_file("out/notes.txt") == "mine"
+  })
+}
+
+test "sheets alone choose one cutout for A4, and their folder is made" with scenarios {
+  with_tool(() => {
+    expect run_command("1x1x5 1x2x3 -n 9 --sheets new/out")
+      == run_command("1x1x5 1x2x3 -n 9 --best 1 --paper A4")
+    expect is_sheet("new/out/1.svg") and read_file("new/out/2.svg") is none
+  })
+}
+
+test "a folder that can't be made is reported before a search that wouldn't end" with scenarios {
+  with_tool(() => {
+    write_file("taken", "A file, and not a folder.\n")
+    for boxes in ["1x1x5 1x2x3", "1x1x73 7x7x7"] {
+      result = run_command("{boxes} --sheets taken")
+      expect result.exit_code == 3 and result.stdout == ""
+      expect result.stderr.starts_with("onenet: can't make the folder \"taken\": ")
+    }
+  })
+}
+
+test "a sheet that can't be written is named, and the printout isn't lost" with scenarios {
+  with_tool(() => {
+    write_file("out/2.svg/inside", "mine")
+    result = run_command("1x1x5 1x2x3 -n 9 --best 3 --sheets out")
+    expect result.exit_code == 3
+    expect result.stderr.starts_with("onenet: can't write the sheet \"out/2.svg\": ")
+    expect result.stdout == run_command("1x1x5 1x2x3 -n 9 --best 3").stdout
+    expect is_sheet("out/1.svg") and read_file("out/2.svg/inside") == "mine"
+  })
+}
+
+test "a reader that goes away doesn't lose the sheets" with scenarios {
+  with_tool(() => {
+    process = start_command("1x1x5 1x2x3 -n 9 --best 2 --sheets out")
+    process.close_output()
+    expect process.wait_for_exit(1m) == 141 and is_sheet("out/2.svg")
   })
 }

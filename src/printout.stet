@@ -88,13 +88,14 @@ pub fn Printout.report_best<E>(self, chosen: [Choice], write: fn([u8]) fails E) 
     pinches = choice.pinch_count.with_noun("pinch", "pinches")
     sizes = "{finished_size(@first.box, square)} and {finished_size(@second.box, square)}"
     page.extend("Best {i + 1}: {square} mm squares, {slits}, {pinches}, boxes {sizes} mm\n")
-    if @is_drawn {
-      add_entry(choice.number, Net.of(choice.cutout, @first, @second), edit page)
-    }
+    if @is_drawn { add_entry(choice.number, @net_of(choice), edit page) }
 
     write(page)
   }
 }
+
+// Finding the folds again gives the same ones, so a choice needn't keep them.
+pub fn Printout.net_of(self, choice: Choice) -> Net { Net.of(choice.cutout, @first, @second) }
 
 fn add_legend(edit page: List<u8>) { page.extend("{drawing.legend}\n\n") }
 
