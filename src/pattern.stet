@@ -7,6 +7,10 @@ import ./paper { Fit, Length, Paper, foot_margin, margin }
 pub type Distance = Decimal(2)
 pub data Position { x: Distance, y: Distance }
 
+pub fn Position.moved(self, right: Distance, down: Distance) -> Position {
+  Position { x: @x + right, y: @y + down }
+}
+
 pub fn distance(length: Length) -> Distance { Distance.units(10 * length.units) }
 
 pub type Action = cut | slit | fold_first | fold_second | fold_both
