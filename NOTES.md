@@ -36,28 +36,17 @@ None.
   isn't an error.
 - If the reader of a pipe goes away, the search ends quietly with 141, the next time that it prints.
 
-### The best cutouts
-- `--best N`, from 1 to 100, prints only the N best that fit the paper, once the search ends. With
-  `--limit` it chooses among those that the limit would list.
-- `--paper` is `A4` (the default), `A3`, `letter`, or two whole sides of 100 to 2000 mm in either
-  order. It and `--sheets` imply `--best 1`. Bad values exit with 2 before searching.
-- The page stands upright, with margins of 30 mm at the foot and 10 mm elsewhere. A cutout's square
-  size is the most whole tenths of a millimetre at which it fits, upright or given a quarter turn.
-  Under 5.0 mm it doesn't fit.
-- Larger squares rank first, then fewer slits, then fewer pinches, then the earlier in the ordinary
-  list. A pinch is a grid point with exactly two squares around it, diagonally opposite.
-- Each chosen cutout gets a line, and then its entry from the ordinary list, number included. The
-  legend comes once, at the top. `--count` leaves out the legend and the entries, but not the sheets.
-- If none is chosen, only "No cutout fits the paper." comes before the last line, no sheet is
-  written, and the exit code is 0. The last line always counts every cutout found.
-
-### Sheets
-- Best 1 goes in `FOLDER/1.svg`, and so on. Files of those names are replaced, and others are left.
-- A missing folder is made. If it can't be, the exit code is 3, before searching. A sheet that can't
-  be written is named, and the exit code is 3.
-- A sheet is an SVG page of the paper's size. The cutout is centred within the margins, never
-  mirrored, turned only if that makes it larger, and lightly tinted.
-- Its lines are in the groups `cut`, `slit`, `fold-first`, `fold-second` and `fold-both`, which look
-  different in black and white. No edge is drawn twice, nor one that stays flat in both boxes.
-- The foot has a key that names the boxes and says to fold away from you, the finished sizes and a
-  50 mm bar. All are legible, clear of the cutout and at least 5 mm inside the page, on any paper.
+### The best cutouts and their sheets
+- The papers' names are spelled just as in the help, so `a4` is refused.
+- A turn is clockwise, and is only made if it gains the squares a whole tenth of a millimetre.
+- The margins are measured to the middle of a line, where the blade goes. So the ink of an outline
+  that's on a margin reaches 0.2 mm past it.
+- The five kinds of line are easy to tell apart in black and white. All five groups are always
+  there, even if one is empty.
+- The key, the finished sizes and the bar are legible, clear of the cutout and at least 5 mm inside
+  the page, on any paper. They're the same size on all.
+- The folder is made even if no cutout turns out to fit. Sheets from an earlier run that have higher
+  numbers stay in it.
+- Sheets are written before the printout, so `| head` loses none. The first that can't be written is
+  named, and no more are tried, but the printout still comes. A sheet's name that's a symbolic link
+  counts as one that can't be written.

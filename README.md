@@ -1,6 +1,7 @@
 # onenet
 Finds flat shapes of joined squares that fold into either of two boxes with the same surface area,
-and prints each one twice, with the folds for each box.
+and prints each one twice, with the folds for each box. It can also pick those that make the biggest
+boxes from your paper, and write sheets to print and cut.
 
     stet build -o tmp/onenet
     tmp/onenet 1x1x5 1x2x3             # every cutout, as it's found
@@ -44,7 +45,55 @@ Stopped at the limit of 1 cutout for 1x1x5 and 1x2x3.
 
 A grid square with no number in it isn't paper. A slit, drawn as `###` or `#`, is a cut between two
 squares that stay side by side. The exit code is 0 after a search, 2 if the boxes or the options are
-refused, 3 if the output couldn't be written, and 102 if it can't get more memory.
+refused, 3 if the output, a sheet or its folder couldn't be written, and 102 if it can't get more
+memory.
+
+## The best cutouts
+    tmp/onenet 1x1x5 1x2x3 --best 6                          # the six best for A4
+    tmp/onenet 1x1x7 1x3x3 --paper letter --sheets to-print  # the best, in to-print/1.svg
+    tmp/onenet 1x3x8 1x5x5 --best 3 --limit 100000           # the best of the first 100,000
+
+**Large boxes need `--limit` with `--best`.** Nothing is printed or written until the search ends,
+and a search doesn't stop itself.
+
+| Option | What it does |
+|-|-|
+| `--best N` | Prints only the N best, from 1 to 100, or fewer if fewer fit the paper. With `--limit`, it chooses among those that the limit would list. |
+| `--paper SIZE` | `A4` (the default), `A3`, `letter`, or two whole sides of 100 to 2000 mm in either order, as in `305x305`. |
+| `--sheets FOLDER` | Also writes Best 1 to `FOLDER/1.svg`, and so on. It makes a missing folder before searching, replaces files of those names, and leaves others alone. |
+
+Either of the last two implies `--best 1`, unless `--best` is given.
+
+The page stands upright, with margins of 30 mm at the foot and 10 mm elsewhere. A cutout's squares
+are the most whole tenths of a millimetre at which it fits inside those, upright or given a quarter
+turn. Under 5.0 mm, it doesn't fit. Larger squares come first, then fewer slits, then fewer pinches,
+then the earlier in the ordinary list. A pinch is a grid point with exactly two squares around it,
+diagonally opposite.
+
+Each chosen cutout gets a line like this, and then its entry from the ordinary list, with its number:
+
+    Best 1: 36.7 mm squares, 0 slits, 1 pinch, boxes 36.7x36.7x183.5 and 36.7x73.4x110.1 mm
+
+`--count` leaves out the legend and the entries, but still writes sheets. If none is chosen, it says
+"No cutout fits the paper.", writes no sheet and exits with 0. The last line counts every cutout
+that was found.
+
+### Sheets
+A sheet is an SVG page of the paper's size. It has the cutout once, lightly tinted and centred within
+the margins. That's never mirrored, and only turned if that makes it larger. Print it at full size,
+and measure the 50 mm bar at its foot, where there's also a key and the finished sizes. For either
+box, fold away from you along that box's lines and those for both.
+
+| Group's id | Line | What to do |
+|-|-|-|
+| `cut` | solid | Cut out the outline and any holes |
+| `slit` | thick | Cut between two squares |
+| `fold-first` | dashes | Fold for the first box only |
+| `fold-second` | dots | Fold for the second box only |
+| `fold-both` | dash and dot | Fold for both |
+
+No edge is drawn twice, and one that stays flat in both boxes isn't drawn. The rest of the page is
+in `tint` and `key`, which a cutting machine should be told to leave.
 
 ## How long it takes
 These times are for four cores, and for counting. Printing the 78 MB for 34 squares takes 0.1 s and
@@ -66,6 +115,9 @@ Ctrl-C. The first five cutouts of each pair of 46 to 70 squares take about 2 ms 
 0.03 s for 1x1x49 and 3x3x15 (198 squares), and 0.3 s for 1x7x15 and 1x3x31 (254). Further on, even
 the first may be out of reach: 1x1x73 and 7x7x7 (294) give none in a minute. A box can have at most
 1,024 squares.
+
+`--best` takes about the same time and memory as `--count`, since it only keeps the N best so far.
+A hundred sheets add 0.1 s for 22 squares, and under a second for 1,024.
 
 Every cutout is remembered so that none is repeated, even with `--count`. So a search with no limit
 can use up the machine's memory: 1x3x8 and 1x5x5 take about 20 MB more each second.
@@ -89,6 +141,8 @@ squares lie on the page. Each such *covering* is then laid flat in every way tha
 | cutout.stet, folding.stet, net.stet | A shape, its folds, and the two together |
 | assembly.stet | The last check, which folds a result in space without the tables |
 | meaning.stet, proofs/ | What folding into a box means, for the claims, and the lemmas behind them |
+| paper.stet, shortlist.stet | How large a cutout can be on the paper, and the best ones so far |
+| pattern.stet, sheet.stet | Where a cutout's lines go on the page, and the SVG with its key |
 | drawing.stet, printout.stet, main.stet | The printout and the command line |
 | plain.tests, plain_*.tests | Slow and obvious versions, for the tests to compare with |
 
@@ -154,6 +208,23 @@ below, does that too.
 **Unequal areas are refused (6).** It's *proved* that two boxes are accepted for a search exactly
 when they differ and have the same area, of at most 1,024 squares. Reading their sides from the
 command line is only tested.
+
+**A sheet lies within the margins, and folds into either box (7).**
+- *Proved:* the corners of every square and the ends of every line that are worked out for a sheet
+  are within the margins. Its folds come from a result that has passed the last check, above.
+- *Only tested:* that the lines are the right ones, at the stated size, centred and not mirrored,
+  that the file has them, and everything about the key. test/sheets.py measures some 480 sheets of
+  22 to 1,024 squares, on paper from the smallest to the largest. It compares each with its entry,
+  and folds it into both boxes. It estimates the width of the key's text, which depends on the font.
+
+**No cutout that's left out ranks above a chosen one (8).**
+- *Proved,* of the cutouts that are offered to the shortlist: one that fits is only left out if N
+  are chosen that all rank above it. The chosen ones are in order, with none twice. Each has the
+  largest squares that fit, of at least 5.0 mm, and is only turned if it has to be. Its pinches are
+  counted rightly from its squares.
+- *Only tested:* that every cutout that the ordinary list would have is offered, and no other; a
+  cutout's width, height and number of slits; reading the options; and the printed lines.
+  test/best.py ranks the ordinary list's drawings itself, and compares the whole printout.
 
 Turning a cutout upright, finding its folds, checking them and drawing them are also compared with
 their plain versions, on random nets.
