@@ -213,7 +213,7 @@ command line is only tested.
 - *Proved:* the corners of every square and the ends of every line that are worked out for a sheet
   are within the margins. Its folds come from a result that has passed the last check, above.
 - *Only tested:* that the lines are the right ones, at the stated size, centred and not mirrored,
-  that the file has them, and everything about the key. test/sheets.py measures some 480 sheets of
+  that the file has them, and everything about the key. test/sheets.py measures about 500 sheets of
   22 to 1,024 squares, on paper from the smallest to the largest. It compares each with its entry,
   and folds it into both boxes. It estimates the width of the key's text, which depends on the font.
 

@@ -111,7 +111,6 @@ pub fn Cutout.pinch_count(self) -> Int {
   width = @columns + 2
   var is_paper = List.filled(width * (@rows + 1), false)
   for i, spot in @spots {
-    invariant is_paper.size == width * (@rows + 1)
     invariant every y in 0..=@rows {
       every x in -1..=@columns { is_paper[y * width + x + 1] == has_square(@spots[..i], x, y) }
     }
