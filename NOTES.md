@@ -1,7 +1,10 @@
 # Notes
 
 ## Open questions about the spec
-None.
+- What should `--square` do with a cutout that's too large for the paper at that size? Its ticket
+  ranks by slits and pinches alone, but such a sheet would break rule 7, or rule 9 if it were
+  shrunk. So for now that cutout is passed over, even without `--sheets`, and a harder one that fits
+  may be chosen. If none fits, the answer is "No cutout fits the paper.", with exit 0.
 
 ## Rules that must always hold
 1. Each set of folds makes its box, and covers every square of that box exactly once.
@@ -12,7 +15,10 @@ None.
 6. Boxes with unequal surface areas are refused before any searching.
 7. A sheet printed at full size lies within the margins, and when cut out it folds into either box,
    at the sizes stated, along that box's lines.
-8. No cutout that was found and left out ranks above one that was chosen.
+8. No cutout that was found and left out ranks above one that was chosen. Only those that fit the
+   paper have a rank.
+9. With `--square`, each finished size that I'm told is exactly the box's side times the size that I
+   gave, and the sheet is drawn to that size.
 
 ## Other rules
 ### The search
@@ -38,7 +44,9 @@ None.
 
 ### The best cutouts and their sheets
 - The papers' names are spelled just as in the help, so `a4` is refused.
-- A turn is clockwise, and is only made if it gains the squares a whole tenth of a millimetre.
+- A turn is clockwise, and is only made if it gains the squares a whole tenth of a millimetre. With
+  `--square`, it's only made if the cutout doesn't fit upright, and doesn't affect the rank.
+- The size for `--square` may have leading zeros, but no sign, unit or bare point. `12.70` is refused.
 - The margins are measured to the middle of a line, where the blade goes. So the ink of an outline
   that's on a margin reaches 0.2 mm past it.
 - The five kinds of line are easy to tell apart in black and white. All five groups are always
