@@ -13,6 +13,9 @@ pub const margin: Length = 10  // at the top and the sides
 pub const foot_margin: Length = 30
 const least_square: Length = 5
 
+// A side that the user may give the squares.
+pub type SquareSide = Length where 5 <= it <= 300
+
 // Reads a paper's name, or its sides in whole millimetres and either order, as in 305x305.
 pub fn Paper.parse(text: Str) -> Paper? {
   match text {
@@ -50,13 +53,18 @@ pub spec fn Paper.holds_either_way(self, columns: Int, rows: Int, tenths: Int) -
   @holds(columns, rows, tenths) or @holds(rows, columns, tenths)
 }
 
-// The squares are at least 5 mm, and as large as they can be. It's only turned if it has to be.
-pub spec fn Paper.is_best_fit(self, columns: Int, rows: Int, fit: Fit) -> Bool {
+// The squares are at least 5 mm, and lie within the margins. It's only turned if it has to be.
+pub spec fn Paper.is_fit(self, columns: Int, rows: Int, fit: Fit) -> Bool {
   fit.square.units >= 50
+    and @holds_either_way(columns, rows, fit.square.units)
     and fit.is_turned == (not @holds(columns, rows, fit.square.units))
-    and every tenths: Int {
-      @holds_either_way(columns, rows, tenths) == (tenths <= fit.square.units)
-    }
+}
+
+// It fits, and the squares are as large as they can be.
+pub spec fn Paper.is_best_fit(self, columns: Int, rows: Int, fit: Fit) -> Bool {
+  @is_fit(columns, rows, fit) and every tenths: Int {
+    @holds_either_way(columns, rows, tenths) == (tenths <= fit.square.units)
+  }
 }
 
 // Returns the largest squares at which a cutout fits, or none if they'd be too small.
@@ -73,6 +81,19 @@ pub fn Paper.fit(self, columns: Size, rows: Size) -> Fit? {
   (upright, turned) = (@largest_square(columns, rows), @largest_square(rows, columns))
   square = max(upright, turned)
   if square < least_square { none } else { Fit { square, is_turned: turned > upright } }
+}
+
+// Returns how a cutout lies with squares of just this size, or none if it's too large either way.
+pub fn Paper.fit_at(self, columns: Size, rows: Size, square: SquareSide) -> Fit? {
+  require columns > 0 and rows > 0
+  claim if result is some(fit) {
+    fit.square == square and @is_fit(columns, rows, fit)
+  } else {
+    not @holds_either_way(columns, rows, square.units)
+  }
+
+  if square <= @largest_square(columns, rows) { return Fit { square, is_turned: false } }
+  if square <= @largest_square(rows, columns) { Fit { square, is_turned: true } } else { none }
 }
 
 fn Paper.largest_square(self, across: Size, down: Size) -> Length {

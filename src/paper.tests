@@ -35,3 +35,19 @@ test "squares of 5 mm fit, and smaller ones don't" {
   expect a4.fit(38, 51) == Fit { square: 5, is_turned: false }
   expect a4.fit(39, 51) is none and a4.fit(38, 52) is none
 }
+
+test "squares of a given size may reach the margins, and are never shrunk to fit" {
+  expect a4.fit_at(5, 7, 15) == Fit { square: 15, is_turned: false }
+  expect a4.fit_at(5, 6, 38) == Fit { square: 38, is_turned: false }
+  expect a4.fit_at(5, 6, 38.1) is none
+  expect a4.fit_at(5, 10, 25.7) == Fit { square: 25.7, is_turned: false }
+  expect a4.fit_at(5, 10, 25.8) is none
+}
+
+test "at a given size, a cutout is turned only if it doesn't fit upright" {
+  square = Paper { width: 305, height: 305 }
+  expect square.fit_at(5, 7, 37.8) == Fit { square: 37.8, is_turned: false }
+  expect square.fit_at(5, 7, 37.9) == Fit { square: 37.9, is_turned: true }
+  expect square.fit_at(5, 7, 40.7) == Fit { square: 40.7, is_turned: true }
+  expect square.fit_at(5, 7, 40.8) is none
+}

@@ -29,7 +29,7 @@ spec fn is_within_margins(at: Position, paper: Paper) -> Bool {
 // Centres a net within the margins, with a line for every edge that's cut, or folded for either
 // box.
 pub fn Pattern.of(net: Net, paper: Paper, fit: Fit) -> Pattern {
-  proved require paper.is_best_fit(net.cutout.columns, net.cutout.rows, fit)
+  proved require paper.is_fit(net.cutout.columns, net.cutout.rows, fit)
   claim every square in result.squares {
     every corner in square { is_within_margins(corner, paper) }
   }
@@ -88,7 +88,7 @@ fn action_between(net: Net, one: Int, direction: Int, other: Int) -> Action? {
 
 // Returns where a point of the cutout's grid is on the page. A turn is clockwise.
 fn place(x: Int, y: Int, cutout: Cutout, paper: Paper, fit: Fit) -> Position {
-  proved require paper.is_best_fit(cutout.columns, cutout.rows, fit)
+  proved require paper.is_fit(cutout.columns, cutout.rows, fit)
   require 0 <= x <= cutout.columns and 0 <= y <= cutout.rows
   claim is_within_margins(result, paper)
 

@@ -19,7 +19,7 @@ table pen_for(action: Action) -> Pen {
 const key_width: Length = 88
 
 pub fn draw(net: Net, paper: Paper, fit: Fit) -> Text {
-  proved require paper.is_best_fit(net.cutout.columns, net.cutout.rows, fit)
+  proved require paper.is_fit(net.cutout.columns, net.cutout.rows, fit)
 
   layout = Pattern.of(net, paper, fit)
   groups = Action.all.map(action => {
