@@ -74,7 +74,7 @@ fn read_shortlist(options: Options) -> Shortlist? {
     message: "--paper must be A4, A3, letter, or two whole sides of 100 to 2000 mm, as in 305x305",
   }
 
-  Shortlist.new(size, options.best else 1)
+  Shortlist.new(size, options.best else 1, square: none)
 }
 
 // Runs the search, and prints any entries as they're found.

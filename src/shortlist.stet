@@ -1,6 +1,6 @@
 // Keeps the best few of the cutouts that it's offered, and forgets the rest.
 import ./cutout { Cutout, pinches_among }
-import ./paper { Fit, Length, Paper }
+import ./paper { Fit, Length, Paper, SquareSide }
 
 pub type Wanted = Int where 1 <= it <= 100, "must be from 1 to 100"
 
@@ -20,11 +20,12 @@ pub type Shortlist {
   pub readonly paper: Paper,
   pub readonly chosen: List<Choice> = [],
   wanted: Wanted,
+  square: SquareSide?,  // none to make each cutout's squares as large as they can be
   offer_count: Int = 0,
   offered: ProofOnly<List<Cutout>> = proof_only([]),  // for the claims
 }
   claim @offered.size == @offer_count and @chosen.size <= @wanted
-  claim every choice in @chosen { is_true_of(choice, @offered, @paper) }
+  claim every choice in @chosen { is_true_of(choice, @offered, @paper, @square) }
 
   // They're in order, so none is there twice.
   claim every i, later in @chosen {
@@ -36,17 +37,25 @@ pub type Shortlist {
   // A cutout that fits is only left out if the list is full, and all on it rank above that one.
   claim every i in 0..@offered.size {
     is_chosen(i + 1, @chosen) or every tenths: Int {
-      if tenths >= 50 and @paper.holds_either_way(@offered[i].columns, @offered[i].rows, tenths) {
+      if is_allowed(tenths, @square)
+          and @paper.holds_either_way(@offered[i].columns, @offered[i].rows, tenths) {
         @chosen.size == @wanted
           and every choice in @chosen { outranks(choice, i + 1, @offered[i], tenths) }
       }
     }
   }
 
-spec fn is_true_of(choice: Choice, offered: [Cutout], paper: Paper) -> Bool {
+spec fn is_allowed(tenths: Int, square: SquareSide?) -> Bool {
+  if square is some(given) { tenths == given.units } else { tenths >= 50 }
+}
+
+spec fn is_true_of(choice: Choice, offered: [Cutout], paper: Paper, square: SquareSide?) -> Bool {
+  (columns, rows) = (choice.cutout.columns, choice.cutout.rows)
   1 <= choice.number <= offered.size
     and choice.cutout == offered[choice.number - 1]
-    and paper.is_best_fit(choice.cutout.columns, choice.cutout.rows, choice.fit)
+    and paper.is_fit(columns, rows, choice.fit)
+    and is_allowed(choice.fit.square.units, square)
+    and (square is not none or paper.is_best_fit(columns, rows, choice.fit))
     and choice.pinch_count == pinches_among(choice.cutout.spots)
 }
 
@@ -66,19 +75,24 @@ spec fn outranks(choice: Choice, number: Int, cutout: Cutout, tenths: Int) -> Bo
   choice.number < number
 }
 
-pub fn Shortlist.new(paper: Paper, wanted: Wanted) -> Shortlist {
+pub fn Shortlist.new(paper: Paper, wanted: Wanted, square: SquareSide?) -> Shortlist {
   claim result.paper == paper and result.wanted == wanted and result.offered.is_empty()
+  claim result.square == square
 
-  Shortlist { paper, wanted }
+  Shortlist { paper, wanted, square }
 }
 
 // Considers the next cutout of the ordinary list.
 pub fn Shortlist.offer(edit self, cutout: Cutout) {
   claim @offered == old @offered + [cutout] and @paper == old @paper and @wanted == old @wanted
+  claim @square == old @square
 
   @offer_count += 1
   @offered = proof_only(@offered + [cutout])
-  fit = @paper.fit(cutout.columns, cutout.rows) else return
+  fit = match @square {
+    some(given) => @paper.fit_at(cutout.columns, cutout.rows, given) else return
+    none => @paper.fit(cutout.columns, cutout.rows) else return
+  }
 
   // Most would lose even with no pinches, so theirs needn't be counted.
   is_full = @chosen.size == @wanted

@@ -3,8 +3,13 @@ import ./plain_cutout { picture_of }
 import ./samples { SmallSide, a4, any_net, cross, sketch }
 import ./surface { Surface }
 
-fn numbers_chosen(cutouts: [Cutout], paper: Paper, wanted: Wanted) -> List<Int> {
-  var shortlist = Shortlist.new(paper, wanted)
+fn numbers_chosen(
+  cutouts: [Cutout],
+  paper: Paper,
+  wanted: Wanted,
+  square: SquareSide? = none,
+) -> List<Int> {
+  var shortlist = Shortlist.new(paper, wanted, square)
   for cutout in cutouts { shortlist.offer(cutout) }
   shortlist.chosen.map(choice => choice.number)
 }
@@ -25,19 +30,35 @@ test "a cutout that doesn't fit is never chosen, but still has its number" {
   expect numbers_chosen([strip, cross(), strip], Paper { width: 100, height: 100 }, 3) == [2]
 }
 
+test "at a given size, slits count first, then pinches, then the order, among those that fit" {
+  tall = sketch(["o", "|", "o", "|", "o", "|", "o", "|", "o"])
+  slit = sketch(["o-o-o", "|", "o-o", "|", "o", "|", "o"])
+  pinched = sketch(["o-o-o", "|   |", "o   o", "|", "o-o", "|", "o"])
+  cutouts = [slit, pinched, tall, cross()]
+  expect numbers_chosen(cutouts, a4, 100, square: 51.4) == [3, 4, 2, 1]
+  expect numbers_chosen(cutouts, a4, 1, square: 51.4) == [3]
+  expect numbers_chosen(cutouts, a4, 100, square: 51.5) == [4, 2, 1]
+  expect numbers_chosen(cutouts, a4, 1, square: 51.5) == [4]
+  expect numbers_chosen(cutouts, a4, 100, square: 63.4).is_empty()
+}
+
 type Few = Int where 1 <= it <= 12
 type Millimetres = Int where 100 <= it <= 200
+
+// On such paper, these range from sizes at which every net fits to ones at which none does.
+type GivenTenths = Int where 50 <= it <= 400
 
 test "it chooses what sorting every cutout would" (
   side: SmallSide,
   seeds: List<u64>,
   wanted: Few,
   sides: (Millimetres, Millimetres),
+  given: GivenTenths,
 ) {
   (width, height) = (min(sides.0, sides.1), max(sides.0, sides.1))
   surface = Surface.new(Cuboid.of(1, 3, side))
   cutouts = seeds.map(seed => any_net(surface, seed))
-  var ranks = List<(Int, Int, Int, Int)>()
+  var ranks = List<(Int, Int, Int, Int)>(), given_ranks = List<(Int, Int, Int)>()
   for i, cutout in cutouts {
     picture = picture_of(cutout)
     (a, b) = ((picture.width + 1) / 2, (picture.height + 1) / 2)
@@ -51,9 +72,15 @@ test "it chooses what sorting every cutout would" (
     if tenths >= 50 {
       ranks.push((-tenths, picture.slits().size, picture.pinches().size, i + 1))
     }
+
+    if tenths >= given {
+      given_ranks.push((picture.slits().size, picture.pinches().size, i + 1))
+    }
   }
 
   paper = Paper { width: Length(width), height: Length(height) }
   expect numbers_chosen(cutouts, paper, wanted)
     == ranks.sorted().first_items(wanted).map(rank => rank.3)
+  expect numbers_chosen(cutouts, paper, wanted, square: Length.units(given))
+    == given_ranks.sorted().first_items(wanted).map(rank => rank.2)
 }
