@@ -1,4 +1,5 @@
-// onenet BOX OTHER_BOX [--limit N] [--count] [--best N] [--paper SIZE] [--sheets FOLDER]
+// onenet BOX OTHER_BOX [--limit N] [--count] [--best N] [--paper SIZE] [--square MM]
+//   [--sheets FOLDER]
 //
 // Prints the flat shapes that fold into either of two boxes.
 import cli
@@ -6,7 +7,7 @@ import io
 import parallel
 import system
 import ./box { Cuboid, Pair }
-import ./paper { Paper }
+import ./paper { Paper, SquareSide, parse_square }
 import ./printout { Pages, Printout }
 import ./sheet
 import ./shortlist { Shortlist, Wanted }
@@ -21,6 +22,7 @@ data Options {
   count: Bool,        // print only how many there are
   best: Wanted?,      // print only the N that make the biggest boxes, from 1 to 100
   paper: Text?,       // A4 (the default), A3, letter, or mm as in 305x305; implies --best 1
+  square: Text?,      // pick the easiest that fit with squares of MM, 5 to 300; implies --best 1
   sheets: cli.File?,  // also write their sheets to print, as 1.svg and so on; implies --best 1
 }
 
@@ -33,6 +35,7 @@ Options is cli.Cli {
   count as "-c --count",
   best as "--best N",
   paper as "--paper SIZE",
+  square as "--square MM",
   sheets as "--sheets FOLDER"
 }
 
@@ -69,12 +72,19 @@ fn too_large(name: Str) -> Text {
 
 // Returns none if every cutout is to be listed.
 fn read_shortlist(options: Options) -> Shortlist? {
-  if options.best is none and options.paper is none and options.sheets is none { return none }
+  is_implied = options.paper is not none or options.square is not none or options.sheets is not none
+  if options.best is none and not is_implied { return none }
   size = Paper.parse(options.paper else "A4") else fail Refused {
     message: "--paper must be A4, A3, letter, or two whole sides of 100 to 2000 mm, as in 305x305",
   }
 
-  Shortlist.new(size, options.best else 1, square: none)
+  Shortlist.new(size, options.best else 1, options.square.map(text => read_square(text)))
+}
+
+fn read_square(text: Str) -> SquareSide {
+  parse_square(text) else fail Refused {
+    message: "--square must be from 5 to 300 mm, with at most one digit after a point, as in 20 or 12.7",
+  }
 }
 
 // Runs the search, and prints any entries as they're found.

@@ -210,3 +210,150 @@ test "a reader that goes away doesn't lose the sheets" with scenarios {
     expect process.wait_for_exit(1m) == 141 and is_sheet("out/2.svg")
   })
 }
+
+test "a size of square alone chooses one cutout" with scenarios {
+  with_tool(() => {
+    expect run_command("1x1x5 1x2x3 --square 15 --count") == CommandResult {
+      stdout: """
+        Best 1: 15.0 mm squares, 0 slits, 0 pinches, boxes 15.0x15.0x75.0 and 15.0x30.0x45.0 mm
+        The whole search found 2,294 cutouts for 1x1x5 and 1x2x3.
+
+        """,
+    }
+  })
+}
+
+test "a size of square is on the sheets too" with scenarios {
+  with_tool(() => {
+    lines = best_lines([
+      (3, "12.7 mm squares, 0 slits, 0 pinches, boxes 12.7x38.1x38.1 and 12.7x12.7x88.9"),
+    ])
+
+    expect run_command("1x3x3 1x1x7 --square 12.7 --best 3 --paper letter --count --sheets out")
+      == CommandResult {
+        stdout: "{lines}The whole search found 1,080 cutouts for 1x3x3 and 1x1x7.\n",
+      }
+
+    for number in 1..=3 {
+      expect read_file("out/{number}.svg") is some(text) and text.contains(": 12.7x12.7x88.9 mm")
+    }
+  })
+}
+
+test "at one size, fewer slits rank above fewer pinches" with scenarios {
+  with_tool(() => {
+    boxes = "boxes 5.0x10.0x15.0 and 5.0x5.0x25.0"
+    lines = best_lines([
+      (81, "5.0 mm squares, 0 slits, 0 pinches, {boxes}"),
+      (1, "5.0 mm squares, 0 slits, 1 pinch, {boxes}"),
+      (2, "5.0 mm squares, 1 slit, 0 pinches, {boxes}"),
+    ])
+
+    expect run_command("1x2x3 1x1x5 --limit 84 --square 5 --best 100 --count") == CommandResult {
+      stdout: "{lines}Stopped at the limit of 84 cutouts for 1x2x3 and 1x1x5.\n",
+    }
+  })
+}
+
+test "at one size, the earlier of two that are as easy comes first" with scenarios {
+  with_tool(() => {
+    result = run_command("1x1x5 1x2x3 --limit 6 --square 25.4 --best 2 --paper A3")
+    expect result.exit_code == 0 and result.stderr == ""
+    expect result.stdout == """
+      Cut along --- and |, slit along ### and #, and fold away from you along ... and :
+      Squares with the same number make one face, and opposite faces add up to 7.
+
+      Best 1: 25.4 mm squares, 0 slits, 0 pinches, boxes 25.4x25.4x127.0 and 25.4x50.8x76.2 mm
+      Cutout 1
+      1x1x5                            1x2x3
+          +---+                            +---+
+          | 1 |                            | 1 |
+      +---+...+---+                    +---+...+---+
+      | 2   2   2 |                    | 5   5 : 3 |
+      +---+---+...+---+                +---+---+...+---+
+              | 6   6 |                        | 6   6 |
+              +---+...+---+                    +---+   +---+
+                  | 5 : 4 |                        | 6 : 2 |
+                  +---+...+---+                    +---+   +---+
+                      | 1 : 2 |                        | 2 : 1 |
+                  +---+   +---+                    +---+...+---+
+                  | 5 : 1 |                        | 6 : 4 |
+              +---+   +---+                    +---+   +---+
+              | 6 : 5 |                        | 6   6 |
+              +---+   +---+                    +---+...+---+
+                  | 5 : 1 |                        | 5 : 4 |
+                  +---+   +                        +---+...+
+                      | 1 |                            | 1 |
+                      +...+---+                        +   +---+
+                      | 3 : 2 |                        | 1   1 |
+                      +---+...+---+                    +---+   +---+
+                          | 6   6 |                        | 1 : 2 |
+                          +...+---+                        +...+---+
+                          | 5 |                            | 3 |
+                          +---+                            +---+
+
+      Best 2: 25.4 mm squares, 0 slits, 0 pinches, boxes 25.4x25.4x127.0 and 25.4x50.8x76.2 mm
+      Cutout 2
+      1x1x5                        1x2x3
+      +---+                        +---+
+      | 1 |                        | 2 |
+      +...+---+---+                +...+---+---+
+      | 5   5 : 3 |                | 3 : 6   6 |
+      +---+---+...+---+---+        +---+---+   +---+---+
+              | 6 : 2 : 1 |                | 6   6 : 4 |
+              +   .   +---+                +.......+---+
+              | 6 : 2 |                    | 5   5 |
+              +   .   +                    +.......+
+              | 6 : 2 |                    | 1   1 |
+              +---+   +---+                +---+   +---+
+                  | 2 : 1 |                    | 1 : 4 |
+                  +---+   +---+                +---+...+---+
+                      | 1 : 5 |                    | 2 : 6 |
+                  +---+...+---+                +---+   +---+
+                  | 2 : 4 |                    | 1 : 2 |
+              +---+...+---+                +---+   +---+
+              | 6   6 |                    | 1   1 |
+          +---+...+---+                +---+...+---+
+          | 5   5 |                    | 5 : 3 |
+          +...+---+                    +...+---+
+          | 1 |                        | 6 |
+          +---+                        +---+
+
+      Stopped at the limit of 6 cutouts for 1x1x5 and 1x2x3.
+
+      """
+  })
+}
+
+test "a cutout that's too large at the given size is passed over, even for a harder one"
+    with scenarios {
+  with_tool(() => {
+    ending = "The whole search found 2,294 cutouts for 1x1x5 and 1x2x3.\n"
+    expect run_command("1x1x5 1x2x3 --square 36.8 --sheets out")
+      == CommandResult { stdout: "No cutout fits the paper.\n{ending}" }
+    expect read_file("out/1.svg") is none
+
+    lines = best_lines([
+      (5, "31.7 mm squares, 0 slits, 1 pinch, boxes 31.7x31.7x158.5 and 31.7x63.4x95.1"),
+    ])
+
+    expect run_command("1x1x5 1x2x3 --square 31.7 --best 6 --count")
+      == CommandResult { stdout: "{lines}{ending}" }
+  })
+}
+
+test "a bad size of square is refused before a search that wouldn't end" with scenarios {
+  with_tool(() => {
+    for boxes in ["1x1x5 1x2x3", "1x1x73 7x7x7"] {
+      for size in ["4.9", "300.1", "12.75", "-20", "big"] {
+        expect run_command("{boxes} --square {size}") == refusal(
+          "--square must be from 5 to 300 mm, with at most one digit after a point, as in 20 or 12.7"
+        )
+      }
+    }
+  })
+}
+
+test "the help has the size of square" with scenarios {
+  with_tool(() => { expect run_command("--help").stdout.contains("--square MM") })
+}

@@ -35,6 +35,14 @@ fn parse_side(text: Str) -> PageSide? {
   if 100 <= number <= 2000 { Length(Int(number)) } else { none }
 }
 
+// Reads millimetres, as a whole number or with one digit after a point, as in 20 or 12.7.
+pub fn parse_square(text: Str) -> SquareSide? {
+  (whole, tenth) = text.cut('.')
+  if whole.parse_digits(10) is none { return none }
+  if tenth is some(digit) and not (digit.size == 1 and digit[0].is_digit()) { return none }
+  SquareSide.of(try Length.read(text))
+}
+
 // Returns a finished box's sides, as in 36.7x73.4x110.1.
 pub fn finished_size(box: Cuboid, square: Length) -> Text {
   "{square * box.short}x{square * box.middle}x{square * box.long}"

@@ -17,6 +17,44 @@ test "other spellings are refused" {
   expect Paper.parse(text) is none
 }
 
+test "every size of square from 5 to 300 mm is read exactly" {
+  for tenths in 50..=3000 {
+    expect parse_square("{tenths / 10}.{tenths % 10}")?.units == tenths
+    if tenths % 10 == 0 { expect parse_square("{tenths / 10}")?.units == tenths }
+  }
+
+  expect parse_square("007.5")?.units == 75
+}
+
+test "other sizes of square are refused" {
+  expect parse_square(each("0", "4", "4.9", "300.1", "301", "922337203685477581", "9".repeat(30)))
+    is none
+}
+
+test "other spellings of a square's size are refused" {
+  text = each(
+    "",
+    ".",
+    "20.",
+    ".5",
+    "12.70",
+    "12.75",
+    "12.7.1",
+    "12,7",
+    "12.x",
+    "+20",
+    "-20",
+    "2e1",
+    "1.2e1",
+    "20mm",
+    " 20",
+    "20 ",
+    "1_0",
+    "２０",
+  )
+  expect parse_square(text) is none
+}
+
 test "squares are rounded down to a tenth of a millimetre" {
   expect a4.fit(5, 7) == Fit { square: 36.7, is_turned: false }
   expect a4.fit(6, 7) == Fit { square: 31.6, is_turned: false }
