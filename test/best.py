@@ -49,16 +49,17 @@ def finished_size(box, square):
     return "x".join(mm(int(side) * square) for side in box.split("x"))
 
 
-def check(search, papers):
+def check(search, papers, sizes=()):
+    """Tries each paper with the largest squares, and with each size of square that's given."""
     first, second, *_ = search = search.split()
     legend, *entries, ending = run(*search).split("\n\n")
     measures = [measure(entry) for entry in entries]
-    for paper in papers.split():
+    for paper, given in product(papers.split(), [None, *sizes]):
         ranks = []
         for index, (columns, rows, slits, pinches) in enumerate(measures):
             square = max(largest_square(paper, columns, rows), largest_square(paper, rows, columns))
-            if square >= 50:
-                ranks.append((-square, slits, pinches, index))
+            if square >= (given or 50):
+                ranks.append((-(given or square), slits, pinches, index))
 
         lines, paragraphs = [], []
         for place, (key, slits, pinches, index) in enumerate(sorted(ranks)[:100], 1):
@@ -71,6 +72,7 @@ def check(search, papers):
 
         for wanted in (1, 7, 100):
             options = [*search, "--paper", paper, "--best", str(wanted)]
+            options += ["--square", mm(given)] if given else []
             brief = full = ["No cutout fits the paper.\n"]
             if ranks:
                 brief, full = lines[:wanted], [f"{legend}\n\n", *paragraphs[:wanted]]
@@ -90,14 +92,14 @@ def check_case(command, ending, *runs):
 
 
 if __name__ == "__main__":
-    check("1x1x5 1x2x3", "A4 A3 letter 305x305 100x100 2000x100 2000x2000")
-    check("1x3x3 1x1x7", "A4 letter 140x120")
-    check("1x1x9 1x3x4", "A4 1000x100 305x305")
+    check("1x1x5 1x2x3", "A4 A3 letter 305x305 100x100 2000x100 2000x2000", [50, 317, 3000])
+    check("1x3x3 1x1x7", "A4 letter 140x120", [127, 244, 245])
+    check("1x1x9 1x3x4", "A4 1000x100 305x305", [200])
     # The limit falls in the middle of a batch.
-    check("1x1x5 1x2x3 --limit 37", "A4")
-    check("1x3x8 1x5x5 --limit 3000", "A4 100x100 100x140")
+    check("1x1x5 1x2x3 --limit 37", "A4", [214, 215])
+    check("1x3x8 1x5x5 --limit 3000", "A4 100x100 100x140", [50])
     check("1x1x49 3x3x15 --limit 50", "A3 100x100")
-    check("1x2x170 1x8x56 --limit 3", "A4 2000x2000")
+    check("1x2x170 1x8x56 --limit 3", "A4 2000x2000", [50])
 
     # These answers are the owner's.
     check_case(
@@ -114,4 +116,9 @@ if __name__ == "__main__":
         "1x1x8 1x2x5 --paper 1000x100 --count",
         "The whole search found 35,700 cutouts for 1x1x8 and 1x2x5.",
         (1, "20.0", "0 slits, 0 pinches", "20.0x20.0x160.0 and 20.0x40.0x100.0"),
+    )
+    check_case(
+        "1x1x8 1x2x5 --square 80.0 --paper 2000x2000 --count --sheets out",
+        "The whole search found 35,700 cutouts for 1x1x8 and 1x2x5.",
+        (1, "80.0", "0 slits, 0 pinches", "80.0x80.0x640.0 and 80.0x160.0x400.0"),
     )

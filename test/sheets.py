@@ -109,17 +109,19 @@ def check_key(parts, boxes, square, paper):
         assert any(one[i + 2] < other[i] or other[i + 2] < one[i] for i in (0, 1)), "they overlap"
 
 
-def check(search, paper, wanted):
+def check(search, paper, wanted, given=None):
     """Returns which of the things that a sheet might have were met with."""
     boxes = search.split()[:2]
     shutil.rmtree("made", ignore_errors=True)
-    printed = run(*search.split(), "--paper", paper, "--best", str(wanted), "--sheets", "made/here")
+    options = ["--paper", paper, "--best", str(wanted), *(["--square", given] if given else [])]
+    printed = run(*search.split(), *options, "--sheets", "made/here")
     _, *paragraphs, _ = printed.split("\n\n")
     assert len(paragraphs) == wanted == len(os.listdir("made/here")), (search, paper)
     met = set()
     for place, paragraph in enumerate(paragraphs, 1):
         line, entry = paragraph.split("\n", 1)
         square = int(tenths(line.split()[2]))
+        assert given is None or square == tenths(given)
         root = xml.parse(f"made/here/{place}.svg").getroot()
         sides = [root.get("width"), root.get("height")]
         assert root.tag == f"{SVG}svg" and all(side.endswith("mm") for side in sides)
@@ -144,3 +146,13 @@ check("1x1x8 1x2x5", "1000x100", 20)
 check("1x3x8 1x5x5 --limit 3000", "100x140", 20)
 check("1x1x49 3x3x15 --limit 50", "A3", 5)
 check("1x2x170 1x8x56 --limit 3", "2000x2000", 3)
+
+# With squares of a given size, a cutout stays upright if it can, even where a turn has more room.
+assert "turned" not in check("1x1x5 1x2x3", "305x305", 20, "15")
+assert check("1x1x7 1x3x3", "305x305", 100, "23.7") == {"upright", "turned", *MARKS} - {"slit"}
+assert "slit" in check("1x2x3 1x1x5 --limit 84", "A4", 84, "5")
+check("1x3x3 1x1x7", "letter", 3, "12.7")
+check("1x1x5 1x2x3", "A4", 5, "36.7")
+check("1x1x5 1x2x3", "100x100", 20, "5")
+check("1x1x8 1x2x5", "2000x2000", 1, "80.0")
+check("1x2x170 1x8x56 --limit 3", "2000x2000", 3, "5.1")
