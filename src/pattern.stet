@@ -26,6 +26,12 @@ spec fn is_within_margins(at: Position, paper: Paper) -> Bool {
     and 1000 <= at.y.units <= 10 * paper.height.units - 3000
 }
 
+// The two are one square's side apart, either across the page or down it.
+spec fn is_edge(from: Position, to: Position, square: Length) -> Bool {
+  (across, down) = ((to.x.units - from.x.units).abs(), (to.y.units - from.y.units).abs())
+  (across == 10 * square.units and down == 0) or (across == 0 and down == 10 * square.units)
+}
+
 // Centres a net within the margins, with a line for every edge that's cut, or folded for either
 // box.
 pub fn Pattern.of(net: Net, paper: Paper, fit: Fit) -> Pattern {
@@ -37,6 +43,9 @@ pub fn Pattern.of(net: Net, paper: Paper, fit: Fit) -> Pattern {
   claim every line in result.lines {
     is_within_margins(line.from, paper) and is_within_margins(line.to, paper)
   }
+
+  // It's drawn to size.
+  claim every line in result.lines { is_edge(line.from, line.to, fit.square) }
 
   spots = net.cutout.spots
   var ends_row = List.filled(spots.size, true), ends_column = List.filled(spots.size, true)
