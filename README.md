@@ -1,7 +1,7 @@
 # onenet
 Finds flat shapes of joined squares that fold into either of two boxes with the same surface area,
 and prints each one twice, with the folds for each box. It can also pick those that make the biggest
-boxes from your paper, and write sheets to print and cut.
+boxes from your paper, or boxes of a size that you give, and write sheets to print and cut.
 
     stet build -o tmp/onenet
     tmp/onenet 1x1x5 1x2x3             # every cutout, as it's found
@@ -51,6 +51,7 @@ memory.
 ## The best cutouts
     tmp/onenet 1x1x5 1x2x3 --best 6                          # the six best for A4
     tmp/onenet 1x1x7 1x3x3 --paper letter --sheets to-print  # the best, in to-print/1.svg
+    tmp/onenet 1x1x5 1x2x3 --square 15 --sheets to-print     # the easiest with 15 mm squares
     tmp/onenet 1x3x8 1x5x5 --best 3 --limit 100000           # the best of the first 100,000
 
 **Large boxes need `--limit` with `--best`.** Nothing is printed or written until the search ends,
@@ -60,15 +61,21 @@ and a search doesn't stop itself.
 |-|-|
 | `--best N` | Prints only the N best, from 1 to 100, or fewer if fewer fit the paper. With `--limit`, it chooses among those that the limit would list. |
 | `--paper SIZE` | `A4` (the default), `A3`, `letter`, or two whole sides of 100 to 2000 mm in either order, as in `305x305`. |
+| `--square MM` | Makes each square's side exactly MM millimetres, from 5 to 300. It's a whole number or has one digit after a point, as in `20` or `12.7`. |
 | `--sheets FOLDER` | Also writes Best 1 to `FOLDER/1.svg`, and so on. It makes a missing folder before searching, replaces files of those names, and leaves others alone. |
 
-Either of the last two implies `--best 1`, unless `--best` is given.
+Each of the last three implies `--best 1`, unless `--best` is given.
 
 The page stands upright, with margins of 30 mm at the foot and 10 mm elsewhere. A cutout's squares
 are the most whole tenths of a millimetre at which it fits inside those, upright or given a quarter
 turn. Under 5.0 mm, it doesn't fit. Larger squares come first, then fewer slits, then fewer pinches,
 then the earlier in the ordinary list. A pinch is a grid point with exactly two squares around it,
 diagonally opposite.
+
+With `--square`, the squares are all one size, so the best cutouts are the easiest to make: fewer
+slits, then fewer pinches, then the earlier. **A cutout still has to fit inside the margins,** upright
+or turned. One that's too large at that size is passed over, and never shrunk. If none fits, give a
+larger `--paper`, or leave out `--square` to see the largest squares that do.
 
 Each chosen cutout gets a line like this, and then its entry from the ordinary list, with its number:
 
@@ -80,9 +87,10 @@ that was found.
 
 ### Sheets
 A sheet is an SVG page of the paper's size. It has the cutout once, lightly tinted and centred within
-the margins. That's never mirrored, and only turned if that makes it larger. Print it at full size,
-and measure the 50 mm bar at its foot, where there's also a key and the finished sizes. For either
-box, fold away from you along that box's lines and those for both.
+the margins. That's never mirrored, and only turned if that makes it larger, or with `--square` if it
+doesn't fit upright. Print it at full size, and measure the 50 mm bar at its foot, where there's also
+a key and the finished sizes. For either box, fold away from you along that box's lines and those for
+both.
 
 | Group's id | Line | What to do |
 |-|-|-|
@@ -116,8 +124,9 @@ Ctrl-C. The first five cutouts of each pair of 46 to 70 squares take about 2 ms 
 the first may be out of reach: 1x1x73 and 7x7x7 (294) give none in a minute. A box can have at most
 1,024 squares.
 
-`--best` takes about the same time and memory as `--count`, since it only keeps the N best so far.
-A hundred sheets add 0.1 s for 22 squares, and under a second for 1,024.
+`--best` takes about the same time and memory as `--count`, with or without `--square`, since it only
+keeps the N best so far. A hundred sheets add 0.1 s for 22 squares, and under a second for
+1,024.
 
 Every cutout is remembered so that none is repeated, even with `--count`. So a search with no limit
 can use up the machine's memory: 1x3x8 and 1x5x5 take about 20 MB more each second.
@@ -213,18 +222,25 @@ command line is only tested.
 - *Proved:* the corners of every square and the ends of every line that are worked out for a sheet
   are within the margins. Its folds come from a result that has passed the last check, above.
 - *Only tested:* that the lines are the right ones, at the stated size, centred and not mirrored,
-  that the file has them, and everything about the key. test/sheets.py measures about 500 sheets of
+  that the file has them, and everything about the key. test/sheets.py measures about 700 sheets of
   22 to 1,024 squares, on paper from the smallest to the largest. It compares each with its entry,
   and folds it into both boxes. It estimates the width of the key's text, which depends on the font.
 
 **No cutout that's left out ranks above a chosen one (8).**
 - *Proved,* of the cutouts that are offered to the shortlist: one that fits is only left out if N
-  are chosen that all rank above it. The chosen ones are in order, with none twice. Each has the
-  largest squares that fit, of at least 5.0 mm, and is only turned if it has to be. Its pinches are
-  counted rightly from its squares.
+  are chosen that all rank above it. The chosen ones are in order, with none twice. Each fits
+  the paper, and is only turned if it has to be. Unless a size is given, it has the largest squares
+  that fit, of at least 5.0 mm. Its pinches are counted rightly from its squares.
 - *Only tested:* that every cutout that the ordinary list would have is offered, and no other; a
   cutout's width, height and number of slits; reading the options; and the printed lines.
   test/best.py ranks the ordinary list's drawings itself, and compares the whole printout.
+
+**With `--square`, the sizes are the ones that I asked for (9).**
+- *Proved:* a shortlist that's given a size only chooses cutouts with squares of exactly that size.
+  Every line that's worked out for a sheet is as long as the side of the square that it's drawn for.
+- *Only tested:* reading the size, for every one from 5.0 to 300.0; passing it to the shortlist and
+  from there to the sheet; the finished sizes that are printed; and the SVG file. test/best.py and
+  test/sheets.py check those against the size on the command line.
 
 Turning a cutout upright, finding its folds, checking them and drawing them are also compared with
 their plain versions, on random nets.
