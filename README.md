@@ -156,91 +156,78 @@ squares lie on the page. Each such *covering* is then laid flat in every way tha
 | plain.tests, plain_*.tests | Slow and obvious versions, for the tests to compare with |
 
 ## What's proved, checked and tested
-The numbers are those of the rules in NOTES.md. A proof covers the calls that return, so none says
-that the program can't stop with an error, or that a search ends.
+The numbers are those of the rules in NOTES.md. Two gaps apply to every rule:
+- **What goes in and what comes out are only tested.** That means reading the boxes, the paper and
+  the other options, handing them to the proved code, and writing its answers as drawings, lines of
+  text and SVG files.
+- No proof says that a search ends, or that the program can't stop with an error.
 
 **The folds make the box (1), from one flat piece (2), with no slit missing (3).**
 - *Proved:* no square of a cutout lies on another on the page.
-- *Checked on every cutout* before it's printed or counted: a last check folds it in space, and one
-  that failed would stop the program. It's proved what passing means, and that no result can be made
-  otherwise: the squares are one piece, and with a right angle at each fold they cover every square
-  of the box exactly once and tear nowhere. src/meaning.stet spells that out.
-- *Only tested:* that good cutouts pass, that the faces have the right numbers, and that the drawing
-  shows what was checked. test/printout.py reads the printed drawings and folds them, for every
-  cutout of the two smallest pairs, and some of larger ones up to 1,024 squares.
+- *Checked on every cutout:* before it's printed or counted, it's folded in space, and one that
+  failed would stop the program. It's proved that a cutout only passes if it's one piece that, with a
+  right angle at each fold, covers every square of the box exactly once and tears nowhere.
+  src/meaning.stet spells that out.
+- *Only tested:* that good cutouts pass, and that the faces have the right numbers.
+  test/printout.py reads the printed drawings and folds them, for every cutout of the two smallest
+  pairs, and some of larger ones up to 1,024 squares.
 
 **No slit is needless (3)** is *only tested*. For each slit in the drawings that it reads,
 test/printout.py tries every way to fold both boxes with that slit uncut. The reference search,
 below, does that too.
 
-**No cutout is listed twice (4).**
-- *Proved:* a search never gives two cutouts with the same list of joints. A cutout's key keeps
-  every joint, and the set of keys never loses one or makes one up. The way up that's picked for a
-  cutout comes first in a fixed order, among those that leave its page no wider than it's tall.
-- *Only tested:* that the joints are then listed that way up, so that turned or mirrored copies get
-  the same list and different cutouts different ones, and that the printout has each of the search's
-  cutouts once. Scripts look for repeats in the whole searches below, and in the first 5,000 to
+**No cutout is listed twice, even turned or mirrored (4).**
+- *Proved:* a search never gives two cutouts with the same description, which lists the sides on
+  which each square is joined to another.
+- *Only tested:* that turned or mirrored copies get the same description, and different cutouts get
+  different ones. Scripts look for repeats in the whole searches below, and in the first 5,000 to
   50,000 cutouts of seven pairs of 46 to 128 squares.
 
-**No cutout is missed (5)** is *only tested* as a whole.
-- slow/reference.stet is a second search that shares no code with this one, though it too grows in
-  strips. test/whole_searches.py checks that the program prints exactly its cutouts for all six
-  pairs of under 46 squares, which is every pair that the sprinter is used for, and for 1x1x11 with
-  1x2x7. The answers are kept as digests, and slow/check_answers.py takes minutes to work them out
-  again.
-- A third search, which also grew in strips and isn't kept, gave the digests for six more pairs of 46
-  to 58 squares, including the last in the table above. slow/larger_searches.py checks all six, and
-  test/whole_searches.py checks 1x1x13 with 3x3x3. No other whole search has a second source.
-- For the four smallest pairs, test/same_as_plain.py checks that every drawing is the one that this
-  program's first version printed, which searched in another way.
-- A plain search that prunes nothing finds the same on tiny boxes paired with themselves, and
+**A search that runs to its end has missed no cutout (5)** is *only tested*, and so is the last
+line's "The whole search". Some steps of the search are proved on their own, such as that splitting
+a piece of work in two loses none of it. But those proofs don't add up to the rule.
+- The program prints exactly the cutouts of a reference search, for all six pairs of under 46
+  squares and for 1x1x11 with 1x2x7 (test/whole_searches.py). That search, slow/reference.stet,
+  shares no code with this one, though it too grows in strips. Its answers are kept as digests, and
+  slow/check_answers.py takes minutes to work them out again.
+- For six more pairs of 46 to 58 squares, including the last in the table above, it matches a third
+  search, which also grew in strips and isn't kept (slow/larger_searches.py). No other whole search
+  has a second source.
+- For the four smallest pairs, it prints the same drawings as this program's first version, which
+  searched in another way (test/same_as_plain.py).
+- A plain search that takes no shortcuts finds the same on tiny boxes paired with themselves, and
   nothing more from half-grown shapes on 1x1x5 and 1x2x3.
-- On boxes of 62 to 198 squares, which need each width of mask, the grower has to reach known
-  coverings from its first square. On those, and on 1,024 squares, it has to finish a shape that
-  lacks 16 squares in just the ways that a plain search does.
-- *Proved,* of the parts:
-  - Masks act as sets, at every width. Counting their members is only proved for a run from 0.
-  - Each square that fits beside the grower's newest is offered, unless that's been done before or
-    the table of starts leaves it to an earlier one. The grower files no offer under the wrong cell.
-  - A flooded patch leaves out no bare neighbor, and in the sprinter no offer that's filed under one
-    of its cells. The sprinter's test of its patches fires just when one has no live offer.
-  - Splitting a grower or a sprinter in two loses no untried offer, and the crew gains a worker for
-    every split and every start. A search only reports its end when it has no start, worker or
-    covering left.
-  - A layout is only skipped as an echo if a listed symmetry of its covering takes it to one that's
-    strictly earlier in a fixed order.
-- *Not proved:* that those parts add up. That leaves to the tests the tables of rolls, symmetries
-  and starts, keeping each patch up to date, which offers die as shortcuts, the sprinter's offers and
-  its handover to a grower, keeping each worker until it's done, listing all of a covering's layouts,
-  and whether the printout's last line is right to say "The whole search".
+- On boxes of 62 to 198 squares, the search has to reach known answers from its first square. On
+  those, and on 1,024 squares, it has to finish a shape that lacks 16 squares in just the ways that
+  the plain search does.
 
 **Unequal areas are refused (6).** It's *proved* that two boxes are accepted for a search exactly
-when they differ and have the same area, of at most 1,024 squares. Reading their sides from the
-command line is only tested.
+when they differ and have the same area, of at most 1,024 squares.
 
 **A sheet lies within the margins, and folds into either box (7).**
-- *Proved:* the corners of every square and the ends of every line that are worked out for a sheet
-  are within the margins. Its folds come from a result that has passed the last check, above.
-- *Only tested:* that the lines are the right ones, at the stated size, centred and not mirrored,
-  that the file has them, and everything about the key. test/sheets.py measures about 700 sheets of
-  22 to 1,024 squares, on paper from the smallest to the largest. It compares each with its entry,
-  and folds it into both boxes. It estimates the width of the key's text, which depends on the font.
+- *Proved:* the cutout's squares and lines are placed within the margins.
+- *Only tested:* that the sheet folds into either box. Its cutout has passed the check above, but no
+  proof says that the sheet has all of its cuts and folds, each in the right place and group. Nor
+  does one say that it's centred and not mirrored, or anything about the key. test/sheets.py measures
+  about 700 sheets of 22 to 1,024 squares, on paper from the smallest to the largest. It compares
+  each with its entry, and folds it into both boxes. It estimates the width of the key's text, which
+  depends on the font.
 
 **No cutout that's left out ranks above a chosen one (8).**
-- *Proved,* of the cutouts that are offered to the shortlist: one that fits is only left out if N
-  are chosen that all rank above it. The chosen ones are in order, with none twice. Each fits
-  the paper, and is only turned if it has to be. Unless a size is given, it has the largest squares
-  that fit, of at least 5.0 mm. Its pinches are counted rightly from its squares.
-- *Only tested:* that every cutout that the ordinary list would have is offered, and no other; a
-  cutout's width, height and number of slits; reading the options; and the printed lines.
-  test/best.py ranks the ordinary list's drawings itself, and compares the whole printout.
+- *Proved,* of the cutouts that are handed over to be ranked: one that fits the paper is only left
+  out if N are chosen that all rank above it. The chosen ones are in order, with none twice. Each
+  fits, is only turned if it has to be, and has its pinches counted rightly. Without `--square`, it
+  has the largest squares that fit, of at least 5.0 mm.
+- *Only tested:* that just the cutouts of the ordinary list are handed over, each with the right
+  width, height and number of slits. test/best.py ranks the ordinary list's drawings itself, and
+  compares the whole printout.
 
 **With `--square`, the sizes are the ones that I asked for (9).**
-- *Proved:* a shortlist that's given a size only chooses cutouts with squares of exactly that size.
-  Every line that's worked out for a sheet is as long as the side of the square that it's drawn for.
-- *Only tested:* reading the size, for every one from 5.0 to 300.0; passing it to the shortlist and
-  from there to the sheet; the finished sizes that are printed; and the SVG file. test/best.py and
-  test/sheets.py check those against the size on the command line.
+- *Proved:* when the ranking is given a size, every cutout that it chooses has squares of exactly
+  that size. When a sheet is laid out for a size, each line of its cutout is exactly that long.
+- *Only tested:* that the size I typed is the one that reaches both, and that each finished size is
+  the box's side times it. Reading is tested for every size from 5.0 to 300.0. test/best.py and
+  test/sheets.py check the printout and the sheets against the size on the command line.
 
 Turning a cutout upright, finding its folds, checking them and drawing them are also compared with
-their plain versions, on random nets.
+slow and obvious versions, on random cutouts.
