@@ -37,3 +37,39 @@ README.md or NOTES.md allows each of these, but they could cost a user paper or 
    one cutout in 0.01 s and 100 in 9 s, and hadn't reached 1,000 in a minute. The time goes on
    searching. With `--best`, `--square` or `--sheets`, nothing shows how far it has got, and Ctrl-C
    loses the best so far.
+
+## 2027-01-09, second review, of db0eea6
+**No bug was found.** This one looked where the review above didn't, and used a checker of its own,
+which shares no code with the program or its tests, and isn't kept.
+
+### What was tried
+- **Folds, slits and repeats:** 714,000 printed cutouts of 323 pairs, of 22 to 982 squares, were read
+  and folded into both boxes. 107,000 had slits. None failed, had a needless slit or was a repeat.
+- **Missed cutouts,** in three whole searches with no second source: 1x1x15 with 1x3x7 and with
+  2x3x5, and 1x1x16 with 3x3x4. The checker took up to 16 squares off printed cutouts, and finished
+  them in other ways, 4 million times. Every result was on the list, and it did notice an entry that
+  was removed on purpose. It can't find a missed cutout that's unlike all the listed ones.
+- **The command line:** about 40 odd boxes and spellings of options, and `--limit` at the exact total
+  and either side of it.
+- **Time and memory:** the first cutout of all 671 pairs of up to 254 squares. 666 took under a
+  second, and the slowest, 1x1x63 with 4x7x9, took 23 s. Of 150 pairs of 132 to 1,024 squares, about a
+  third hadn't given ten cutouts in 4 s. In eight slow pairs that were profiled, the time went on
+  searching. `--best 100` over 4.3 million cutouts cost the same as `--count`.
+- **Interruptions:** a terminal, with the program paused and resumed; a reader that stalls; running
+  out of memory, which exits with 102; and 36 runs killed while writing sheets. No sheet was left cut
+  short, though most of those runs left a hidden `.saving~` file in the folder.
+- **A sheet as a picture:** one with the smallest squares and paper, drawn by a rough script with bars
+  in place of the text. No real SVG viewer, printer or cutting machine was tried.
+
+### For the owner to decide
+The four points above still stand. README.md or NOTES.md allows these two as well.
+
+5. **A fold for both boxes can look like more of a cut.** Its line begins with a 3 mm dash that's
+   0.3 mm wide, and a cut is 0.35 mm wide. So where it carries straight on from a cut, nothing shows
+   where the cut ends. In 1.svg of `1x1x7 1x3x3 --paper 100x100 --square 5 --sheets out`, the cut
+   down x = 22.5 ends at y = 52.5, but the ink runs on to 55.5. That fold is all that holds one square
+   on, and cutting by eye would leave 2 mm of its 5. Should a fold begin with a gap?
+6. **A folder that exists but can't be written is only noticed after the search.**
+   `1x2x7 1x3x5 --count --sheets FOLDER` searches to its end, and then names 1.svg and exits with 3.
+   With `--count` no drawing is printed either, so the whole search has to be run again. Should the
+   folder be tried first, as a missing one is?
