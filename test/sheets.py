@@ -5,7 +5,7 @@ import re
 import shutil
 import xml.etree.ElementTree as xml
 from fractions import Fraction
-from itertools import combinations
+from itertools import combinations, cycle
 
 from best import extent, finished_size, largest_square, page_of, run
 from printout import STEPS, fold, read_panels
@@ -23,6 +23,21 @@ def tenths(text):
 
 def ends(line):
     return [(tenths(line.get(f"x{end}")), tenths(line.get(f"y{end}"))) for end in "12"]
+
+
+def ink(group, line):
+    """Returns where each stretch of ink starts and stops, from the line's start, as SVG draws it."""
+    (x1, y1), (x2, y2) = ends(line)
+    length, dashes = abs(x2 - x1) + abs(y2 - y1), group.get("stroke-dasharray")
+    if dashes == "none":
+        return [(0, length)]
+    at, stretches = 0, []
+    for step, is_inked in zip(cycle(map(tenths, dashes.split())), cycle([True, False])):
+        if at >= length:
+            return stretches
+        if is_inked and step:
+            stretches.append((at, min(at + step, length)))
+        at += step
 
 
 def look(group):
@@ -135,6 +150,12 @@ def check(search, paper, wanted, given=None):
         check_key(parts, boxes, square, paper)
     return met
 
+
+# This fold carries straight on from a cut, and is all that holds one square on.
+run(*"1x1x7 1x3x3 --paper 100x100 --square 5 --sheets out".split())
+folds = xml.parse("out/1.svg").find("*[@id='fold-both']")
+[hinge] = [line for line in folds if ends(line) == [(225, 525), (225, 575)]]
+assert ink(folds, hinge)[0][0] >= 10, "the cut seems to run on"
 
 assert check("1x3x3 1x1x7", "letter", 100) == {"upright", *MARKS}
 assert check("1x1x7 1x3x3", "305x305", 100) == {"upright", "turned", *MARKS}
