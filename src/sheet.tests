@@ -1,5 +1,5 @@
 import ./box { Cuboid }
-import ./samples { a4, slit_net }
+import ./samples { a4, cross, slit_net }
 import ./surface { Surface }
 
 fn sample_sheet() -> Text {
@@ -26,4 +26,44 @@ test "the key names each box beside its own line, with its finished size" {
 test "no two kinds of line look alike" {
   looks = Action.all.map(action => "{pen_for(action).width} {pen_for(action).dashes}")
   expect Set.of(looks).size == 5
+}
+
+// Returns where each stretch of ink starts and stops along a line in a group, as SVG draws it.
+fn ink_along(length: Distance, sheet: Str, group: Str) -> List<(Distance, Distance)> {
+  rest = sheet.cut_text("id=\"{group}\"").1 else panic("the sheet should have that group")
+  value = rest.cut_text("stroke-dasharray=\"").1 else panic("the group should have dashes")
+  dashes = value.cut('"').0
+  if dashes == "none" { return [(0, length)] }
+  steps = dashes.words().map(word => Distance.read(word) else panic("that should be a length"))
+  var stretches = List<(Distance, Distance)>(), at: Distance = 0, i = 0
+  while at < length {
+    step = steps[i % steps.size]
+    if i % 2 == 0 and step > 0 { stretches.push((at, min(at + step, length))) }
+    at += step
+    i += 1
+  }
+
+  stretches
+}
+
+// A cube's net is small enough for squares of any size, and even an empty group has its dashes.
+fn sheet_at(square: Length) -> Text {
+  cube = Surface.new(Cuboid.of(1, 1, 1))
+  cutout = cross()
+  paper = Paper { width: 2000, height: 2000 }
+  fit = paper.fit_at(cutout.columns, cutout.rows, square) else panic("it should fit")
+  draw(Net.of(cutout, cube, cube), paper, fit)
+}
+
+test "at every size, cuts and slits reach their ends, and folds stay 1 mm clear of theirs" {
+  for tenths in 50..=3000 {
+    square = Length.units(tenths)
+    (sheet, edge) = (sheet_at(square), distance(square))
+    for group in ["cut", "slit"] { expect ink_along(edge, sheet, group) == [(0, edge)] }
+    for group in ["fold-first", "fold-second", "fold-both"] {
+      stretches = ink_along(edge, sheet, group)
+      expect stretches.size >= 2
+      expect stretches.all(((start, stop)) => start >= 1 and stop <= edge - 1)
+    }
+  }
 }

@@ -96,6 +96,20 @@ def check_cutout(parts, entry, boxes, square, paper):
     return is_turned
 
 
+def check_ink(parts, square):
+    """Cuts and slits are inked from end to end, and no other ink comes within 1 mm of an end."""
+    for name in MARKS:
+        # The lines are all one length, so the first stands for the rest if none has its own style.
+        assert parts[name].keys() == ["id", "fill", "stroke", "stroke-width", "stroke-dasharray"]
+        assert all(line.keys() == ["x1", "y1", "x2", "y2"] for line in parts[name])
+        for line in parts[name][:1]:
+            stretches = ink(parts[name], line)
+            if name in ("cut", "slit"):
+                assert stretches == [(0, square)]
+            else:
+                assert 10 <= stretches[0][0] and stretches[-1][1] <= square - 10, "it hides an end"
+
+
 def check_key(parts, boxes, square, paper):
     key, (width, height) = parts["key"], page_of(paper)
     groups = {group.get("id"): group for group in key.iter(f"{SVG}g")}
@@ -147,6 +161,7 @@ def check(search, paper, wanted, given=None):
         parts = {part.get("id"): part for part in root}
         met.add("turned" if check_cutout(parts, entry, boxes, square, paper) else "upright")
         met |= {name for name in MARKS if len(parts[name])}
+        check_ink(parts, square)
         check_key(parts, boxes, square, paper)
     return met
 
