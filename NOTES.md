@@ -19,6 +19,7 @@
    paper have a rank.
 9. With `--square`, each finished size that I'm told is exactly the box's side times the size that I
    gave, and the sheet is drawn to that size.
+10. On every sheet, I can see where each cut and each slit ends.
 
 ## Other rules
 ### The search
@@ -49,8 +50,10 @@
 - The size for `--square` may have leading zeros, but no sign, unit or bare point. `12.70` is refused.
 - The margins are measured to the middle of a line, where the blade goes. So the ink of an outline
   that's on a margin reaches 0.2 mm past it.
-- The five kinds of line are easy to tell apart in black and white. All five groups are always
-  there, even if one is empty.
+- The five kinds of line are easy to tell apart in black and white, even on a 5 mm edge. All five
+  groups are always there, even if one is empty.
+- A fold's dashes, dots and gaps are the same lengths at every size of square, and in the key. An
+  edge has as many whole marks as fit, centred, so its ends may have more than 1 mm clear.
 - The key, the finished sizes and the bar are legible, clear of the cutout and at least 5 mm inside
   the page, on any paper. They're the same size on all.
 - The folder is made even if no cutout turns out to fit. Sheets from an earlier run that have higher

@@ -100,8 +100,10 @@ both.
 | `fold-second` | dots | Fold for the second box only |
 | `fold-both` | dash and dot | Fold for both |
 
-No edge is drawn twice, and one that stays flat in both boxes isn't drawn. The rest of the page is
-in `tint` and `key`, which a cutting machine should be told to leave.
+A fold's ink stays at least 1 mm clear of both ends of its edge, so that you can see where each cut
+and slit ends. For a cutting machine, its line still runs the whole edge. No edge is drawn twice, and
+one that stays flat in both boxes isn't drawn. The rest of the page is in `tint` and `key`, which a
+cutting machine should be told to leave.
 
 ## How long it takes
 These times are for four cores, and for counting. Printing the 78 MB for 34 squares takes 0.1 s and
@@ -151,7 +153,7 @@ squares lie on the page. Each such *covering* is then laid flat in every way tha
 | assembly.stet | The last check, which folds a result in space without the tables |
 | meaning.stet, proofs/ | What folding into a box means, for the claims, and the lemmas behind them |
 | paper.stet, shortlist.stet | How large a cutout can be on the paper, and the best ones so far |
-| pattern.stet, sheet.stet | Where a cutout's lines go on the page, and the SVG with its key |
+| pattern.stet, dashes.stet, sheet.stet | Where a cutout's lines and their ink go on the page, and the SVG with its key |
 | drawing.stet, printout.stet, main.stet | The printout and the command line |
 | plain.tests, plain_*.tests | Slow and obvious versions, for the tests to compare with |
 

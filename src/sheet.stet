@@ -1,22 +1,25 @@
 // Draws a net as an SVG page, to print at full size or to give to a cutting machine.
 import markup
+import ./dashes { Rhythm, dashes_along }
 import ./net { Net, Plan }
 import ./paper { Fit, Length, Paper, finished_size, foot_margin }
 import ./pattern { Action, Distance, Pattern, Position, distance }
 
-// Lengths are in millimetres. Even an edge of 5 mm shows the whole of its dashes' rhythm.
-data Pen { group: Literal, width: Literal, dashes: Literal }
+// Lengths are in millimetres. A pen with no rhythm draws solid lines.
+data Pen { group: Literal, width: Literal, rhythm: Rhythm? = none }
 
+// Even an edge of 5 mm has room for both marks of each rhythm.
 table pen_for(action: Action) -> Pen {
-  :cut         => Pen { group: "cut", width: "0.35", dashes: "none" }
-  :slit        => Pen { group: "slit", width: "1", dashes: "none" }
-  :fold_first  => Pen { group: "fold-first", width: "0.3", dashes: "1.5 1" }
-  :fold_second => Pen { group: "fold-second", width: "0.4", dashes: "0.4 0.6" }
-  :fold_both   => Pen { group: "fold-both", width: "0.3", dashes: "3 0.8 0.4 0.8" }
+  :cut         => Pen { group: "cut", width: "0.35" }
+  :slit        => Pen { group: "slit", width: "1" }
+  :fold_first  => Pen { group: "fold-first", width: "0.3", rhythm: (1.2, 1.2) }
+  :fold_second => Pen { group: "fold-second", width: "0.4", rhythm: (0.4, 0.4) }
+  :fold_both   => Pen { group: "fold-both", width: "0.3", rhythm: (2, 0.4) }
 }
 
 // The key is the same on any paper, so it has to suit the narrowest.
 const key_width: Length = 88
+const sample_length: Length = 9
 
 pub fn draw(net: Net, paper: Paper, fit: Fit) -> Text {
   proved require paper.is_fit(net.cutout.columns, net.cutout.rows, fit)
@@ -25,7 +28,7 @@ pub fn draw(net: Net, paper: Paper, fit: Fit) -> Text {
   groups = Action.all.map(action => {
     lines =
       layout.lines.filter(line => line.action == action).map(line => draw_line(line.from, line.to))
-    draw_group(pen_for(action).group, action, lines)
+    draw_group(pen_for(action).group, action, fit.square, lines)
   })
 
   // One path for all the squares leaves no seams between them.
@@ -64,14 +67,15 @@ fn fold_label(plan: Plan, square: Length) -> Text {
 }
 
 fn draw_sample(action: Action, label: Str, at: Position) -> Html {
-  sample = draw_group("key-{pen_for(action).group}", action, [draw_line(at, at.moved(9, 0))])
+  line = draw_line(at, at.moved(distance(sample_length), 0))
+  sample = draw_group("key-{pen_for(action).group}", action, sample_length, [line])
   "{sample}{draw_label(label, at.moved(10.5, 0))}"
 }
 
 fn draw_bar(start: Position) -> Html {
   end = start.moved(50, 0)
   ticks = [start, end].map(at => draw_line(at.moved(0, -1), at.moved(0, 1)))
-  bar = draw_group("key-bar", :cut, [draw_line(start, end)] + ticks)
+  bar = draw_group("key-bar", :cut, 50, [draw_line(start, end)] + ticks)
   "{bar}{draw_label("50 mm at full size", end.moved(2, 0))}"
 }
 
@@ -80,10 +84,13 @@ fn draw_label(text: Str, at: Position) -> Html {
   "<text x=\"{at.x}\" y=\"{at.y + 1}\">{text}</text>\n"
 }
 
-fn draw_group(id: Str, action: Action, lines: [Html]) -> Html {
+// Any dashes are fitted to lines of the given length. Only the ink stops short of a fold's ends, so
+// a cutting machine still scores the whole of it.
+fn draw_group(id: Str, action: Action, length: Length, lines: [Html]) -> Html {
   pen = pen_for(action)
+  steps = pen.rhythm.map(rhythm => dashes_along(length, rhythm).map(step => "{step}").join(" "))
   """
-    <g id="{id}" fill="none" stroke="black" stroke-width="{pen.width}" stroke-dasharray="{pen.dashes}">
+    <g id="{id}" fill="none" stroke="black" stroke-width="{pen.width}" stroke-dasharray="{steps else "none"}">
     {lines}</g>
 
     """

@@ -23,11 +23,6 @@ test "the key names each box beside its own line, with its finished size" {
   expect rest.cut_text("</text>").0.ends_with(">{label}")
 }
 
-test "no two kinds of line look alike" {
-  looks = Action.all.map(action => "{pen_for(action).width} {pen_for(action).dashes}")
-  expect Set.of(looks).size == 5
-}
-
 // Returns where each stretch of ink starts and stops along a line in a group, as SVG draws it.
 fn ink_along(length: Distance, sheet: Str, group: Str) -> List<(Distance, Distance)> {
   rest = sheet.cut_text("id=\"{group}\"").1 else panic("the sheet should have that group")
@@ -66,4 +61,19 @@ test "at every size, cuts and slits reach their ends, and folds stay 1 mm clear 
       expect stretches.all(((start, stop)) => start >= 1 and stop <= edge - 1)
     }
   }
+}
+
+// Names a line's marks in order, by how they'd strike the eye.
+fn look_of(length: Distance, sheet: Str, group: Str) -> Text {
+  marks = ink_along(length, sheet, group).map(((start, stop)) => stop - start)
+  marks.map(mark => if mark <= 0.5 { "." } else if 1 <= mark <= 2 { "-" } else { "solid" }).join("")
+}
+
+test "no two kinds of line look alike, even on a 5 mm edge, and the key shows more of the same" {
+  sheet = sheet_at(5)
+  groups = Action.all.map(action => pen_for(action).group)
+  expect groups.map(group => look_of(5, sheet, group)) == ["solid", "solid", "--", "...", "-."]
+  expect groups.map(group => look_of(9, sheet, "key-{group}"))
+    == ["solid", "solid", "----", ".......", "-.-."]
+  expect pen_for(:cut).width == "0.35" and pen_for(:slit).width == "1"
 }

@@ -41,7 +41,10 @@ def ink(group, line):
 
 
 def look(group):
-    return group.get("stroke"), group.get("stroke-width"), group.get("stroke-dasharray")
+    """Returns a group's pen and the lengths of its marks and gaps, however long its lines are."""
+    dashes = group.get("stroke-dasharray").split()
+    marks, gaps = frozenset(dashes[2::2]), frozenset(dashes[3:-1:2])
+    return group.get("stroke"), group.get("stroke-width"), marks, gaps
 
 
 def turned(panel):
