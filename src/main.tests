@@ -357,3 +357,23 @@ test "a bad size of square is refused before a search that wouldn't end" with sc
 test "the help has the size of square" with scenarios {
   with_tool(() => { expect run_command("--help").stdout.contains("--square MM") })
 }
+
+const older = "An older file.\n"
+
+test "sheets that this run didn't write are named in order of number, and left alone"
+    with scenarios {
+  with_tool(() => {
+    names = ["1.svg", "2.svg", "3.svg", "10.svg", "notes.txt"]
+    for name in names { write_file("out/{name}", older) }
+    expect run_command("1x1x5 1x2x3 --square 25 --count --sheets out") == CommandResult {
+      stdout: """
+        Best 1: 25.0 mm squares, 0 slits, 0 pinches, boxes 25.0x25.0x125.0 and 25.0x50.0x75.0 mm
+        The whole search found 2,294 cutouts for 1x1x5 and 1x2x3.
+
+        """,
+      stderr: "onenet: older sheets remain in the folder: 2.svg, 3.svg, 10.svg\n",
+    }
+
+    expect is_sheet("out/1.svg") and names[1..].all(name => read_file("out/{name}") == older)
+  })
+}
