@@ -1,5 +1,7 @@
 // These tests run the real main on a simulated machine.
-import server/scenarios { CommandResult, read_file, run_command, start_command, write_file }
+import server/scenarios {
+  CommandResult, main_host, read_file, run_command, start_command, write_file,
+}
 import ./drawing
 
 fn with_tool(scene: fn()) { scenarios.run(main, autostart: false, scene) }
@@ -375,5 +377,48 @@ test "sheets that this run didn't write are named in order of number, and left a
     }
 
     expect is_sheet("out/1.svg") and names[1..].all(name => read_file("out/{name}") == older)
+  })
+}
+
+type FileNumber = Int where 0 <= it <= 101
+type Few = Int where 1 <= it <= 4
+type Mishap = nothing | too_large | folder_in_the_way(Few) | full_disk | reader_gone
+
+test "however a search ends, just the sheets that it didn't write are named" (
+  numbers: List<FileNumber>,
+  wanted: Few,
+  mishap: Mishap,
+) with scenarios {
+  with_tool(() => {
+    for name in ["01.svg", "2.svg.bak", "3.SVG", "below/4.svg"] { write_file("out/{name}", older) }
+    if mishap is :folder_in_the_way(number) { write_file("out/{number}.svg/inside", older) }
+    files = numbers.filter(number => not (mishap is :folder_in_the_way(taken) and number == taken))
+    for number in files { write_file("out/{number}.svg", older) }
+    if mishap is :full_disk {
+      main_host().edit_disk((edit disk) => { disk.free_bytes = 0 })
+    }
+
+    square = if mishap is :too_large { 300 } else { 5 }
+    process = start_command("1x1x5 1x2x3 -n 4 --best {wanted} --square {square} --sheets out")
+    if mishap is :reader_gone { process.close_output() }
+    expect process.wait_for_exit(1m) == match mishap {
+      :nothing | :too_large => 0
+      :folder_in_the_way(number) => if number <= wanted { 3 } else { 0 }
+      :full_disk => 3
+      :reader_gone => 141
+    }
+
+    var names = List<Text>()
+    for number in files.sorted() {
+      if read_file("out/{number}.svg") != older {
+        expect 1 <= number <= wanted and is_sheet("out/{number}.svg")
+      } else if 1 <= number <= 100 {
+        names.push_unique("{number}.svg")
+      }
+    }
+
+    warning = "onenet: older sheets remain in the folder: {names.join(", ")}"
+    told = process.stderr().lines().filter(line => not line.contains("can't write the sheet"))
+    expect if names.is_empty() { told.is_empty() } else { told == [warning] }
   })
 }
