@@ -20,6 +20,8 @@
 9. With `--square`, each finished size that I'm told is exactly the box's side times the size that I
    gave, and the sheet is drawn to that size.
 10. On every sheet, I can see where each cut and each slit ends.
+11. After a search with `--sheets`, each sheet in the folder was written by that run, or I'm told
+    that it's older.
 
 ## Other rules
 ### The search
@@ -56,8 +58,10 @@
   edge has as many whole marks as fit, centred, so its ends may have more than 1 mm clear.
 - The key, the finished sizes and the bar are legible, clear of the cutout and at least 5 mm inside
   the page, on any paper. They're the same size on all.
-- The folder is made even if no cutout turns out to fit. Sheets from an earlier run that have higher
-  numbers stay in it.
+- The folder is made even if no cutout turns out to fit.
+- Older sheets are named last, even if a sheet or the printout couldn't be written. A symbolic link
+  with a sheet's name counts as one, but a folder doesn't, and nor does `01.svg`. If a name can't be
+  looked up, that's reported in place of the list, and the exit code still stays.
 - Sheets are written before the printout, so `| head` loses none. The first that can't be written is
   named, and no more are tried, but the printout still comes. A sheet's name that's a symbolic link
   counts as one that can't be written.

@@ -86,6 +86,11 @@ Each chosen cutout gets a line like this, and then its entry from the ordinary l
 that was found.
 
 ### Sheets
+If the folder has files named 1.svg to 100.svg that this run didn't write, they're left alone and
+named on standard error. That doesn't change the exit code.
+
+    onenet: older sheets remain in the folder: 2.svg, 3.svg
+
 A sheet is an SVG page of the paper's size. It has the cutout once, lightly tinted and centred within
 the margins. That's never mirrored, and only turned if that makes it larger, or with `--square` if it
 doesn't fit upright. Print it at full size, and measure the 50 mm bar at its foot, where there's also

@@ -3,6 +3,7 @@
 //
 // Prints the flat shapes that fold into either of two boxes.
 import cli
+import file_details
 import io
 import parallel
 import system
@@ -10,7 +11,7 @@ import ./box { Cuboid, Pair }
 import ./paper { Paper, SquareSide, parse_square }
 import ./printout { Pages, Printout }
 import ./sheet
-import ./shortlist { Shortlist, Wanted }
+import ./shortlist { Shortlist, Wanted, most_wanted }
 
 // Finds paper cutouts that fold into either of two boxes with the same surface area.
 // Give each box as its three sides, as in: onenet 1x1x5 1x2x3
@@ -121,10 +122,29 @@ fn write(pages: Pages) {
   if Stdout.flush() is :failed(reason) { fail io.Error { path: "standard output", reason } }
 }
 
-fn save_sheets(printout: Printout, folder: Path) {
+fn sheet_name(place: Int) -> Text { "{place}.svg" }
+
+// Stops at the first that fails, and counts those before it.
+fn save_sheets(printout: Printout, folder: Path, edit saved_count: Int) {
   best = printout.shortlist else panic("--sheets implies --best")
   for i, choice in best.chosen {
-    io.save("{folder}/{i + 1}.svg", sheet.draw(printout.net_of(choice), best.paper, choice.fit))
+    page = sheet.draw(printout.net_of(choice), best.paper, choice.fit)
+    io.save("{folder}/{sheet_name(i + 1)}", page)
+    saved_count = i + 1
+  }
+}
+
+// Each name is looked up, since a folder that can be written can't always be listed.
+fn warn_of_older_sheets(folder: Path, saved_count: Int) {
+  var names = List<Text>()
+  for place in saved_count + 1..=most_wanted {
+    name = sheet_name(place)
+    found = file_details.metadata("{folder}/{name}", follow: false)
+    if found is some(entry) and entry.kind is not :folder { names.push(name) }
+  }
+
+  if not names.is_empty() {
+    io.print_error("onenet: older sheets remain in the folder: {names.join(", ")}")
   }
 }
 
@@ -149,11 +169,21 @@ fn main() -> u8 {
   list_nets(edit printout) catch e { return report_lost_output(e) }
 
   // The search may have been long, so neither the sheets nor the printout is lost with the other.
-  var unsaved: io.Error? = none, exit_code: u8 = 0
+  var unsaved: io.Error? = none, saved_count = 0, exit_code: u8 = 0
   if sheets is some(folder) {
-    save_sheets(printout, folder) catch e { unsaved = e }
+    save_sheets(printout, folder, edit saved_count) catch e { unsaved = e }
   }
 
   print_ending(printout, pair, options.limit) catch e { exit_code = report_lost_output(e) }
-  if unsaved is some(e) { io.report(3, "onenet: can't write the sheet {e}") } else { exit_code }
+  if unsaved is some(e) {
+    exit_code = io.report(3, "onenet: can't write the sheet {e}")
+  }
+
+  if sheets is some(folder) {
+    warn_of_older_sheets(folder, saved_count) catch e {
+      Log.line("onenet: can't look for older sheets such as {e}")
+    }
+  }
+
+  exit_code
 }

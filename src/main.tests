@@ -168,6 +168,7 @@ test "a count still writes sheets, which replace only the files of their names" 
     expect run_command("1x1x5 1x2x3 --paper 305x305 --best 7 --count --sheets out")
       == CommandResult {
         stdout: "{lines}The whole search found 2,294 cutouts for 1x1x5 and 1x2x3.\n",
+        stderr: "onenet: older sheets remain in the folder: 8.svg\n",
       }
 
     for number in 1..=7 { expect is_sheet("out/{number}.svg") }
@@ -420,5 +421,25 @@ test "however a search ends, just the sheets that it didn't write are named" (
     warning = "onenet: older sheets remain in the folder: {names.join(", ")}"
     told = process.stderr().lines().filter(line => not line.contains("can't write the sheet"))
     expect if names.is_empty() { told.is_empty() } else { told == [warning] }
+  })
+}
+
+test "the last sheet's name is looked for too, and so is a link" with scenarios {
+  with_tool(() => {
+    for name in ["out/100.svg", "out/101.svg", "kept.svg"] { write_file(name, older) }
+    main_host().run_function(() => file_details.make_symlink("../kept.svg", "out/7.svg"))
+    expect run_command("1x1x5 1x2x3 -n 1 --sheets out").stderr
+      == "onenet: older sheets remain in the folder: 7.svg, 100.svg\n"
+  })
+}
+
+test "it says so if it can't tell whether older sheets remain" with scenarios {
+  with_tool(() => {
+    write_file("out/2.svg", older)
+    main_host().edit_disk((edit disk) => { disk.denied = ["out/2.svg"] })
+    result = run_command("1x1x5 1x2x3 -n 1 --sheets out")
+    expect result.exit_code == 0 and is_sheet("out/1.svg")
+    expect result.stderr
+      == "onenet: can't look for older sheets such as \"out/2.svg\": access is denied\n"
   })
 }

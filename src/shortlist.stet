@@ -2,7 +2,8 @@
 import ./cutout { Cutout, pinches_among }
 import ./paper { Fit, Length, Paper, SquareSide }
 
-pub type Wanted = Int where 1 <= it <= 100, "must be from 1 to 100"
+pub const most_wanted = 100
+pub type Wanted = Int where 1 <= it <= most_wanted, "must be from 1 to 100"
 
 // `number` is the cutout's place in the ordinary list.
 pub data Choice { number: Int, cutout: Cutout, fit: Fit, pinch_count: Int }
