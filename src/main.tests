@@ -443,3 +443,11 @@ test "it says so if it can't tell whether older sheets remain" with scenarios {
       == "onenet: can't look for older sheets such as \"out/2.svg\": access is denied\n"
   })
 }
+
+const none_so_far = "No cutout found so far fits the paper. Try a higher --limit.\n"
+
+test "a search that stopped at its limit only speaks for the cutouts that it found" with scenarios {
+  with_tool(() => {
+    expect run_command("1x1x5 1x2x3 --square 30 --limit 1").stdout.starts_with(none_so_far)
+  })
+}
