@@ -3,6 +3,7 @@ import server/scenarios {
   CommandResult, main_host, read_file, run_command, start_command, write_file,
 }
 import ./drawing
+import ./paper { Length }
 
 fn with_tool(scene: fn()) { scenarios.run(main, autostart: false, scene) }
 
@@ -449,5 +450,22 @@ const none_so_far = "No cutout found so far fits the paper. Try a higher --limit
 test "a search that stopped at its limit only speaks for the cutouts that it found" with scenarios {
   with_tool(() => {
     expect run_command("1x1x5 1x2x3 --square 30 --limit 1").stdout.starts_with(none_so_far)
+  })
+}
+
+// These pass the 2,294 cutouts of 1x1x5 and 1x2x3, and the 36.7 mm that the best of them has on A4.
+type AnyLimit = Int where 1 <= it <= 2400
+type AnyTenths = Int where 200 <= it <= 400
+
+test "I'm only told that no cutout fits if the whole search has none that does" (
+  limit: AnyLimit,
+  tenths: AnyTenths,
+) with scenarios {
+  with_tool(() => {
+    printed = run_command("1x1x5 1x2x3 -c -n {limit} --square {Length.units(tenths)}").stdout
+    if printed.contains("No cutout fits") { expect tenths > 367 }
+    if not printed.starts_with("Best 1") {
+      expect printed.starts_with(none_so_far) == printed.contains("Stopped at the limit")
+    }
   })
 }
