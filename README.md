@@ -81,9 +81,12 @@ Each chosen cutout gets a line like this, and then its entry from the ordinary l
 
     Best 1: 36.7 mm squares, 0 slits, 1 pinch, boxes 36.7x36.7x183.5 and 36.7x73.4x110.1 mm
 
-`--count` leaves out the legend and the entries, but still writes sheets. If none is chosen, it says
-"No cutout fits the paper.", writes no sheet and exits with 0. The last line counts every cutout
-that was found.
+`--count` leaves out the legend and the entries, but still writes sheets. The last line counts every
+cutout that was found.
+
+If none is chosen, it writes no sheet and exits with 0. It says "No cutout fits the paper." after a
+whole search, and "No cutout found so far fits the paper. Try a higher --limit." if it stopped at the
+limit.
 
 ### Sheets
 If the folder has files named 1.svg to 100.svg that this run didn't write, they're left alone and

@@ -106,14 +106,13 @@ fn list_nets(edit printout: Printout) {
 }
 
 // Prints any cutouts that were chosen, and then how many were found.
-fn print_ending(printout: Printout, pair: Pair, limit: Int?) {
+fn print_ending(printout: Printout, pair: Pair) {
   if printout.shortlist is some(best) {
     printout.report_best(best.chosen, page => io.write_stdout(page))
   }
 
-  count = printout.count
-  ending = if limit == count { "Stopped at the limit of" } else { "The whole search found" }
-  cutouts = count.with_noun("cutout", "cutouts")
+  ending = if printout.is_at_limit() { "Stopped at the limit of" } else { "The whole search found" }
+  cutouts = printout.count.with_noun("cutout", "cutouts")
   io.write_stdout("{ending} {cutouts} for {pair.first} and {pair.second}.\n")
 }
 
@@ -174,7 +173,7 @@ fn main() -> u8 {
     save_sheets(printout, folder, edit saved_count) catch e { unsaved = e }
   }
 
-  print_ending(printout, pair, options.limit) catch e { exit_code = report_lost_output(e) }
+  print_ending(printout, pair) catch e { exit_code = report_lost_output(e) }
   if unsaved is some(e) {
     exit_code = io.report(3, "onenet: can't write the sheet {e}")
   }

@@ -128,10 +128,12 @@ test "a chosen cutout has its ordinary entry, and there may be fewer than were a
   })
 }
 
+const none_so_far = "No cutout found so far fits the paper. Try a higher --limit.\n"
+
 test "it says so if no cutout fits the paper" with scenarios {
   with_tool(() => {
     expect run_command("1x1x49 3x3x15 --limit 5 --paper 100x100 --sheets out") == CommandResult {
-      stdout: "No cutout fits the paper.\nStopped at the limit of 5 cutouts for 1x1x49 and 3x3x15.\n",
+      stdout: "{none_so_far}Stopped at the limit of 5 cutouts for 1x1x49 and 3x3x15.\n",
     }
 
     expect read_file("out/1.svg") is none
@@ -444,8 +446,6 @@ test "it says so if it can't tell whether older sheets remain" with scenarios {
       == "onenet: can't look for older sheets such as \"out/2.svg\": access is denied\n"
   })
 }
-
-const none_so_far = "No cutout found so far fits the paper. Try a higher --limit.\n"
 
 test "a search that stopped at its limit only speaks for the cutouts that it found" with scenarios {
   with_tool(() => {

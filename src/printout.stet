@@ -73,13 +73,25 @@ pub fn Printout.fill(edit self, edit pages: Pages) {
   }
 
   @count += cutouts.size
-  @is_over = @limit == @count
+  @is_over = @is_at_limit()
 }
+
+// If so, there may be cutouts that weren't found.
+pub fn Printout.is_at_limit(self) -> Bool { @limit == @count }
 
 // Gives a line for each chosen cutout, with its entry if those are drawn. Large entries would take
 // more memory than the search, so they're passed on one at a time.
 pub fn Printout.report_best<E>(self, chosen: [Choice], write: fn([u8]) fails E) {
-  if chosen.is_empty() { write("No cutout fits the paper.\n") }
+  if chosen.is_empty() {
+    write(
+      if @is_at_limit() {
+        "No cutout found so far fits the paper. Try a higher --limit.\n"
+      } else {
+        "No cutout fits the paper.\n"
+      }
+    )
+  }
+
   for i, choice in chosen {
     var page = List<u8>()
     if @is_drawn and i == 0 { add_legend(edit page) }

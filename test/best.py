@@ -54,6 +54,9 @@ def check(search, papers, sizes=()):
     first, second, *_ = search = search.split()
     legend, *entries, ending = run(*search).split("\n\n")
     measures = [measure(entry) for entry in entries]
+    none_fits = "No cutout fits the paper.\n"
+    if ending.startswith("Stopped at the limit"):
+        none_fits = "No cutout found so far fits the paper. Try a higher --limit.\n"
     for paper, given in product(papers.split(), [None, *sizes]):
         ranks = []
         for index, (columns, rows, slits, pinches) in enumerate(measures):
@@ -73,7 +76,7 @@ def check(search, papers, sizes=()):
         for wanted in (1, 7, 100):
             options = [*search, "--paper", paper, "--best", str(wanted)]
             options += ["--square", mm(given)] if given else []
-            brief = full = ["No cutout fits the paper.\n"]
+            brief = full = [none_fits]
             if ranks:
                 brief, full = lines[:wanted], [f"{legend}\n\n", *paragraphs[:wanted]]
             assert run(*options) == "".join(full) + ending, options
