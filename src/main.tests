@@ -469,3 +469,20 @@ test "I'm only told that no cutout fits if the whole search has none that does" 
     }
   })
 }
+
+fn set_mode(path: Path, mode: Int) {
+  main_host().run_function(() => file_details.chmod(path, mode))
+}
+
+test "a read-only folder is reported before a search that wouldn't end" with scenarios {
+  with_tool(() => {
+    write_file("out/1.svg", older)
+    set_mode("out", 0o555)
+    for boxes in ["1x1x5 1x2x3", "1x1x73 7x7x7"] {
+      expect run_command("{boxes} --count --sheets out") == CommandResult {
+        exit_code: 3,
+        stderr: "onenet: can't write in the folder \"out\": access is denied\n",
+      }
+    }
+  })
+}
