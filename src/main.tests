@@ -486,3 +486,25 @@ test "a read-only folder is reported before a search that wouldn't end" with sce
     }
   })
 }
+
+test "whatever a folder allows, it either takes the sheet or is refused at once, with no litter"
+    with scenarios {
+  rights = each(0..8)
+  with_tool(() => {
+    write_file("out/notes.txt", older)
+    set_mode("out", 64 * rights)
+    result = run_command("1x1x5 1x2x3 -n 1 --sheets out")
+    set_mode("out", 0o700)
+    names = main_host().run_function(() => io.list_names("out"))
+
+    // Making a file takes the rights to write and to enter, but not the right to list.
+    if rights is 3 | 7 {
+      expect result.exit_code == 0 and result.stderr == "" and names == ["1.svg", "notes.txt"]
+    } else {
+      expect result.exit_code == 3 and result.stdout == "" and names == ["notes.txt"]
+      expect result.stderr.contains(" the folder \"out\": ")
+    }
+
+    expect read_file("out/notes.txt") == older
+  })
+}
