@@ -62,7 +62,7 @@ and a search doesn't stop itself.
 | `--best N` | Prints only the N best, from 1 to 100, or fewer if fewer fit the paper. With `--limit`, it chooses among those that the limit would list. |
 | `--paper SIZE` | `A4` (the default), `A3`, `letter`, or two whole sides of 100 to 2000 mm in either order, as in `305x305`. |
 | `--square MM` | Makes each square's side exactly MM millimetres, from 5 to 300. It's a whole number or has one digit after a point, as in `20` or `12.7`. |
-| `--sheets FOLDER` | Also writes Best 1 to `FOLDER/1.svg`, and so on. It makes a missing folder before searching, replaces files of those names, and leaves others alone. |
+| `--sheets FOLDER` | Also writes Best 1 to `FOLDER/1.svg`, and so on. Before searching, it makes a missing folder, and exits with 3 if no file can be made there. It replaces files of those names, and leaves others alone. |
 
 Each of the last three implies `--best 1`, unless `--best` is given.
 

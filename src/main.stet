@@ -3,6 +3,7 @@
 //
 // Prints the flat shapes that fold into either of two boxes.
 import cli
+import file_changes
 import file_details
 import io
 import parallel
@@ -161,6 +162,11 @@ fn main() -> u8 {
   sheets = options.sheets?.path()
   if sheets is some(folder) {
     io.make_folders(folder) catch e { return io.report(3, "onenet: can't make the folder {e}") }
+
+    // A trial file with no name can't be left behind or replace one of the user's.
+    _ = file_changes.create_unnamed(folder) catch e {
+      return io.report(3, "onenet: can't write in the folder {e}")
+    }
   }
 
   var printout =
