@@ -1,10 +1,7 @@
 # Notes
 
 ## Open questions about the spec
-- What should `--square` do with a cutout that's too large for the paper at that size? Its ticket
-  ranks by slits and pinches alone, but such a sheet would break rule 7, or rule 9 if it were
-  shrunk. So for now that cutout is passed over, even without `--sheets`, and a harder one that fits
-  may be chosen. If none fits, the answer is "No cutout fits the paper.", with exit 0.
+None.
 
 ## Rules that must always hold
 1. Each set of folds makes its box, and covers every square of that box exactly once.
@@ -22,6 +19,8 @@
 10. On every sheet, I can see where each cut and each slit ends.
 11. After a search with `--sheets`, each sheet in the folder was written by that run, or I'm told
     that it's older.
+12. If I'm told that a size is allowed, the same command with that size chooses a cutout, and with a
+    tenth more it chooses none.
 
 ## Other rules
 ### The search
@@ -49,6 +48,8 @@
 - The papers' names are spelled just as in the help, so `a4` is refused.
 - A turn is clockwise, and is only made if it gains the squares a whole tenth of a millimetre. With
   `--square`, it's only made if the cutout doesn't fit upright, and doesn't affect the rank.
+- A cutout that's too large for `--square` is passed over, with or without `--sheets`. If none is
+  chosen, I'm told the size that Best 1 would have without `--square`, unless there'd be no Best 1.
 - The size for `--square` may have leading zeros, but no sign, unit or bare point. `12.70` is refused.
 - The margins are measured to the middle of a line, where the blade goes. So the ink of an outline
   that's on a margin reaches 0.2 mm past it.
