@@ -20,6 +20,8 @@ fn Choice.rank(self) -> Rank { rank_of(@number, @cutout, @fit, @pinch_count) }
 pub type Shortlist {
   pub readonly paper: Paper,
   pub readonly chosen: List<Choice> = [],
+  // While none is chosen, this is the largest size of square at which one would have been.
+  pub readonly largest_allowed: Length? = none,
   wanted: Wanted,
   square: SquareSide?,  // none to make each cutout's squares as large as they can be
   offer_count: Int = 0,
@@ -90,6 +92,10 @@ pub fn Shortlist.offer(edit self, cutout: Cutout) {
 
   @offer_count += 1
   @offered = proof_only(@offered + [cutout])
+  if @chosen.is_empty() and @paper.fit(cutout.columns, cutout.rows) is some(best) {
+    @largest_allowed = max(best.square, @largest_allowed else best.square)
+  }
+
   fit = match @square {
     some(given) => @paper.fit_at(cutout.columns, cutout.rows, given) else return
     none => @paper.fit(cutout.columns, cutout.rows) else return

@@ -3,15 +3,19 @@ import ./plain_cutout { picture_of }
 import ./samples { SmallSide, a4, any_net, cross, sketch }
 import ./surface { Surface }
 
+fn shortlist_of(cutouts: [Cutout], paper: Paper, wanted: Wanted, square: SquareSide?) -> Shortlist {
+  var shortlist = Shortlist.new(paper, wanted, square)
+  for cutout in cutouts { shortlist.offer(cutout) }
+  shortlist
+}
+
 fn numbers_chosen(
   cutouts: [Cutout],
   paper: Paper,
   wanted: Wanted,
   square: SquareSide? = none,
 ) -> List<Int> {
-  var shortlist = Shortlist.new(paper, wanted, square)
-  for cutout in cutouts { shortlist.offer(cutout) }
-  shortlist.chosen.map(choice => choice.number)
+  shortlist_of(cutouts, paper, wanted, square).chosen.map(choice => choice.number)
 }
 
 test "size counts first, then slits, then pinches, then the order" {
@@ -40,6 +44,14 @@ test "at a given size, slits count first, then pinches, then the order, among th
   expect numbers_chosen(cutouts, a4, 100, square: 51.5) == [4, 2, 1]
   expect numbers_chosen(cutouts, a4, 1, square: 51.5) == [4]
   expect numbers_chosen(cutouts, a4, 100, square: 63.4).is_empty()
+}
+
+test "if none is chosen, it knows the largest squares that any would allow, from 5 mm up" {
+  strip = sketch(["o" + "-o".repeat(16)])
+  expect shortlist_of([strip, cross(), strip], a4, 1, 300).largest_allowed == 63.3
+  expect shortlist_of([strip], Paper { width: 105, height: 105 }, 1, 5.1).largest_allowed == 5
+  expect shortlist_of([strip], Paper { width: 104, height: 104 }, 1, 5.1).largest_allowed is none
+  expect shortlist_of([], a4, 1, 5).largest_allowed is none
 }
 
 type Few = Int where 1 <= it <= 12
@@ -83,4 +95,8 @@ test "it chooses what sorting every cutout would" (
     == ranks.sorted().first_items(wanted).map(rank => rank.3)
   expect numbers_chosen(cutouts, paper, wanted, square: Length.units(given))
     == given_ranks.sorted().first_items(wanted).map(rank => rank.2)
+  if given_ranks.is_empty() {
+    expect shortlist_of(cutouts, paper, wanted, Length.units(given)).largest_allowed?.units
+      == ranks.map(rank => -rank.0).max()
+  }
 }
