@@ -74,8 +74,10 @@ diagonally opposite.
 
 With `--square`, the squares are all one size, so the best cutouts are the easiest to make: fewer
 slits, then fewer pinches, then the earlier. **A cutout still has to fit inside the margins,** upright
-or turned. One that's too large at that size is passed over, and never shrunk. If none fits, give a
-larger `--paper`, or leave out `--square` to see the largest squares that do.
+or turned. One that's too large at that size is passed over, and never shrunk. If none fits, it says what
+size would do, as long as that's at least 5.0 mm:
+
+    Those found allow squares of up to 36.7 mm on 210.0x297.0 mm paper.
 
 Each chosen cutout gets a line like this, and then its entry from the ordinary list, with its number:
 

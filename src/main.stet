@@ -108,9 +108,7 @@ fn list_nets(edit printout: Printout) {
 
 // Prints any cutouts that were chosen, and then how many were found.
 fn print_ending(printout: Printout, pair: Pair) {
-  if printout.shortlist is some(best) {
-    printout.report_best(best.chosen, page => io.write_stdout(page))
-  }
+  if printout.shortlist is some(best) { printout.report_best(best, page => io.write_stdout(page)) }
 
   ending = if printout.is_at_limit() { "Stopped at the limit of" } else { "The whole search found" }
   cutouts = printout.count.with_noun("cutout", "cutouts")

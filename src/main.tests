@@ -130,6 +130,10 @@ test "a chosen cutout has its ordinary entry, and there may be fewer than were a
 
 const none_so_far = "No cutout found so far fits the paper. Try a higher --limit.\n"
 
+fn allowed(square: Str, paper: Str = "210.0x297.0") -> Text {
+  "Those found allow squares of up to {square} mm on {paper} mm paper.\n"
+}
+
 test "it says so if no cutout fits the paper" with scenarios {
   with_tool(() => {
     expect run_command("1x1x49 3x3x15 --limit 5 --paper 100x100 --sheets out") == CommandResult {
@@ -336,7 +340,7 @@ test "a cutout that's too large at the given size is passed over, even for a har
   with_tool(() => {
     ending = "The whole search found 2,294 cutouts for 1x1x5 and 1x2x3.\n"
     expect run_command("1x1x5 1x2x3 --square 36.8 --sheets out")
-      == CommandResult { stdout: "No cutout fits the paper.\n{ending}" }
+      == CommandResult { stdout: "No cutout fits the paper.\n{allowed("36.7")}{ending}" }
     expect read_file("out/1.svg") is none
 
     lines = best_lines([
@@ -449,7 +453,13 @@ test "it says so if it can't tell whether older sheets remain" with scenarios {
 
 test "a search that stopped at its limit only speaks for the cutouts that it found" with scenarios {
   with_tool(() => {
-    expect run_command("1x1x5 1x2x3 --square 30 --limit 1").stdout.starts_with(none_so_far)
+    expect run_command("1x1x5 1x2x3 --limit 1 --square 30") == CommandResult {
+      stdout: "{none_so_far}{allowed("21.4")}Stopped at the limit of 1 cutout for 1x1x5 and 1x2x3.\n",
+    }
+
+    ending = "Stopped at the limit of 2,294 cutouts for 1x1x5 and 1x2x3.\n"
+    expect run_command("1x1x5 1x2x3 --limit 2294 --square 36.8")
+      == CommandResult { stdout: "{none_so_far}{allowed("36.7")}{ending}" }
   })
 }
 
@@ -506,5 +516,72 @@ test "whatever a folder allows, it either takes the sheet or is refused at once,
     }
 
     expect read_file("out/notes.txt") == older
+  })
+}
+
+test "a size that's too large is answered with the largest that fits, and that one does"
+    with scenarios {
+  with_tool(() => {
+    write_file("out/1.svg", older)
+    ending = "The whole search found 2,294 cutouts for 1x1x5 and 1x2x3.\n"
+    expect run_command("1x1x5 1x2x3 --square 37 --sheets out") == CommandResult {
+      stdout: "No cutout fits the paper.\n{allowed("36.7")}{ending}",
+      stderr: "onenet: older sheets remain in the folder: 1.svg\n",
+    }
+
+    best = "36.7 mm squares, 0 slits, 1 pinch, boxes 36.7x36.7x183.5 and 36.7x73.4x110.1 mm"
+    expect run_command("1x1x5 1x2x3 --limit 2295 --square 36.7 --count")
+      == CommandResult { stdout: "Best 1: {best}\n{ending}" }
+  })
+}
+
+test "the paper is given to a tenth of a millimetre, with its shorter side first" with scenarios {
+  with_tool(() => {
+    expect run_command("1x3x3 1x1x7 --paper letter --square 26.7 --best 5 --count")
+      == CommandResult {
+        stdout: """
+          No cutout fits the paper.
+          Those found allow squares of up to 26.6 mm on 215.9x279.4 mm paper.
+          The whole search found 1,080 cutouts for 1x3x3 and 1x1x7.
+
+          """,
+      }
+
+    expect run_command("1x1x8 1x2x5 --limit 35701 --paper 1000x100 --square 300") == CommandResult {
+      stdout: """
+        No cutout fits the paper.
+        Those found allow squares of up to 20.0 mm on 100.0x1000.0 mm paper.
+        The whole search found 35,700 cutouts for 1x1x8 and 1x2x5.
+
+        """,
+    }
+  })
+}
+
+test "no size is suggested if even 5 mm is too large" with scenarios {
+  with_tool(() => {
+    expect run_command("1x1x49 3x3x15 --limit 5 --paper 100x100 --square 5") == CommandResult {
+      stdout: "{none_so_far}Stopped at the limit of 5 cutouts for 1x1x49 and 3x3x15.\n",
+    }
+  })
+}
+
+type SomeLimit = Int where 1 <= it <= 200
+type PaperSide = Int where 100 <= it <= 2000
+
+test "the size that I'm told is allowed chooses a cutout, and a tenth more chooses none" (
+  limit: SomeLimit,
+  sides: (PaperSide, PaperSide),
+) with scenarios {
+  with_tool(() => {
+    command = "1x1x5 1x2x3 -c -n {limit} --paper {sides.0}x{sides.1}"
+    refused = run_command("{command} --square 300").stdout
+    rest = refused.cut_text("squares of up to ").1 else panic("it should give a size")
+    square = Length.read(rest.cut(' ').0) else panic("that should be a length")
+    for option in ["", " --square {square}"] {
+      expect run_command("{command}{option}").stdout.starts_with("Best 1: {square} mm squares")
+    }
+
+    expect run_command("{command} --square {square + 0.1}").stdout == refused
   })
 }

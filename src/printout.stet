@@ -81,18 +81,9 @@ pub fn Printout.is_at_limit(self) -> Bool { @limit == @count }
 
 // Gives a line for each chosen cutout, with its entry if those are drawn. Large entries would take
 // more memory than the search, so they're passed on one at a time.
-pub fn Printout.report_best<E>(self, chosen: [Choice], write: fn([u8]) fails E) {
-  if chosen.is_empty() {
-    write(
-      if @is_at_limit() {
-        "No cutout found so far fits the paper. Try a higher --limit.\n"
-      } else {
-        "No cutout fits the paper.\n"
-      }
-    )
-  }
-
-  for i, choice in chosen {
+pub fn Printout.report_best<E>(self, best: Shortlist, write: fn([u8]) fails E) {
+  if best.chosen.is_empty() { write(@explain_none_chosen(best)) }
+  for i, choice in best.chosen {
     var page = List<u8>()
     if @is_drawn and i == 0 { add_legend(edit page) }
     square = choice.fit.square
@@ -104,6 +95,19 @@ pub fn Printout.report_best<E>(self, chosen: [Choice], write: fn([u8]) fails E) 
 
     write(page)
   }
+}
+
+fn Printout.explain_none_chosen(self, best: Shortlist) -> Text {
+  verdict = if @is_at_limit() {
+    "No cutout found so far fits the paper. Try a higher --limit.\n"
+  } else {
+    "No cutout fits the paper.\n"
+  }
+
+  // Without --square, a cutout that allowed any size would have been chosen.
+  square = best.largest_allowed else return verdict
+  page = "{best.paper.width}x{best.paper.height}"
+  "{verdict}Those found allow squares of up to {square} mm on {page} mm paper.\n"
 }
 
 // Finding the folds again gives the same ones, so a choice needn't keep them.

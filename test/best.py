@@ -58,11 +58,16 @@ def check(search, papers, sizes=()):
     if ending.startswith("Stopped at the limit"):
         none_fits = "No cutout found so far fits the paper. Try a higher --limit.\n"
     for paper, given in product(papers.split(), [None, *sizes]):
-        ranks = []
+        ranks, largest, advice = [], 0, ""
         for index, (columns, rows, slits, pinches) in enumerate(measures):
             square = max(largest_square(paper, columns, rows), largest_square(paper, rows, columns))
+            largest = max(largest, square)
             if square >= (given or 50):
                 ranks.append((-(given or square), slits, pinches, index))
+
+        if given and largest >= 50:
+            page = "x".join(map(mm, page_of(paper)))
+            advice = f"Those found allow squares of up to {mm(largest)} mm on {page} mm paper.\n"
 
         lines, paragraphs = [], []
         for place, (key, slits, pinches, index) in enumerate(sorted(ranks)[:100], 1):
@@ -76,7 +81,7 @@ def check(search, papers, sizes=()):
         for wanted in (1, 7, 100):
             options = [*search, "--paper", paper, "--best", str(wanted)]
             options += ["--square", mm(given)] if given else []
-            brief = full = [none_fits]
+            brief = full = [none_fits, advice]
             if ranks:
                 brief, full = lines[:wanted], [f"{legend}\n\n", *paragraphs[:wanted]]
             assert run(*options) == "".join(full) + ending, options
