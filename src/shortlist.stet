@@ -48,6 +48,20 @@ pub type Shortlist {
     }
   }
 
+  // While none is chosen, the sizes at which any would fit run from 5 mm to just the one that's
+  // kept.
+  claim if @largest_allowed is some(largest) { largest >= 5 }
+  claim every tenths: Int {
+    if @chosen.is_empty() and tenths >= 50 {
+      any_fits(@offered, @paper, tenths)
+        == (@largest_allowed is some(largest) and tenths <= largest.units)
+    }
+  }
+
+spec fn any_fits(cutouts: [Cutout], paper: Paper, tenths: Int) -> Bool {
+  any cutout in cutouts { paper.holds_either_way(cutout.columns, cutout.rows, tenths) }
+}
+
 spec fn is_allowed(tenths: Int, square: SquareSide?) -> Bool {
   if square is some(given) { tenths == given.units } else { tenths >= 50 }
 }
@@ -109,4 +123,20 @@ pub fn Shortlist.offer(edit self, cutout: Cutout) {
   place = @chosen.find_where(other => choice.rank() < other.rank()) else @chosen.size
   @chosen.insert(place, choice)
   @chosen.truncate(@wanted)
+}
+
+// Ranking the same cutouts again chooses one at the suggested size, and none at any larger size.
+// With no size given, the best has the suggested one.
+pub proof fn suggestion_holds(refused: Shortlist, again: Shortlist) {
+  require refused.chosen.is_empty()
+  require again.offered == refused.offered and again.paper == refused.paper
+  claim if again.square is some(given) {
+    again.chosen.is_empty() == not (refused.largest_allowed is some(largest) and given <= largest)
+  } else {
+    again.chosen.first()?.fit.square == refused.largest_allowed
+  }
+
+  prove if again.square is some(given) {
+    again.chosen.is_empty() == not any_fits(again.offered, again.paper, given.units)
+  }
 }
