@@ -241,5 +241,23 @@ when they differ and have the same area, of at most 1,024 squares.
   the box's side times it. Reading is tested for every size from 5.0 to 300.0. test/best.py and
   test/sheets.py check the printout and the sheets against the size on the command line.
 
+**I can see where each cut and slit ends (10).**
+- *Proved:* the dashes that are worked out for an edge of 5 mm or more add up to just its length, and
+  leave its first and last millimetre bare.
+- *Only tested:* that a sheet's folds get the dashes for its own size, that cuts and slits are solid,
+  and that the five kinds differ and match the key. The tests work out the ink from the SVG, for every
+  size from 5.0 to 300.0. No real viewer or printer has been tried.
+
+**I'm told of older sheets (11)** is *only tested*, on folders with random files, including runs in
+which nothing fits, a sheet can't be written or the reader goes away. So is refusing a folder that
+can't be written before the search.
+
+**A size that I'm told is allowed is the largest that chooses a cutout (12).**
+- *Proved:* when the ranking chooses none, the size that it suggests is the one that Best 1 would have
+  without `--square`, and it suggests none only if there'd be no Best 1. Ranking the same cutouts
+  again chooses one at that size, and none at any larger size.
+- *Only tested:* that this size is the one that's printed, and that the same command finds the same
+  cutouts again.
+
 Turning a cutout upright, finding its folds, checking them and drawing them are also compared with
 slow and obvious versions, on random cutouts.
