@@ -23,46 +23,44 @@ None.
     tenth more it chooses none.
 
 ## Other rules
+### Boxes and cutouts
+- A box's sides are whole numbers of squares, in any order, so `1x2x3 3x2x1` is refused as one box
+  given twice. They're printed from shortest to longest, with the first box on the left.
+- Folds follow the squares' edges. A cutout may have a hole, and its squares may touch at a corner.
+  It's drawn no wider, in squares, than it's tall.
+- Both boxes use the same slits, so an outline that needs a set for each, and would fall apart with
+  both, isn't a cutout. A slit is needed only if the cutout with that one left uncut has no way to
+  fold into both boxes.
+- An outline is listed once for each set of needed slits, with one set of folds for each box, however
+  many ways it has to fold.
+
 ### The search
-- A slit is necessary only if the cutout with that one slit left uncut has no way to fold into both
-  boxes. One outline is listed more than once only if it has different sets of necessary slits.
-- A cutout with several ways to fold is one result, printed with one set of folds for each box.
-- Sides are whole numbers of squares, and folds follow the squares' edges.
 - Every cutout is finished by the search that the spec describes, which also runs in order to its
   end. But from 46 squares up, the early cutouts come from shapes that a random scout suggests.
-- A search with no `--limit` doesn't stop itself. If it's interrupted or memory runs out, `--count`
-  and `--best` print nothing.
-- The same box given twice is refused, even with its sides in another order.
-- A box is printed with its sides from shortest to longest. The first one given is on the left.
-- Both boxes use the same slits. An outline that needs one set of slits for each box, and would fall
-  apart with both, isn't a cutout.
-- A cutout may have a hole, and its squares may touch at a corner.
-- A cutout is drawn no wider, in squares, than it's tall.
 - The same command prints the same cutouts in the same order, on any number of cores, and `--limit`
   gives the start of that list. The order has no meaning, and may change from version to version.
 - The last line says whether the search ran to its end or stopped at `--limit`. Finding no cutout
   isn't an error.
+- If a search is interrupted or memory runs out, `--count` and `--best` print nothing.
 - If the reader of a pipe goes away, the search ends quietly with 141, the next time that it prints.
 
 ### The best cutouts and their sheets
-- The papers' names are spelled just as in the help, so `a4` is refused.
-- A turn is clockwise, and is only made if it gains the squares a whole tenth of a millimetre. With
-  `--square`, it's only made if the cutout doesn't fit upright, and doesn't affect the rank.
-- A cutout that's too large for `--square` is passed over, with or without `--sheets`. If none is
-  chosen, I'm told the size that Best 1 would have without `--square`, unless there'd be no Best 1.
-- The size for `--square` may have leading zeros, but no sign, unit or bare point. `12.70` is refused.
+- A paper's name is spelled just as in the help, so `a4` is refused. The size for `--square` may have
+  leading zeros, but no sign, unit or bare point, and `12.70` is refused.
+- A turn is clockwise. With `--square`, it doesn't affect the rank.
 - The margins are measured to the middle of a line, where the blade goes. So the ink of an outline
   that's on a margin reaches 0.2 mm past it.
-- The five kinds of line are easy to tell apart in black and white, even on a 5 mm edge. All five
-  groups are always there, even if one is empty.
+- All five groups of lines are always there, even if one is empty, and are easy to tell apart in black
+  and white, even on a 5 mm edge.
 - A fold's dashes, dots and gaps are the same lengths at every size of square, and in the key. An
   edge has as many whole marks as fit, centred, so its ends may have more than 1 mm clear.
 - The key, the finished sizes and the bar are legible, clear of the cutout and at least 5 mm inside
   the page, on any paper. They're the same size on all.
-- The folder is made even if no cutout turns out to fit.
-- Older sheets are named last, even if a sheet or the printout couldn't be written. A symbolic link
-  with a sheet's name counts as one, but a folder doesn't, and nor does `01.svg`. If a name can't be
-  looked up, that's reported in place of the list, and the exit code still stays.
+
+### The sheets' folder
 - Sheets are written before the printout, so `| head` loses none. The first that can't be written is
-  named, and no more are tried, but the printout still comes. A sheet's name that's a symbolic link
-  counts as one that can't be written.
+  named, and no more are tried, but the printout still comes.
+- Older sheets are named last, even if a sheet or the printout couldn't be written. A folder isn't
+  one, and nor is `01.svg`. If a name can't be looked up, that's reported in place of the list, and
+  doesn't change the exit code either.
+- A symbolic link with a sheet's name can't be written, and counts as an older sheet.
