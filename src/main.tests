@@ -3,6 +3,7 @@ import server/scenarios {
   CommandResult, main_host, read_file, run_command, start_command, write_file,
 }
 import ./drawing
+import ./entries
 import ./paper { Length }
 
 fn with_tool(scene: fn()) { scenarios.run(main, autostart: false, scene) }
@@ -37,6 +38,21 @@ test "cutouts are numbered, and come after one legend" with scenarios {
     expect legend == drawing.legend
     expect first.starts_with("Cutout 1\n1x2x3 ") and second.starts_with("Cutout 2\n1x2x3 ")
     expect ending == "Stopped at the limit of 2 cutouts for 1x2x3 and 1x1x5.\n"
+  })
+}
+
+test "larger boxes are listed in a fixed order too, with any slits in the heading" with scenarios {
+  with_tool(() => {
+    ending = "Stopped at the limit of 3 cutouts for 1x3x6 and 3x3x3.\n"
+    expect run_command("6x3x1 3x3x3 -n 3")
+      == CommandResult { stdout: "{entries.legend}\n\n{entries.scouted}\n\n{ending}" }
+  })
+}
+
+test "the boxes are named in the order given, each with its sides sorted" with scenarios {
+  with_tool(() => {
+    expect run_command("4x3x1 1x9x1 -c")
+      == CommandResult { stdout: "The whole search found 4,509 cutouts for 1x3x4 and 1x1x9.\n" }
   })
 }
 
@@ -90,37 +106,10 @@ test "a chosen cutout has its ordinary entry, and there may be fewer than were a
     result = run_command("1x1x5 1x2x3 --limit 1 --best 3 --paper A3")
     expect result.exit_code == 0 and result.stderr == ""
     expect result.stdout == """
-      Cut along --- and |, slit along ### and #, and fold away from you along ... and :
-      Squares with the same number make one face, and opposite faces add up to 7.
+      {entries.legend}
 
       Best 1: 31.6 mm squares, 0 slits, 0 pinches, boxes 31.6x31.6x158.0 and 31.6x63.2x94.8 mm
-      Cutout 1
-      1x1x5                            1x2x3
-          +---+                            +---+
-          | 1 |                            | 1 |
-      +---+...+---+                    +---+...+---+
-      | 2   2   2 |                    | 5   5 : 3 |
-      +---+---+...+---+                +---+---+...+---+
-              | 6   6 |                        | 6   6 |
-              +---+...+---+                    +---+   +---+
-                  | 5 : 4 |                        | 6 : 2 |
-                  +---+...+---+                    +---+   +---+
-                      | 1 : 2 |                        | 2 : 1 |
-                  +---+   +---+                    +---+...+---+
-                  | 5 : 1 |                        | 6 : 4 |
-              +---+   +---+                    +---+   +---+
-              | 6 : 5 |                        | 6   6 |
-              +---+   +---+                    +---+...+---+
-                  | 5 : 1 |                        | 5 : 4 |
-                  +---+   +                        +---+...+
-                      | 1 |                            | 1 |
-                      +...+---+                        +   +---+
-                      | 3 : 2 |                        | 1   1 |
-                      +---+...+---+                    +---+   +---+
-                          | 6   6 |                        | 1 : 2 |
-                          +...+---+                        +...+---+
-                          | 5 |                            | 3 |
-                          +---+                            +---+
+      {entries.cutout_1}
 
       Stopped at the limit of 1 cutout for 1x1x5 and 1x2x3.
 
@@ -146,9 +135,12 @@ test "it says so if no cutout fits the paper" with scenarios {
 
 test "a bad paper or a bad number of cutouts is refused" with scenarios {
   with_tool(() => {
-    expect run_command("1x1x5 1x2x3 --paper 99x297") == refusal(
-      "--paper must be A4, A3, letter, or two whole sides of 100 to 2000 mm, as in 305x305"
-    )
+    for size in ["99x297", "a4"] {
+      expect run_command("1x1x5 1x2x3 --paper {size}") == refusal(
+        "--paper must be A4, A3, letter, or two whole sides of 100 to 2000 mm, as in 305x305"
+      )
+    }
+
     for number in ["0", "101", "-1", "1.5", "many"] {
       result = run_command("1x1x5 1x2x3 --best {number}")
       expect result.exit_code == 2 and result.stdout == "" and result.stderr.contains("--best")
@@ -213,6 +205,25 @@ test "a sheet that can't be written is named, and the printout isn't lost" with 
   })
 }
 
+test "no sheet is tried after one that can't be written, so a later one stays as it was"
+    with scenarios {
+  with_tool(() => {
+    write_file("out/2.svg/inside", "mine")
+    write_file("out/3.svg", older)
+    lines = best_lines([
+      (3, "36.7 mm squares, 0 slits, 1 pinch, boxes 36.7x36.7x183.5 and 36.7x73.4x110.1"),
+    ])
+
+    result = run_command("1x1x5 1x2x3 --best 3 --count --sheets out")
+    expect result.exit_code == 3
+    expect result.stdout == "{lines}The whole search found 2,294 cutouts for 1x1x5 and 1x2x3.\n"
+    [unwritten, warning] = result.stderr.lines() else panic("there should be two messages")
+    expect unwritten.starts_with("onenet: can't write the sheet \"out/2.svg\": ")
+    expect warning == "onenet: older sheets remain in the folder: 3.svg"
+    expect is_sheet("out/1.svg") and read_file("out/3.svg") == older
+  })
+}
+
 test "a reader that goes away doesn't lose the sheets" with scenarios {
   with_tool(() => {
     process = start_command("1x1x5 1x2x3 -n 9 --best 2 --sheets out")
@@ -229,6 +240,17 @@ test "a size of square alone chooses one cutout" with scenarios {
         The whole search found 2,294 cutouts for 1x1x5 and 1x2x3.
 
         """,
+    }
+  })
+}
+
+test "a size of square may have leading zeros, and a paper's longer side may come first"
+    with scenarios {
+  with_tool(() => {
+    lines =
+      best_lines([(2, "7.5 mm squares, 0 slits, 0 pinches, boxes 7.5x7.5x37.5 and 7.5x15.0x22.5")])
+    expect run_command("1x1x5 1x2x3 --square 007.5 --paper 297x210 --best 2 -c") == CommandResult {
+      stdout: "{lines}The whole search found 2,294 cutouts for 1x1x5 and 1x2x3.\n",
     }
   })
 }
@@ -270,64 +292,13 @@ test "at one size, the earlier of two that are as easy comes first" with scenari
     result = run_command("1x1x5 1x2x3 --limit 6 --square 25.4 --best 2 --paper A3")
     expect result.exit_code == 0 and result.stderr == ""
     expect result.stdout == """
-      Cut along --- and |, slit along ### and #, and fold away from you along ... and :
-      Squares with the same number make one face, and opposite faces add up to 7.
+      {entries.legend}
 
       Best 1: 25.4 mm squares, 0 slits, 0 pinches, boxes 25.4x25.4x127.0 and 25.4x50.8x76.2 mm
-      Cutout 1
-      1x1x5                            1x2x3
-          +---+                            +---+
-          | 1 |                            | 1 |
-      +---+...+---+                    +---+...+---+
-      | 2   2   2 |                    | 5   5 : 3 |
-      +---+---+...+---+                +---+---+...+---+
-              | 6   6 |                        | 6   6 |
-              +---+...+---+                    +---+   +---+
-                  | 5 : 4 |                        | 6 : 2 |
-                  +---+...+---+                    +---+   +---+
-                      | 1 : 2 |                        | 2 : 1 |
-                  +---+   +---+                    +---+...+---+
-                  | 5 : 1 |                        | 6 : 4 |
-              +---+   +---+                    +---+   +---+
-              | 6 : 5 |                        | 6   6 |
-              +---+   +---+                    +---+...+---+
-                  | 5 : 1 |                        | 5 : 4 |
-                  +---+   +                        +---+...+
-                      | 1 |                            | 1 |
-                      +...+---+                        +   +---+
-                      | 3 : 2 |                        | 1   1 |
-                      +---+...+---+                    +---+   +---+
-                          | 6   6 |                        | 1 : 2 |
-                          +...+---+                        +...+---+
-                          | 5 |                            | 3 |
-                          +---+                            +---+
+      {entries.cutout_1}
 
       Best 2: 25.4 mm squares, 0 slits, 0 pinches, boxes 25.4x25.4x127.0 and 25.4x50.8x76.2 mm
-      Cutout 2
-      1x1x5                        1x2x3
-      +---+                        +---+
-      | 1 |                        | 2 |
-      +...+---+---+                +...+---+---+
-      | 5   5 : 3 |                | 3 : 6   6 |
-      +---+---+...+---+---+        +---+---+   +---+---+
-              | 6 : 2 : 1 |                | 6   6 : 4 |
-              +   .   +---+                +.......+---+
-              | 6 : 2 |                    | 5   5 |
-              +   .   +                    +.......+
-              | 6 : 2 |                    | 1   1 |
-              +---+   +---+                +---+   +---+
-                  | 2 : 1 |                    | 1 : 4 |
-                  +---+   +---+                +---+...+---+
-                      | 1 : 5 |                    | 2 : 6 |
-                  +---+...+---+                +---+   +---+
-                  | 2 : 4 |                    | 1 : 2 |
-              +---+...+---+                +---+   +---+
-              | 6   6 |                    | 1   1 |
-          +---+...+---+                +---+...+---+
-          | 5   5 |                    | 5 : 3 |
-          +...+---+                    +...+---+
-          | 1 |                        | 6 |
-          +---+                        +---+
+      {entries.cutout_2}
 
       Stopped at the limit of 6 cutouts for 1x1x5 and 1x2x3.
 
