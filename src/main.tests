@@ -1,4 +1,4 @@
-// These tests run the real main on a simulated machine.
+// These tests run the real main on a simulated machine. Each section has the tests of one rule.
 import server/scenarios {
   CommandResult, main_host, read_file, run_command, start_command, write_file,
 }
@@ -7,6 +7,40 @@ import ./entries
 import ./paper { Length }
 
 fn with_tool(scene: fn()) { scenarios.run(main, autostart: false, scene) }
+
+// The last line of a whole search of the smallest pair.
+const found_all = "The whole search found 2,294 cutouts for 1x1x5 and 1x2x3.\n"
+
+const older = "An older file.\n"
+
+// Each line's text comes with how many times in a row it's expected.
+fn best_lines(runs: [(Int, Str)]) -> Text {
+  var text = "", place = 0
+  for (count, line) in runs {
+    for _ in 0..count {
+      place += 1
+      text.add("Best {place}: {line} mm\n")
+    }
+  }
+
+  text
+}
+
+fn is_sheet(path: Str) -> Bool { read_file(path) is some(text) and text.starts_with("<svg ") }
+
+// ---- The help ----
+
+test "the help warns that large boxes need a limit" with scenarios {
+  with_tool(() => {
+    expect run_command("--help").stdout.contains("Large boxes need --limit with --best")
+  })
+}
+
+test "the help has the size of square" with scenarios {
+  with_tool(() => { expect run_command("--help").stdout.contains("--square MM") })
+}
+
+// ---- Bad boxes and options are refused ----
 
 fn refusal(message: Str) -> CommandResult {
   CommandResult { exit_code: 2, stderr: "onenet: {message}\n" }
@@ -26,6 +60,39 @@ test "boxes that can't share a cutout are refused" with scenarios {
     expect run_command("1x1x5").exit_code == 2
   })
 }
+
+test "a limit of 0 is refused" with scenarios {
+  with_tool(() => { expect run_command("1x1x5 1x2x3 -n 0").exit_code == 2 })
+}
+
+test "a bad paper or a bad number of cutouts is refused" with scenarios {
+  with_tool(() => {
+    for size in ["99x297", "a4"] {
+      expect run_command("1x1x5 1x2x3 --paper {size}") == refusal(
+        "--paper must be A4, A3, letter, or two whole sides of 100 to 2000 mm, as in 305x305"
+      )
+    }
+
+    for number in ["0", "101", "-1", "1.5", "many"] {
+      result = run_command("1x1x5 1x2x3 --best {number}")
+      expect result.exit_code == 2 and result.stdout == "" and result.stderr.contains("--best")
+    }
+  })
+}
+
+test "a bad size of square is refused before a search that wouldn't end" with scenarios {
+  with_tool(() => {
+    for boxes in ["1x1x5 1x2x3", "1x1x73 7x7x7"] {
+      for size in ["4.9", "300.1", "12.75", "-20", "big"] {
+        expect run_command("{boxes} --square {size}") == refusal(
+          "--square must be from 5 to 300 mm, with at most one digit after a point, as in 20 or 12.7"
+        )
+      }
+    }
+  })
+}
+
+// ---- The ordinary list, and its count ----
 
 test "cutouts are numbered, and come after one legend" with scenarios {
   with_tool(() => {
@@ -60,9 +127,7 @@ test "a count says whether the search ran to its end" with scenarios {
   with_tool(() => {
     expect run_command("1x1x5 1x2x3 -c -n 1")
       == CommandResult { stdout: "Stopped at the limit of 1 cutout for 1x1x5 and 1x2x3.\n" }
-    expect run_command("1x1x5 1x2x3 -c -n 5000")
-      == CommandResult { stdout: "The whole search found 2,294 cutouts for 1x1x5 and 1x2x3.\n" }
-    expect run_command("1x1x5 1x2x3 -n 0").exit_code == 2
+    expect run_command("1x1x5 1x2x3 -c -n 5000") == CommandResult { stdout: found_all }
   })
 }
 
@@ -74,18 +139,7 @@ test "a reader that goes away ends the search" with scenarios {
   })
 }
 
-// Each line's text comes with how many times in a row it's expected.
-fn best_lines(runs: [(Int, Str)]) -> Text {
-  var text = "", place = 0
-  for (count, line) in runs {
-    for _ in 0..count {
-      place += 1
-      text.add("Best {place}: {line} mm\n")
-    }
-  }
-
-  text
-}
+// ---- The best cutouts are those with the largest squares ----
 
 test "larger squares rank above fewer pinches, on A4 unless told otherwise" with scenarios {
   with_tool(() => {
@@ -94,9 +148,8 @@ test "larger squares rank above fewer pinches, on A4 unless told otherwise" with
       (1, "31.6 mm squares, 0 slits, 0 pinches, boxes 31.6x31.6x158.0 and 31.6x63.2x94.8"),
     ])
 
-    expect run_command("1x1x5 1x2x3 --best 6 --count") == CommandResult {
-      stdout: "{lines}The whole search found 2,294 cutouts for 1x1x5 and 1x2x3.\n",
-    }
+    expect run_command("1x1x5 1x2x3 --best 6 --count")
+      == CommandResult { stdout: "{lines}{found_all}" }
   })
 }
 
@@ -117,129 +170,12 @@ test "a chosen cutout has its ordinary entry, and there may be fewer than were a
   })
 }
 
-const none_so_far = "No cutout found so far fits the paper. Try a higher --limit.\n"
-
-fn allowed(square: Str, paper: Str = "210.0x297.0") -> Text {
-  "Those found allow squares of up to {square} mm on {paper} mm paper.\n"
-}
-
-test "it says so if no cutout fits the paper" with scenarios {
-  with_tool(() => {
-    expect run_command("1x1x49 3x3x15 --limit 5 --paper 100x100 --sheets out") == CommandResult {
-      stdout: "{none_so_far}Stopped at the limit of 5 cutouts for 1x1x49 and 3x3x15.\n",
-    }
-
-    expect read_file("out/1.svg") is none
-  })
-}
-
-test "a bad paper or a bad number of cutouts is refused" with scenarios {
-  with_tool(() => {
-    for size in ["99x297", "a4"] {
-      expect run_command("1x1x5 1x2x3 --paper {size}") == refusal(
-        "--paper must be A4, A3, letter, or two whole sides of 100 to 2000 mm, as in 305x305"
-      )
-    }
-
-    for number in ["0", "101", "-1", "1.5", "many"] {
-      result = run_command("1x1x5 1x2x3 --best {number}")
-      expect result.exit_code == 2 and result.stdout == "" and result.stderr.contains("--best")
-    }
-  })
-}
-
-test "the help warns that large boxes need a limit" with scenarios {
-  with_tool(() => {
-    expect run_command("--help").stdout.contains("Large boxes need --limit with --best")
-  })
-}
-
-fn is_sheet(path: Str) -> Bool { read_file(path) is some(text) and text.starts_with("<svg ") }
-
-test "a count still writes sheets, which replace only the files of their names" with scenarios {
-  with_tool(() => {
-    for name in ["1.svg", "8.svg", "notes.txt"] { write_file("out/{name}", "mine") }
-    lines = best_lines([
-      (6, "40.7 mm squares, 0 slits, 0 pinches, boxes 40.7x40.7x203.5 and 40.7x81.4x122.1"),
-      (1, "40.7 mm squares, 0 slits, 1 pinch, boxes 40.7x40.7x203.5 and 40.7x81.4x122.1"),
-    ])
-
-    expect run_command("1x1x5 1x2x3 --paper 305x305 --best 7 --count --sheets out")
-      == CommandResult {
-        stdout: "{lines}The whole search found 2,294 cutouts for 1x1x5 and 1x2x3.\n",
-        stderr: "onenet: older sheets remain in the folder: 8.svg\n",
-      }
-
-    for number in 1..=7 { expect is_sheet("out/{number}.svg") }
-    expect read_file("out/8.svg") == "mine" and read_file("out/notes.txt") == "mine"
-  })
-}
-
-test "sheets alone choose one cutout for A4, and their folder is made" with scenarios {
-  with_tool(() => {
-    expect run_command("1x1x5 1x2x3 -n 9 --sheets new/out")
-      == run_command("1x1x5 1x2x3 -n 9 --best 1 --paper A4")
-    expect is_sheet("new/out/1.svg") and read_file("new/out/2.svg") is none
-  })
-}
-
-test "a folder that can't be made is reported before a search that wouldn't end" with scenarios {
-  with_tool(() => {
-    write_file("taken", "A file, and not a folder.\n")
-    for boxes in ["1x1x5 1x2x3", "1x1x73 7x7x7"] {
-      result = run_command("{boxes} --sheets taken")
-      expect result.exit_code == 3 and result.stdout == ""
-      expect result.stderr.starts_with("onenet: can't make the folder \"taken\": ")
-    }
-  })
-}
-
-test "a sheet that can't be written is named, and the printout isn't lost" with scenarios {
-  with_tool(() => {
-    write_file("out/2.svg/inside", "mine")
-    result = run_command("1x1x5 1x2x3 -n 9 --best 3 --sheets out")
-    expect result.exit_code == 3
-    expect result.stderr.starts_with("onenet: can't write the sheet \"out/2.svg\": ")
-    expect result.stdout == run_command("1x1x5 1x2x3 -n 9 --best 3").stdout
-    expect is_sheet("out/1.svg") and read_file("out/2.svg/inside") == "mine"
-  })
-}
-
-test "no sheet is tried after one that can't be written, so a later one stays as it was"
-    with scenarios {
-  with_tool(() => {
-    write_file("out/2.svg/inside", "mine")
-    write_file("out/3.svg", older)
-    lines = best_lines([
-      (3, "36.7 mm squares, 0 slits, 1 pinch, boxes 36.7x36.7x183.5 and 36.7x73.4x110.1"),
-    ])
-
-    result = run_command("1x1x5 1x2x3 --best 3 --count --sheets out")
-    expect result.exit_code == 3
-    expect result.stdout == "{lines}The whole search found 2,294 cutouts for 1x1x5 and 1x2x3.\n"
-    [unwritten, warning] = result.stderr.lines() else panic("there should be two messages")
-    expect unwritten.starts_with("onenet: can't write the sheet \"out/2.svg\": ")
-    expect warning == "onenet: older sheets remain in the folder: 3.svg"
-    expect is_sheet("out/1.svg") and read_file("out/3.svg") == older
-  })
-}
-
-test "a reader that goes away doesn't lose the sheets" with scenarios {
-  with_tool(() => {
-    process = start_command("1x1x5 1x2x3 -n 9 --best 2 --sheets out")
-    process.close_output()
-    expect process.wait_for_exit(1m) == 141 and is_sheet("out/2.svg")
-  })
-}
+// ---- With --square, the best are the easiest that fit ----
 
 test "a size of square alone chooses one cutout" with scenarios {
   with_tool(() => {
     expect run_command("1x1x5 1x2x3 --square 15 --count") == CommandResult {
-      stdout: """
-        Best 1: 15.0 mm squares, 0 slits, 0 pinches, boxes 15.0x15.0x75.0 and 15.0x30.0x45.0 mm
-        The whole search found 2,294 cutouts for 1x1x5 and 1x2x3.
-
-        """,
+      stdout: "Best 1: 15.0 mm squares, 0 slits, 0 pinches, boxes 15.0x15.0x75.0 and 15.0x30.0x45.0 mm\n{found_all}",
     }
   })
 }
@@ -249,26 +185,8 @@ test "a size of square may have leading zeros, and a paper's longer side may com
   with_tool(() => {
     lines =
       best_lines([(2, "7.5 mm squares, 0 slits, 0 pinches, boxes 7.5x7.5x37.5 and 7.5x15.0x22.5")])
-    expect run_command("1x1x5 1x2x3 --square 007.5 --paper 297x210 --best 2 -c") == CommandResult {
-      stdout: "{lines}The whole search found 2,294 cutouts for 1x1x5 and 1x2x3.\n",
-    }
-  })
-}
-
-test "a size of square is on the sheets too" with scenarios {
-  with_tool(() => {
-    lines = best_lines([
-      (3, "12.7 mm squares, 0 slits, 0 pinches, boxes 12.7x38.1x38.1 and 12.7x12.7x88.9"),
-    ])
-
-    expect run_command("1x3x3 1x1x7 --square 12.7 --best 3 --paper letter --count --sheets out")
-      == CommandResult {
-        stdout: "{lines}The whole search found 1,080 cutouts for 1x3x3 and 1x1x7.\n",
-      }
-
-    for number in 1..=3 {
-      expect read_file("out/{number}.svg") is some(text) and text.contains(": 12.7x12.7x88.9 mm")
-    }
+    expect run_command("1x1x5 1x2x3 --square 007.5 --paper 297x210 --best 2 -c")
+      == CommandResult { stdout: "{lines}{found_all}" }
   })
 }
 
@@ -309,9 +227,8 @@ test "at one size, the earlier of two that are as easy comes first" with scenari
 test "a cutout that's too large at the given size is passed over, even for a harder one"
     with scenarios {
   with_tool(() => {
-    ending = "The whole search found 2,294 cutouts for 1x1x5 and 1x2x3.\n"
     expect run_command("1x1x5 1x2x3 --square 36.8 --sheets out")
-      == CommandResult { stdout: "No cutout fits the paper.\n{allowed("36.7")}{ending}" }
+      == CommandResult { stdout: "No cutout fits the paper.\n{allowed("36.7")}{found_all}" }
     expect read_file("out/1.svg") is none
 
     lines = best_lines([
@@ -319,27 +236,262 @@ test "a cutout that's too large at the given size is passed over, even for a har
     ])
 
     expect run_command("1x1x5 1x2x3 --square 31.7 --best 6 --count")
-      == CommandResult { stdout: "{lines}{ending}" }
+      == CommandResult { stdout: "{lines}{found_all}" }
   })
 }
 
-test "a bad size of square is refused before a search that wouldn't end" with scenarios {
+// ---- When nothing fits, I'm told so, and what size would ----
+
+const none_so_far = "No cutout found so far fits the paper. Try a higher --limit.\n"
+
+fn allowed(square: Str, paper: Str = "210.0x297.0") -> Text {
+  "Those found allow squares of up to {square} mm on {paper} mm paper.\n"
+}
+
+test "it says so if no cutout fits the paper" with scenarios {
   with_tool(() => {
+    expect run_command("1x1x49 3x3x15 --limit 5 --paper 100x100 --sheets out") == CommandResult {
+      stdout: "{none_so_far}Stopped at the limit of 5 cutouts for 1x1x49 and 3x3x15.\n",
+    }
+
+    expect read_file("out/1.svg") is none
+  })
+}
+
+test "a search that stopped at its limit only speaks for the cutouts that it found" with scenarios {
+  with_tool(() => {
+    expect run_command("1x1x5 1x2x3 --limit 1 --square 30") == CommandResult {
+      stdout: "{none_so_far}{allowed("21.4")}Stopped at the limit of 1 cutout for 1x1x5 and 1x2x3.\n",
+    }
+
+    ending = "Stopped at the limit of 2,294 cutouts for 1x1x5 and 1x2x3.\n"
+    expect run_command("1x1x5 1x2x3 --limit 2294 --square 36.8")
+      == CommandResult { stdout: "{none_so_far}{allowed("36.7")}{ending}" }
+  })
+}
+
+// These pass the 2,294 cutouts of 1x1x5 and 1x2x3, and the 36.7 mm that the best of them has on A4.
+type AnyLimit = Int where 1 <= it <= 2400
+type AnyTenths = Int where 200 <= it <= 400
+
+test "I'm only told that no cutout fits if the whole search has none that does" (
+  limit: AnyLimit,
+  tenths: AnyTenths,
+) with scenarios {
+  with_tool(() => {
+    printed = run_command("1x1x5 1x2x3 -c -n {limit} --square {Length.units(tenths)}").stdout
+    if printed.contains("No cutout fits") { expect tenths > 367 }
+    if not printed.starts_with("Best 1") {
+      expect printed.starts_with(none_so_far) == printed.contains("Stopped at the limit")
+    }
+  })
+}
+
+test "a size that's too large is answered with the largest that fits, and that one does"
+    with scenarios {
+  with_tool(() => {
+    write_file("out/1.svg", older)
+    expect run_command("1x1x5 1x2x3 --square 37 --sheets out") == CommandResult {
+      stdout: "No cutout fits the paper.\n{allowed("36.7")}{found_all}",
+      stderr: "onenet: older sheets remain in the folder: 1.svg\n",
+    }
+
+    best = "36.7 mm squares, 0 slits, 1 pinch, boxes 36.7x36.7x183.5 and 36.7x73.4x110.1 mm"
+    expect run_command("1x1x5 1x2x3 --limit 2295 --square 36.7 --count")
+      == CommandResult { stdout: "Best 1: {best}\n{found_all}" }
+  })
+}
+
+test "the paper is given to a tenth of a millimetre, with its shorter side first" with scenarios {
+  with_tool(() => {
+    expect run_command("1x3x3 1x1x7 --paper letter --square 26.7 --best 5 --count")
+      == CommandResult {
+        stdout: """
+          No cutout fits the paper.
+          Those found allow squares of up to 26.6 mm on 215.9x279.4 mm paper.
+          The whole search found 1,080 cutouts for 1x3x3 and 1x1x7.
+
+          """,
+      }
+
+    expect run_command("1x1x8 1x2x5 --limit 35701 --paper 1000x100 --square 300") == CommandResult {
+      stdout: """
+        No cutout fits the paper.
+        Those found allow squares of up to 20.0 mm on 100.0x1000.0 mm paper.
+        The whole search found 35,700 cutouts for 1x1x8 and 1x2x5.
+
+        """,
+    }
+  })
+}
+
+test "no size is suggested if even 5 mm is too large" with scenarios {
+  with_tool(() => {
+    expect run_command("1x1x49 3x3x15 --limit 5 --paper 100x100 --square 5") == CommandResult {
+      stdout: "{none_so_far}Stopped at the limit of 5 cutouts for 1x1x49 and 3x3x15.\n",
+    }
+  })
+}
+
+type SomeLimit = Int where 1 <= it <= 200
+type PaperSide = Int where 100 <= it <= 2000
+
+test "the size that I'm told is allowed chooses a cutout, and a tenth more chooses none" (
+  limit: SomeLimit,
+  sides: (PaperSide, PaperSide),
+) with scenarios {
+  with_tool(() => {
+    command = "1x1x5 1x2x3 -c -n {limit} --paper {sides.0}x{sides.1}"
+    refused = run_command("{command} --square 300").stdout
+    rest = refused.cut_text("squares of up to ").1 else panic("it should give a size")
+    square = Length.read(rest.cut(' ').0) else panic("that should be a length")
+    for option in ["", " --square {square}"] {
+      expect run_command("{command}{option}").stdout.starts_with("Best 1: {square} mm squares")
+    }
+
+    expect run_command("{command} --square {square + 0.1}").stdout == refused
+  })
+}
+
+// ---- The chosen cutouts' sheets are written ----
+
+test "sheets alone choose one cutout for A4, and their folder is made" with scenarios {
+  with_tool(() => {
+    expect run_command("1x1x5 1x2x3 -n 9 --sheets new/out")
+      == run_command("1x1x5 1x2x3 -n 9 --best 1 --paper A4")
+    expect is_sheet("new/out/1.svg") and read_file("new/out/2.svg") is none
+  })
+}
+
+test "a count still writes sheets, which replace only the files of their names" with scenarios {
+  with_tool(() => {
+    for name in ["1.svg", "8.svg", "notes.txt"] { write_file("out/{name}", "mine") }
+    lines = best_lines([
+      (6, "40.7 mm squares, 0 slits, 0 pinches, boxes 40.7x40.7x203.5 and 40.7x81.4x122.1"),
+      (1, "40.7 mm squares, 0 slits, 1 pinch, boxes 40.7x40.7x203.5 and 40.7x81.4x122.1"),
+    ])
+
+    expect run_command("1x1x5 1x2x3 --paper 305x305 --best 7 --count --sheets out")
+      == CommandResult {
+        stdout: "{lines}{found_all}",
+        stderr: "onenet: older sheets remain in the folder: 8.svg\n",
+      }
+
+    for number in 1..=7 { expect is_sheet("out/{number}.svg") }
+    expect read_file("out/8.svg") == "mine" and read_file("out/notes.txt") == "mine"
+  })
+}
+
+test "a size of square is on the sheets too" with scenarios {
+  with_tool(() => {
+    lines = best_lines([
+      (3, "12.7 mm squares, 0 slits, 0 pinches, boxes 12.7x38.1x38.1 and 12.7x12.7x88.9"),
+    ])
+
+    expect run_command("1x3x3 1x1x7 --square 12.7 --best 3 --paper letter --count --sheets out")
+      == CommandResult {
+        stdout: "{lines}The whole search found 1,080 cutouts for 1x3x3 and 1x1x7.\n",
+      }
+
+    for number in 1..=3 {
+      expect read_file("out/{number}.svg") is some(text) and text.contains(": 12.7x12.7x88.9 mm")
+    }
+  })
+}
+
+// ---- A folder that can't take sheets is refused before the search ----
+
+fn set_mode(path: Path, mode: Int) {
+  main_host().run_function(() => file_details.chmod(path, mode))
+}
+
+test "a folder that can't be made is reported before a search that wouldn't end" with scenarios {
+  with_tool(() => {
+    write_file("taken", "A file, and not a folder.\n")
     for boxes in ["1x1x5 1x2x3", "1x1x73 7x7x7"] {
-      for size in ["4.9", "300.1", "12.75", "-20", "big"] {
-        expect run_command("{boxes} --square {size}") == refusal(
-          "--square must be from 5 to 300 mm, with at most one digit after a point, as in 20 or 12.7"
-        )
+      result = run_command("{boxes} --sheets taken")
+      expect result.exit_code == 3 and result.stdout == ""
+      expect result.stderr.starts_with("onenet: can't make the folder \"taken\": ")
+    }
+  })
+}
+
+test "a read-only folder is reported before a search that wouldn't end" with scenarios {
+  with_tool(() => {
+    write_file("out/1.svg", older)
+    set_mode("out", 0o555)
+    for boxes in ["1x1x5 1x2x3", "1x1x73 7x7x7"] {
+      expect run_command("{boxes} --count --sheets out") == CommandResult {
+        exit_code: 3,
+        stderr: "onenet: can't write in the folder \"out\": access is denied\n",
       }
     }
   })
 }
 
-test "the help has the size of square" with scenarios {
-  with_tool(() => { expect run_command("--help").stdout.contains("--square MM") })
+test "whatever a folder allows, it either takes the sheet or is refused at once, with no litter"
+    with scenarios {
+  rights = each(0..8)
+  with_tool(() => {
+    write_file("out/notes.txt", older)
+    set_mode("out", 64 * rights)
+    result = run_command("1x1x5 1x2x3 -n 1 --sheets out")
+    set_mode("out", 0o700)
+    names = main_host().run_function(() => io.list_names("out"))
+
+    // Making a file takes the rights to write and to enter, but not the right to list.
+    if rights is 3 | 7 {
+      expect result.exit_code == 0 and result.stderr == "" and names == ["1.svg", "notes.txt"]
+    } else {
+      expect result.exit_code == 3 and result.stdout == "" and names == ["notes.txt"]
+      expect result.stderr.contains(" the folder \"out\": ")
+    }
+
+    expect read_file("out/notes.txt") == older
+  })
 }
 
-const older = "An older file.\n"
+// ---- Neither the sheets nor the printout is lost with the other ----
+
+test "a sheet that can't be written is named, and the printout isn't lost" with scenarios {
+  with_tool(() => {
+    write_file("out/2.svg/inside", "mine")
+    result = run_command("1x1x5 1x2x3 -n 9 --best 3 --sheets out")
+    expect result.exit_code == 3
+    expect result.stderr.starts_with("onenet: can't write the sheet \"out/2.svg\": ")
+    expect result.stdout == run_command("1x1x5 1x2x3 -n 9 --best 3").stdout
+    expect is_sheet("out/1.svg") and read_file("out/2.svg/inside") == "mine"
+  })
+}
+
+test "no sheet is tried after one that can't be written, so a later one stays as it was"
+    with scenarios {
+  with_tool(() => {
+    write_file("out/2.svg/inside", "mine")
+    write_file("out/3.svg", older)
+    lines = best_lines([
+      (3, "36.7 mm squares, 0 slits, 1 pinch, boxes 36.7x36.7x183.5 and 36.7x73.4x110.1"),
+    ])
+
+    result = run_command("1x1x5 1x2x3 --best 3 --count --sheets out")
+    expect result.exit_code == 3
+    expect result.stdout == "{lines}{found_all}"
+    [unwritten, warning] = result.stderr.lines() else panic("there should be two messages")
+    expect unwritten.starts_with("onenet: can't write the sheet \"out/2.svg\": ")
+    expect warning == "onenet: older sheets remain in the folder: 3.svg"
+    expect is_sheet("out/1.svg") and read_file("out/3.svg") == older
+  })
+}
+
+test "a reader that goes away doesn't lose the sheets" with scenarios {
+  with_tool(() => {
+    process = start_command("1x1x5 1x2x3 -n 9 --best 2 --sheets out")
+    process.close_output()
+    expect process.wait_for_exit(1m) == 141 and is_sheet("out/2.svg")
+  })
+}
+
+// ---- I'm told of older sheets ----
 
 test "sheets that this run didn't write are named in order of number, and left alone"
     with scenarios {
@@ -347,11 +499,7 @@ test "sheets that this run didn't write are named in order of number, and left a
     names = ["1.svg", "2.svg", "3.svg", "10.svg", "notes.txt"]
     for name in names { write_file("out/{name}", older) }
     expect run_command("1x1x5 1x2x3 --square 25 --count --sheets out") == CommandResult {
-      stdout: """
-        Best 1: 25.0 mm squares, 0 slits, 0 pinches, boxes 25.0x25.0x125.0 and 25.0x50.0x75.0 mm
-        The whole search found 2,294 cutouts for 1x1x5 and 1x2x3.
-
-        """,
+      stdout: "Best 1: 25.0 mm squares, 0 slits, 0 pinches, boxes 25.0x25.0x125.0 and 25.0x50.0x75.0 mm\n{found_all}",
       stderr: "onenet: older sheets remain in the folder: 2.svg, 3.svg, 10.svg\n",
     }
 
@@ -419,140 +567,5 @@ test "it says so if it can't tell whether older sheets remain" with scenarios {
     expect result.exit_code == 0 and is_sheet("out/1.svg")
     expect result.stderr
       == "onenet: can't look for older sheets such as \"out/2.svg\": access is denied\n"
-  })
-}
-
-test "a search that stopped at its limit only speaks for the cutouts that it found" with scenarios {
-  with_tool(() => {
-    expect run_command("1x1x5 1x2x3 --limit 1 --square 30") == CommandResult {
-      stdout: "{none_so_far}{allowed("21.4")}Stopped at the limit of 1 cutout for 1x1x5 and 1x2x3.\n",
-    }
-
-    ending = "Stopped at the limit of 2,294 cutouts for 1x1x5 and 1x2x3.\n"
-    expect run_command("1x1x5 1x2x3 --limit 2294 --square 36.8")
-      == CommandResult { stdout: "{none_so_far}{allowed("36.7")}{ending}" }
-  })
-}
-
-// These pass the 2,294 cutouts of 1x1x5 and 1x2x3, and the 36.7 mm that the best of them has on A4.
-type AnyLimit = Int where 1 <= it <= 2400
-type AnyTenths = Int where 200 <= it <= 400
-
-test "I'm only told that no cutout fits if the whole search has none that does" (
-  limit: AnyLimit,
-  tenths: AnyTenths,
-) with scenarios {
-  with_tool(() => {
-    printed = run_command("1x1x5 1x2x3 -c -n {limit} --square {Length.units(tenths)}").stdout
-    if printed.contains("No cutout fits") { expect tenths > 367 }
-    if not printed.starts_with("Best 1") {
-      expect printed.starts_with(none_so_far) == printed.contains("Stopped at the limit")
-    }
-  })
-}
-
-fn set_mode(path: Path, mode: Int) {
-  main_host().run_function(() => file_details.chmod(path, mode))
-}
-
-test "a read-only folder is reported before a search that wouldn't end" with scenarios {
-  with_tool(() => {
-    write_file("out/1.svg", older)
-    set_mode("out", 0o555)
-    for boxes in ["1x1x5 1x2x3", "1x1x73 7x7x7"] {
-      expect run_command("{boxes} --count --sheets out") == CommandResult {
-        exit_code: 3,
-        stderr: "onenet: can't write in the folder \"out\": access is denied\n",
-      }
-    }
-  })
-}
-
-test "whatever a folder allows, it either takes the sheet or is refused at once, with no litter"
-    with scenarios {
-  rights = each(0..8)
-  with_tool(() => {
-    write_file("out/notes.txt", older)
-    set_mode("out", 64 * rights)
-    result = run_command("1x1x5 1x2x3 -n 1 --sheets out")
-    set_mode("out", 0o700)
-    names = main_host().run_function(() => io.list_names("out"))
-
-    // Making a file takes the rights to write and to enter, but not the right to list.
-    if rights is 3 | 7 {
-      expect result.exit_code == 0 and result.stderr == "" and names == ["1.svg", "notes.txt"]
-    } else {
-      expect result.exit_code == 3 and result.stdout == "" and names == ["notes.txt"]
-      expect result.stderr.contains(" the folder \"out\": ")
-    }
-
-    expect read_file("out/notes.txt") == older
-  })
-}
-
-test "a size that's too large is answered with the largest that fits, and that one does"
-    with scenarios {
-  with_tool(() => {
-    write_file("out/1.svg", older)
-    ending = "The whole search found 2,294 cutouts for 1x1x5 and 1x2x3.\n"
-    expect run_command("1x1x5 1x2x3 --square 37 --sheets out") == CommandResult {
-      stdout: "No cutout fits the paper.\n{allowed("36.7")}{ending}",
-      stderr: "onenet: older sheets remain in the folder: 1.svg\n",
-    }
-
-    best = "36.7 mm squares, 0 slits, 1 pinch, boxes 36.7x36.7x183.5 and 36.7x73.4x110.1 mm"
-    expect run_command("1x1x5 1x2x3 --limit 2295 --square 36.7 --count")
-      == CommandResult { stdout: "Best 1: {best}\n{ending}" }
-  })
-}
-
-test "the paper is given to a tenth of a millimetre, with its shorter side first" with scenarios {
-  with_tool(() => {
-    expect run_command("1x3x3 1x1x7 --paper letter --square 26.7 --best 5 --count")
-      == CommandResult {
-        stdout: """
-          No cutout fits the paper.
-          Those found allow squares of up to 26.6 mm on 215.9x279.4 mm paper.
-          The whole search found 1,080 cutouts for 1x3x3 and 1x1x7.
-
-          """,
-      }
-
-    expect run_command("1x1x8 1x2x5 --limit 35701 --paper 1000x100 --square 300") == CommandResult {
-      stdout: """
-        No cutout fits the paper.
-        Those found allow squares of up to 20.0 mm on 100.0x1000.0 mm paper.
-        The whole search found 35,700 cutouts for 1x1x8 and 1x2x5.
-
-        """,
-    }
-  })
-}
-
-test "no size is suggested if even 5 mm is too large" with scenarios {
-  with_tool(() => {
-    expect run_command("1x1x49 3x3x15 --limit 5 --paper 100x100 --square 5") == CommandResult {
-      stdout: "{none_so_far}Stopped at the limit of 5 cutouts for 1x1x49 and 3x3x15.\n",
-    }
-  })
-}
-
-type SomeLimit = Int where 1 <= it <= 200
-type PaperSide = Int where 100 <= it <= 2000
-
-test "the size that I'm told is allowed chooses a cutout, and a tenth more chooses none" (
-  limit: SomeLimit,
-  sides: (PaperSide, PaperSide),
-) with scenarios {
-  with_tool(() => {
-    command = "1x1x5 1x2x3 -c -n {limit} --paper {sides.0}x{sides.1}"
-    refused = run_command("{command} --square 300").stdout
-    rest = refused.cut_text("squares of up to ").1 else panic("it should give a size")
-    square = Length.read(rest.cut(' ').0) else panic("that should be a length")
-    for option in ["", " --square {square}"] {
-      expect run_command("{command}{option}").stdout.starts_with("Best 1: {square} mm squares")
-    }
-
-    expect run_command("{command} --square {square + 0.1}").stdout == refused
   })
 }
