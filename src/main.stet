@@ -6,11 +6,11 @@ import cli
 import file_changes
 import file_details
 import io
-import parallel
 import system
 import ./box { Cuboid, Pair }
+import ./listing { Listing }
 import ./paper { Paper, SquareSide, parse_square }
-import ./printout { Pages, Printout }
+import ./printout
 import ./sheet
 import ./shortlist { Shortlist, Wanted, most_wanted }
 
@@ -40,6 +40,9 @@ Options is cli.Cli {
   square as "--square MM",
   sheets as "--sheets FOLDER"
 }
+
+// What the options ask to be done with the cutouts that are found.
+type Job = list | count | choose(Shortlist) | make_sheets(Shortlist, Path)
 
 type Refused { message: Text }
 
@@ -72,10 +75,16 @@ fn too_large(name: Str) -> Text {
   "{name} is too large: a box can have at most {box.max_area} squares"
 }
 
-// Returns none if every cutout is to be listed.
-fn read_shortlist(options: Options) -> Shortlist? {
-  is_implied = options.paper is not none or options.square is not none or options.sheets is not none
-  if options.best is none and not is_implied { return none }
+fn read_job(options: Options) -> Job {
+  if options.sheets is some(folder) { return :make_sheets(read_shortlist(options), folder.path()) }
+  if options.best is not none or options.paper is not none or options.square is not none {
+    return :choose(read_shortlist(options))
+  }
+
+  if options.count { :count } else { :list }
+}
+
+fn read_shortlist(options: Options) -> Shortlist {
   size = Paper.parse(options.paper else "A4") else fail Refused {
     message: "--paper must be A4, A3, letter, or two whole sides of 100 to 2000 mm, as in 305x305",
   }
@@ -89,44 +98,12 @@ fn read_square(text: Str) -> SquareSide {
   }
 }
 
-// Runs the search, and prints any entries as they're found.
-fn list_nets(edit printout: Printout) {
-  var ready: Pages = [], next: Pages = []
-  while not printout.is_over {
-    if ready.all(page => page.is_empty()) {
-      printout.fill(edit next)
-    } else {
-      // One core writes a batch while the others make the next.
-      _ = parallel.both_complete(() => write(ready), () => printout.fill(edit next))
-    }
-
-    swap(edit ready, edit next)
-  }
-
-  write(ready)
-}
-
-// Prints any cutouts that were chosen, and then how many were found.
-fn print_ending(printout: Printout, pair: Pair) {
-  if printout.shortlist is some(best) { printout.report_best(best, page => io.write_stdout(page)) }
-
-  ending = if printout.is_at_limit() { "Stopped at the limit of" } else { "The whole search found" }
-  cutouts = printout.count.with_noun("cutout", "cutouts")
-  io.write_stdout("{ending} {cutouts} for {pair.first} and {pair.second}.\n")
-}
-
-fn write(pages: Pages) {
-  for page in pages { Stdout.write(page) }
-  if Stdout.flush() is :failed(reason) { fail io.Error { path: "standard output", reason } }
-}
-
 fn sheet_name(place: Int) -> Text { "{place}.svg" }
 
 // Stops at the first that fails, and counts those before it.
-fn save_sheets(printout: Printout, folder: Path, edit saved_count: Int) {
-  best = printout.shortlist else panic("--sheets implies --best")
+fn save_sheets(best: Shortlist, listing: Listing, folder: Path, edit saved_count: Int) {
   for i, choice in best.chosen {
-    page = sheet.draw(printout.net_of(choice), best.paper, choice.fit)
+    page = sheet.draw(listing.net_of(choice.cutout), best.paper, choice.fit)
     io.save("{folder}/{sheet_name(i + 1)}", page)
     saved_count = i + 1
   }
@@ -146,47 +123,69 @@ fn warn_of_older_sheets(folder: Path, saved_count: Int) {
   }
 }
 
-fn report_lost_output(e: io.Error) -> u8 {
-  // A reader such as `head` has seen enough, which needs no message.
-  if e.reason is :closed { 141 } else { io.report(3, "onenet: output was lost: {e}") }
+// Returns the exit code for some printing.
+fn try_to_print(print: fn() fails io.Error) -> u8 {
+  print() catch e {
+    // A reader such as `head` has seen enough, which needs no message.
+    return if e.reason is :closed { 141 } else { io.report(3, "onenet: output was lost: {e}") }
+  }
+
+  0
 }
 
-fn main() -> u8 {
-  options = cli.read<Options>("onenet") catch e { return cli.report(e) }
-  (pair, shortlist) = (read_pair(options), read_shortlist(options)) catch e {
-    return io.report(2, "onenet: {system.unquoted_line(e.message)}")
+fn rank(edit listing: Listing, take shortlist: Shortlist) -> Shortlist {
+  listing.check_each(cutout => shortlist.offer(cutout))
+  shortlist
+}
+
+fn make_sheets(
+  edit listing: Listing,
+  take shortlist: Shortlist,
+  folder: Path,
+  is_drawn: Bool,
+) -> u8 {
+  io.make_folders(folder) catch e { return io.report(3, "onenet: can't make the folder {e}") }
+
+  // A trial file with no name can't be left behind or replace one of the user's.
+  _ = file_changes.create_unnamed(folder) catch e {
+    return io.report(3, "onenet: can't write in the folder {e}")
   }
 
-  sheets = options.sheets?.path()
-  if sheets is some(folder) {
-    io.make_folders(folder) catch e { return io.report(3, "onenet: can't make the folder {e}") }
-
-    // A trial file with no name can't be left behind or replace one of the user's.
-    _ = file_changes.create_unnamed(folder) catch e {
-      return io.report(3, "onenet: can't write in the folder {e}")
-    }
-  }
-
-  var printout =
-    Printout.new(pair, options.limit, is_drawn: not options.count, shortlist: shortlist)
-  list_nets(edit printout) catch e { return report_lost_output(e) }
+  best = rank(edit listing, shortlist)
 
   // The search may have been long, so neither the sheets nor the printout is lost with the other.
-  var unsaved: io.Error? = none, saved_count = 0, exit_code: u8 = 0
-  if sheets is some(folder) {
-    save_sheets(printout, folder, edit saved_count) catch e { unsaved = e }
-  }
-
-  print_ending(printout, pair) catch e { exit_code = report_lost_output(e) }
+  var unsaved: io.Error? = none, saved_count = 0
+  save_sheets(best, listing, folder, edit saved_count) catch e { unsaved = e }
+  var exit_code = try_to_print(() => printout.print_best(best, listing, is_drawn))
   if unsaved is some(e) {
     exit_code = io.report(3, "onenet: can't write the sheet {e}")
   }
 
-  if sheets is some(folder) {
-    warn_of_older_sheets(folder, saved_count) catch e {
-      Log.line("onenet: can't look for older sheets such as {e}")
-    }
+  warn_of_older_sheets(folder, saved_count) catch e {
+    Log.line("onenet: can't look for older sheets such as {e}")
   }
 
   exit_code
+}
+
+fn main() -> u8 {
+  options = cli.read<Options>("onenet") catch e { return cli.report(e) }
+  (pair, job) = (read_pair(options), read_job(options)) catch e {
+    return io.report(2, "onenet: {system.unquoted_line(e.message)}")
+  }
+
+  var listing = Listing.new(pair, options.limit)
+  is_drawn = not options.count
+  match take job {
+    :list => try_to_print(() => printout.print_list(edit listing))
+    :count => {
+      listing.check_each(_ => {})
+      try_to_print(() => printout.print_last_line(listing))
+    }
+    :choose(shortlist) => {
+      best = rank(edit listing, shortlist)
+      try_to_print(() => printout.print_best(best, listing, is_drawn))
+    }
+    :make_sheets(shortlist, folder) => make_sheets(edit listing, shortlist, folder, is_drawn)
+  }
 }

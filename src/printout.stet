@@ -1,104 +1,90 @@
-// Turns a search's cutouts into checked nets, and those into numbered entries, on all cores.
-import ./box { Pair }
+// Writes the results to standard output: the entries, the lines on the best cutouts, and the last
+// line.
+import io
+import parallel
 import ./drawing
+import ./listing { Listing }
 import ./net { Net }
 import ./paper { finished_size }
-import ./search { AnySearch }
 import ./shortlist { Choice, Shortlist }
-import ./surface { Surface }
 
-const page_count = 16
-
-// Waking another core takes as long as this many entries do.
-const fewest_on_a_page = 16
-
-// The text of one batch, in order. Its memory is used again for a later one.
-pub type Pages = List<List<u8>>
+// The text of one batch, with a page for each share. Its memory is used again for a later one.
+type Pages = List<List<u8>>
 
 // Room that's never written takes no memory, whereas a page that grew would leave old copies about.
 const page_room = 256 * 1024
 
-pub type Printout {
-  pub readonly count: Int = 0,
-  pub readonly is_over: Bool = false,
-  pub readonly shortlist: Shortlist?,
-  first: Surface,
-  second: Surface,
-  search: AnySearch,
-  limit: Int?,
-  is_drawn: Bool,
-}
+// Runs the search, and prints the entries as they're found.
+pub fn print_list(edit listing: Listing) {
+  var ready: Pages = [], next: Pages = []
+  while not listing.is_over {
+    if ready.all(page => page.is_empty()) {
+      draw_next_batch(edit listing, edit next)
+    } else {
+      // One core writes a batch while the others make the next.
+      _ = parallel.both_complete(() => write(ready), () => draw_next_batch(edit listing, edit next))
+    }
 
-// Nets are checked and counted even if they aren't drawn. With a shortlist, they're offered to
-// that, and nothing is drawn until `report_best`.
-pub fn Printout.new(
-  pair: Pair,
-  limit: Int?,
-  is_drawn: Bool,
-  take shortlist: Shortlist? = none,
-) -> Printout {
-  (first, second) = (Surface.new(pair.first), Surface.new(pair.second))
-  Printout { search: AnySearch.new(first, second), first, second, limit, is_drawn, shortlist }
+    swap(edit ready, edit next)
+  }
+
+  write(ready)
+  print_last_line(listing)
 }
 
 // Searches for a moment, and puts the entries for what's found in place of the pages' text.
-pub fn Printout.fill(edit self, edit pages: Pages) {
+fn draw_next_batch(edit listing: Listing, edit pages: Pages) {
   for edit page in pages { page.clear() }
-  found = @search.next_batch() else {
-    @is_over = true
-    return
-  }
-
-  cutouts = found.first_items(if @limit is some(limit) { limit - @count } else { found.size })
-  is_listed = @is_drawn and @shortlist is none
-  on_a_page = max(cutouts.size.ceil_div(page_count), fewest_on_a_page)
-  used = cutouts.size.ceil_div(on_a_page)
-  pages.grow_to(used, [])
-  pages[..used].parallel_each((index, edit page) => {
+  batch = listing.next_batch()
+  pages.grow_to(batch.share_count(), [])
+  pages[..batch.share_count()].parallel_each((index, edit page) => {
     // The pages' sizes are side by side in memory, where the cores would fight over them.
     var text = page.take()
-    if is_listed { text.reserve_exact(page_room) }
-    for i in index * on_a_page..min((index + 1) * on_a_page, cutouts.size) {
-      net = Net.of(cutouts[i], @first, @second)
-      if not is_listed { continue }
-      if @count + i == 0 { add_legend(edit text) }
-      add_entry(@count + i + 1, net, edit text)
+    text.reserve_exact(page_room)
+    share = batch.share(index)
+    if share.first_number == 1 { add_legend(edit text) }
+    for i, cutout in share.cutouts {
+      add_entry(share.first_number + i, listing.net_of(cutout), edit text)
     }
 
     page = text
   })
-
-  if edit @shortlist is some(shortlist) {
-    for cutout in cutouts { shortlist.offer(cutout) }
-  }
-
-  @count += cutouts.size
-  @is_over = @is_at_limit()
 }
 
-// If so, there may be cutouts that weren't found.
-pub fn Printout.is_at_limit(self) -> Bool { @limit == @count }
+fn write(pages: Pages) {
+  for page in pages { Stdout.write(page) }
+  if Stdout.flush() is :failed(reason) { fail io.Error { path: "standard output", reason } }
+}
 
-// Gives a line for each chosen cutout, with its entry if those are drawn. Large entries would take
-// more memory than the search, so they're passed on one at a time.
-pub fn Printout.report_best<E>(self, best: Shortlist, write: fn([u8]) fails E) {
-  if best.chosen.is_empty() { write(@explain_none_chosen(best)) }
+// Prints a line for each chosen cutout, with its entry if those are drawn. Large entries would take
+// more memory than the search, so they're printed one at a time.
+pub fn print_best(best: Shortlist, listing: Listing, is_drawn: Bool) {
+  if best.chosen.is_empty() { io.write_stdout(why_none_is_chosen(best, listing)) }
   for i, choice in best.chosen {
     var page = List<u8>()
-    if @is_drawn and i == 0 { add_legend(edit page) }
-    square = choice.fit.square
-    slits = choice.cutout.slit_count.with_noun("slit", "slits")
-    pinches = choice.pinch_count.with_noun("pinch", "pinches")
-    sizes = "{finished_size(@first.box, square)} and {finished_size(@second.box, square)}"
-    page.extend("Best {i + 1}: {square} mm squares, {slits}, {pinches}, boxes {sizes} mm\n")
-    if @is_drawn { add_entry(choice.number, @net_of(choice), edit page) }
+    if is_drawn and i == 0 { add_legend(edit page) }
+    page.extend(best_line(i + 1, choice, listing))
+    if is_drawn {
+      add_entry(choice.number, listing.net_of(choice.cutout), edit page)
+    }
 
-    write(page)
+    io.write_stdout(page)
   }
+
+  print_last_line(listing)
 }
 
-fn Printout.explain_none_chosen(self, best: Shortlist) -> Text {
-  verdict = if @is_at_limit() {
+fn best_line(place: Int, choice: Choice, listing: Listing) -> Text {
+  square = choice.fit.square
+  slits = choice.cutout.slit_count.with_noun("slit", "slits")
+  pinches = choice.pinch_count.with_noun("pinch", "pinches")
+  (first, second) = (listing.first.box, listing.second.box)
+  sizes = "{finished_size(first, square)} and {finished_size(second, square)}"
+  "Best {place}: {square} mm squares, {slits}, {pinches}, boxes {sizes} mm\n"
+}
+
+fn why_none_is_chosen(best: Shortlist, listing: Listing) -> Text {
+  verdict = if listing.is_at_limit() {
     "No cutout found so far fits the paper. Try a higher --limit.\n"
   } else {
     "No cutout fits the paper.\n"
@@ -110,8 +96,11 @@ fn Printout.explain_none_chosen(self, best: Shortlist) -> Text {
   "{verdict}Those found allow squares of up to {square} mm on {page} mm paper.\n"
 }
 
-// Finding the folds again gives the same ones, so a choice needn't keep them.
-pub fn Printout.net_of(self, choice: Choice) -> Net { Net.of(choice.cutout, @first, @second) }
+pub fn print_last_line(listing: Listing) {
+  ending = if listing.is_at_limit() { "Stopped at the limit of" } else { "The whole search found" }
+  cutouts = listing.count.with_noun("cutout", "cutouts")
+  io.write_stdout("{ending} {cutouts} for {listing.first.box} and {listing.second.box}.\n")
+}
 
 fn add_legend(edit page: List<u8>) { page.extend("{drawing.legend}\n\n") }
 
