@@ -164,6 +164,7 @@ squares lie on the page. Each such *covering* is then laid flat in every way tha
 | meaning.stet, proofs/ | What folding into a box means, for the claims, and the lemmas behind them |
 | paper.stet, shortlist.stet | How large a cutout can be on the paper, and the best ones so far |
 | pattern.stet, dashes.stet, sheet.stet | Where a cutout's lines and their ink go on the page, and the SVG with its key |
+| folder.stet | Writing the sheets, and finding older ones |
 | listing.stet | The search's cutouts in order, as far as `--limit` |
 | drawing.stet, printout.stet, main.stet | The printout and the command line |
 | plain.tests, plain_*.tests | Slow and obvious versions, for the tests to compare with |

@@ -3,16 +3,15 @@
 //
 // Prints the flat shapes that fold into either of two boxes.
 import cli
-import file_changes
-import file_details
 import io
 import system
 import ./box { Cuboid, Pair }
+import ./folder { SheetFolder }
 import ./listing { Listing }
 import ./paper { Paper, SquareSide, parse_square }
 import ./printout
 import ./sheet
-import ./shortlist { Shortlist, Wanted, most_wanted }
+import ./shortlist { Shortlist, Wanted }
 
 // Finds paper cutouts that fold into either of two boxes with the same surface area.
 // Give each box as its three sides, as in: onenet 1x1x5 1x2x3
@@ -98,31 +97,6 @@ fn read_square(text: Str) -> SquareSide {
   }
 }
 
-fn sheet_name(place: Int) -> Text { "{place}.svg" }
-
-// Stops at the first that fails, and counts those before it.
-fn save_sheets(best: Shortlist, listing: Listing, folder: Path, edit saved_count: Int) {
-  for i, choice in best.chosen {
-    page = sheet.draw(listing.net_of(choice.cutout), best.paper, choice.fit)
-    io.save("{folder}/{sheet_name(i + 1)}", page)
-    saved_count = i + 1
-  }
-}
-
-// Each name is looked up, since a folder that can be written can't always be listed.
-fn warn_of_older_sheets(folder: Path, saved_count: Int) {
-  var names = List<Text>()
-  for place in saved_count + 1..=most_wanted {
-    name = sheet_name(place)
-    found = file_details.metadata("{folder}/{name}", follow: false)
-    if found is some(entry) and entry.kind is not :folder { names.push(name) }
-  }
-
-  if not names.is_empty() {
-    io.print_error("onenet: older sheets remain in the folder: {names.join(", ")}")
-  }
-}
-
 // Returns the exit code for some printing.
 fn try_to_print(print: fn() fails io.Error) -> u8 {
   print() catch e {
@@ -138,34 +112,19 @@ fn rank(edit listing: Listing, take shortlist: Shortlist) -> Shortlist {
   shortlist
 }
 
-fn make_sheets(
-  edit listing: Listing,
-  take shortlist: Shortlist,
-  folder: Path,
-  is_drawn: Bool,
-) -> u8 {
-  io.make_folders(folder) catch e { return io.report(3, "onenet: can't make the folder {e}") }
-
-  // A trial file with no name can't be left behind or replace one of the user's.
-  _ = file_changes.create_unnamed(folder) catch e {
-    return io.report(3, "onenet: can't write in the folder {e}")
-  }
-
+fn make_sheets(edit listing: Listing, take shortlist: Shortlist, path: Path, is_drawn: Bool) -> u8 {
+  var folder = SheetFolder.open(path) catch e { return io.report(3, "onenet: {e}") }
   best = rank(edit listing, shortlist)
 
   // The search may have been long, so neither the sheets nor the printout is lost with the other.
-  var unsaved: io.Error? = none, saved_count = 0
-  save_sheets(best, listing, folder, edit saved_count) catch e { unsaved = e }
-  var exit_code = try_to_print(() => printout.print_best(best, listing, is_drawn))
-  if unsaved is some(e) {
-    exit_code = io.report(3, "onenet: can't write the sheet {e}")
-  }
+  folder.save(best.chosen.size, i => {
+    choice = best.chosen[i]
+    sheet.draw(listing.net_of(choice.cutout), best.paper, choice.fit)
+  })
 
-  warn_of_older_sheets(folder, saved_count) catch e {
-    Log.line("onenet: can't look for older sheets such as {e}")
-  }
-
-  exit_code
+  exit_code = try_to_print(() => printout.print_best(best, listing, is_drawn))
+  folder.report()
+  if folder.has_failed() { 3 } else { exit_code }
 }
 
 fn main() -> u8 {
@@ -186,6 +145,6 @@ fn main() -> u8 {
       best = rank(edit listing, shortlist)
       try_to_print(() => printout.print_best(best, listing, is_drawn))
     }
-    :make_sheets(shortlist, folder) => make_sheets(edit listing, shortlist, folder, is_drawn)
+    :make_sheets(shortlist, path) => make_sheets(edit listing, shortlist, path, is_drawn)
   }
 }

@@ -1,4 +1,5 @@
 // These tests run the real main on a simulated machine. Each section has the tests of one rule.
+import file_details
 import server/scenarios {
   CommandResult, main_host, read_file, run_command, start_command, write_file,
 }
