@@ -1,6 +1,6 @@
 import ./box { Cuboid }
 import ./plain_drawing
-import ./samples { SmallSide, any_net, slit_net }
+import ./samples { SmallSide, any_net, slit_net, surface_of }
 import ./surface { Surface }
 
 fn drawn(net: Net) -> Text {
@@ -10,7 +10,7 @@ fn drawn(net: Net) -> Text {
 }
 
 test "a net is drawn with its slit, and each box's folds" {
-  net = Net.of(slit_net(), Surface.new(Cuboid.of(1, 1, 5)), Surface.new(Cuboid.of(1, 2, 3)))
+  net = Net.of(slit_net(), surface_of("1x1x5"), surface_of("1x2x3"))
   expect drawn(net) == """
     1x1x5                    1x2x3
     +---+---+---+---+        +---+---+---+---+

@@ -1,14 +1,14 @@
 import ./box { Cuboid }
 import ./plain_cutout { picture_of }
 import ./plain_folding
-import ./samples { SmallSide, any_net, block, cross, sketch, slit_net }
+import ./samples { SmallSide, any_net, block, cross, sketch, slit_net, surface_of }
 
 fn folds_into(cutout: Cutout, box: Str) -> Bool {
-  Folding.find(cutout, Surface.new(Cuboid.parse(box))) is not none
+  Folding.find(cutout, surface_of(box)) is not none
 }
 
 test "a cross has a square on each face of a cube" {
-  folding = Folding.find(cross(), Surface.new(Cuboid.of(1, 1, 1))) else panic("it's a net")
+  folding = Folding.find(cross(), surface_of("1x1x1")) else panic("it's a net")
   expect folding.faces.sorted() == [0, 1, 2, 3, 4, 5]
 }
 

@@ -1,20 +1,17 @@
 import random
-import ./box { Cuboid }
 import ./cutout { Cutout }
+import ./growing { FewSteps, finish, in_order, run_to_end, tables_of }
 import ./layout { Layouts }
 import ./plain { Boxes }
 import ./plain_cutout { picture_of }
-import ./samples { cross }
+import ./samples { cross, surface_of }
 import ./scout { Scout }
-import ./surface { Surface }
 
 fn grow_all<c, o>(first: Str, second: Str) -> Set<Cutout> {
-  tables = Tables<c>.new(Surface.new(Cuboid.parse(first)), Surface.new(Cuboid.parse(second)))
+  tables = tables_of<c>(first, second)
   var cutouts = List<Cutout>()
   for start in 0..tables.starts.stances.size {
-    var grower = Grower<c, o>.new(tables, start)
-    while not grower.is_done() { grower.run(tables, 1000) }
-    for covering in grower.take_found() {
+    for covering in run_to_end(Grower<c, o>.new(tables, start), tables) {
       var layouts =
         Layouts.new(layout.joints_of(covering, tables.first, tables.second), tables.first)
       while layouts.advance() {
@@ -39,7 +36,7 @@ test "2,263 cutouts fold into 1x1x5 and 1x2x3 with no slit" {
 }
 
 fn boxes(first: Str, second: Str) -> Boxes {
-  Boxes { first: Surface.new(Cuboid.parse(first)), second: Surface.new(Cuboid.parse(second)) }
+  Boxes { first: surface_of(first), second: surface_of(second) }
 }
 
 test "it finds exactly what the plain search does, at each width of mask" {
@@ -67,16 +64,11 @@ test "the order of the boxes makes no difference" {
   expect grow_all<1, 1>("1x1x5", "1x2x3") == grow_all<1, 2>("1x2x3", "1x1x5")
 }
 
-type FewSteps = Int where 1 <= it <= 50
-
 test "splitting the work loses nothing and repeats nothing" (steps: FewSteps) {
-  surface = Surface.new(Cuboid.of(1, 1, 2))
-  tables = Tables<1>.new(surface, surface)
-  var whole = Grower<1, 1>.new(tables, 0)
+  tables = tables_of<1>("1x1x2", "1x1x2")
+  whole = Grower<1, 1>.new(tables, 0)
   var waiting: List<Grower<1, 1>> = [whole]
-  while not whole.is_done() { whole.run(tables, 1000) }
-
-  var unclaimed = whole.take_found().group_by(covering => covering), split_count = 0
+  var unclaimed = run_to_end(whole, tables).group_by(covering => covering), split_count = 0
   while waiting.pop() is some(popped) {
     var grower = popped
     while not grower.is_done() {
@@ -94,15 +86,6 @@ test "splitting the work loses nothing and repeats nothing" (steps: FewSteps) {
   }
 
   expect split_count > 0 and unclaimed.all((_, copies) => copies.is_empty())
-}
-
-fn in_order(shape: Shape) -> Shape {
-  shape.map(square => square.upright()).sorted_by(square => square.first)
-}
-
-fn finish<c, o>(take grower: Grower<c, o>, tables: Tables<c>) -> Set<Shape> {
-  while not grower.is_done() { grower.run(tables, 1000) }
-  Set.of(grower.take_found().map(in_order))
 }
 
 // Returns the first covering that each of a few scouts leads to.

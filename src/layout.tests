@@ -2,7 +2,7 @@ import ./box { Cuboid }
 import ./cutout { Cutout }
 import ./plain { Boxes }
 import ./plain_cutout { picture_of }
-import ./samples { SmallSide, any_net_with_joints, slit_net }
+import ./samples { SmallSide, any_net_with_joints, slit_net, surface_of }
 
 // A box lies on itself with every pair of neighbors joined, which makes as many loops as can be.
 fn layouts_of_whole(surface: Surface) -> Layouts {
@@ -21,25 +21,25 @@ fn cutouts_of_whole(surface: Surface) -> List<Cutout> {
 }
 
 test "a cube opens in 384 ways, each found once, which make eleven nets" {
-  found = cutouts_of_whole(Surface.new(Cuboid.of(1, 1, 1)))
+  found = cutouts_of_whole(surface_of("1x1x1"))
   expect found.size == 384 and Set.of(found).size == 11
 }
 
 test "a box with flat loops opens into every net that the plain search finds" {
-  surface = Surface.new(Cuboid.of(1, 1, 2))
+  surface = surface_of("1x1x2")
   expect Set.of(cutouts_of_whole(surface))
     == Boxes { first: surface, second: surface }.all_cutouts()
 }
 
 test "a large box's layouts come one at a time, with no wait in a dead end" {
-  var layouts = layouts_of_whole(Surface.new(Cuboid.of(8, 9, 10))), seen = Set<List<Joints>>()
+  var layouts = layouts_of_whole(surface_of("8x9x10")), seen = Set<List<Joints>>()
   for _ in 0..200 { expect layouts.advance() and seen.add(layouts.joints) }
 }
 
 // Some nets of 1x1x2 fold into it in two ways, so it has more kinds of layout than nets.
 test "one layout of each kind isn't an echo, and those make all the nets" {
-  (box, net_count) = each((Cuboid.of(1, 1, 1), 11), (Cuboid.of(1, 1, 2), 723))
-  surface = Surface.new(box)
+  (box, net_count) = each(("1x1x1", 11), ("1x1x2", 723))
+  surface = surface_of(box)
   var layouts = layouts_of_whole(surface), nets = Set<Cutout>()
   var kept_of_kind = Map<List<Bool>, Int>()
   while layouts.advance() {
@@ -58,7 +58,7 @@ test "one layout of each kind isn't an echo, and those make all the nets" {
 }
 
 test "a covering has the same joints however both boxes are turned or mirrored" {
-  (first, second) = (Surface.new(Cuboid.of(1, 1, 5)), Surface.new(Cuboid.of(1, 2, 3)))
+  (first, second) = (surface_of("1x1x5"), surface_of("1x2x3"))
   picture = picture_of(slit_net())
   shape = Boxes { first, second }.lay(picture, picture.squares()[0]) else panic("the sample folds")
   var found = Set<List<Joints>>()

@@ -1,6 +1,4 @@
-import ./samples { block, slit_net }
-
-fn surface_of(box: Str) -> Surface { Surface.new(Cuboid.parse(box)) }
+import ./samples { block, slit_net, surface_of }
 
 test "a net has a plan for each box, in order" {
   net = Net.of(slit_net(), surface_of("1x2x3"), surface_of("1x1x5"))

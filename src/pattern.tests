@@ -1,9 +1,7 @@
-import ./box { Cuboid }
-import ./samples { a4, slit_net }
-import ./surface { Surface }
+import ./samples { a4, slit_net, surface_of }
 
 fn pattern_on(paper: Paper, cutout: Cutout, first: Str, second: Str) -> Pattern {
-  net = Net.of(cutout, Surface.new(Cuboid.parse(first)), Surface.new(Cuboid.parse(second)))
+  net = Net.of(cutout, surface_of(first), surface_of(second))
   Pattern.of(net, paper, paper.fit(cutout.columns, cutout.rows) else panic("it should fit"))
 }
 

@@ -1,5 +1,6 @@
-// Cutouts that several tests share.
+// Boxes, paper and cutouts that several tests share.
 import random
+import ./box { Cuboid }
 import ./cutout { Cutout }
 import ./paper { Paper }
 import ./plain_cutout { Point, cutout_of }
@@ -8,6 +9,8 @@ import ./surface { Stance, Surface, cell_of }
 pub const a4 = Paper { width: 210, height: 297 }
 
 pub type SmallSide = Int where 1 <= it <= 4
+
+pub fn surface_of(box: Str) -> Surface { Surface.new(Cuboid.parse(box)) }
 
 // Grows a net of one box at random. It may have slits, loops and holes.
 pub fn any_net(surface: Surface, seed: u64) -> Cutout { any_net_with_joints(surface, seed).0 }

@@ -1,15 +1,10 @@
-import ./box { Cuboid }
 import ./grower { Grower }
-import ./tables { Tables }
-
-fn tables_of(first: Str, second: Str) -> Tables<2> {
-  Tables<2>.new(Surface.new(Cuboid.parse(first)), Surface.new(Cuboid.parse(second)))
-}
+import ./growing { run_to_end, tables_of }
 
 test "a seed is one piece that covers nothing twice, and a grower can finish it" {
   (one, other) =
     each(("1x1x1", "1x1x1"), ("1x1x5", "1x2x3"), ("1x2x7", "1x3x5"), ("2x2x7", "2x4x4"))
-  tables = tables_of(one, other)
+  tables = tables_of<2>(one, other)
   var scout = Scout<2>.new(tables.area, 0), seed_count = 0
   for _ in 0..60 {
     seed = scout.find_seed(tables.first, tables.second) else continue
@@ -24,9 +19,7 @@ test "a seed is one piece that covers nothing twice, and a grower can finish it"
       )
     }
 
-    var grower = Grower<2, 4>.from_seed(tables, seed)
-    while not grower.is_done() { grower.run(tables, 1000) }
-    coverings = grower.take_found()
+    coverings = run_to_end(Grower<2, 4>.from_seed(tables, seed), tables)
     expect not coverings.is_empty()
     for covering in coverings {
       expect seed.all(square => covering.any(found => found.is_same(square)))

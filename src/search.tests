@@ -1,8 +1,5 @@
-import ./box { Cuboid }
 import ./plain { Boxes }
-import ./samples { block, slit_net }
-
-fn surface_of(box: Str) -> Surface { Surface.new(Cuboid.parse(box)) }
+import ./samples { block, slit_net, surface_of }
 
 fn all_found(take search: AnySearch) -> List<Cutout> {
   var cutouts = List<Cutout>()

@@ -1,10 +1,8 @@
 import random
-import ./box { Cuboid }
-import ./samples { any_net }
-import ./surface { Surface }
+import ./samples { any_net, surface_of }
 
 test "two cutouts have one key only if they're equal" {
-  surface = Surface.new(each(Cuboid.of(1, 1, 1), Cuboid.of(1, 1, 2), Cuboid.of(1, 2, 3)))
+  surface = surface_of(each("1x1x1", "1x1x2", "1x2x3"))
   var seen = Seen.new(surface.area()), model = Set<Cutout>()
   var key = List.filled(key_size(surface.area()), u8(0))
   for seed in 0..400 {

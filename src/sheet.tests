@@ -1,10 +1,8 @@
-import ./box { Cuboid }
-import ./samples { a4, cross, slit_net }
-import ./surface { Surface }
+import ./samples { a4, cross, slit_net, surface_of }
 
 fn sample_sheet() -> Text {
   cutout = slit_net()
-  net = Net.of(cutout, Surface.new(Cuboid.of(1, 1, 5)), Surface.new(Cuboid.of(1, 2, 3)))
+  net = Net.of(cutout, surface_of("1x1x5"), surface_of("1x2x3"))
   draw(net, a4, a4.fit(cutout.columns, cutout.rows) else panic("it should fit"))
 }
 
@@ -43,7 +41,7 @@ fn ink_along(length: Distance, sheet: Str, group: Str) -> List<(Distance, Distan
 
 // A cube's net is small enough for squares of any size, and even an empty group has its dashes.
 fn sheet_at(square: Length) -> Text {
-  cube = Surface.new(Cuboid.of(1, 1, 1))
+  cube = surface_of("1x1x1")
   cutout = cross()
   paper = Paper { width: 2000, height: 2000 }
   fit = paper.fit_at(cutout.columns, cutout.rows, square) else panic("it should fit")

@@ -18,11 +18,18 @@ fn numbers_chosen(
   shortlist_of(cutouts, paper, wanted, square).chosen.map(choice => choice.number)
 }
 
+// The first is a row taller than the cross, and the next two are its size but have a flaw each.
+fn tall() -> Cutout { sketch(["o", "|", "o", "|", "o", "|", "o", "|", "o"]) }
+
+fn slit() -> Cutout { sketch(["o-o-o", "|", "o-o", "|", "o", "|", "o"]) }
+
+fn pinched() -> Cutout { sketch(["o-o-o", "|   |", "o   o", "|", "o-o", "|", "o"]) }
+
+// These 17 squares in a line are too long for the smallest paper.
+fn strip() -> Cutout { sketch(["o" + "-o".repeat(16)]) }
+
 test "size counts first, then slits, then pinches, then the order" {
-  tall = sketch(["o", "|", "o", "|", "o", "|", "o", "|", "o"])
-  slit = sketch(["o-o-o", "|", "o-o", "|", "o", "|", "o"])
-  pinched = sketch(["o-o-o", "|   |", "o   o", "|", "o-o", "|", "o"])
-  cutouts = [tall, slit, pinched, cross(), cross()]
+  cutouts = [tall(), slit(), pinched(), cross(), cross()]
   expect numbers_chosen(cutouts, a4, 100) == [4, 5, 3, 2, 1]
   expect numbers_chosen(cutouts, a4, 3) == [4, 5, 3]
   expect numbers_chosen(cutouts, a4, 1) == [4]
@@ -30,15 +37,11 @@ test "size counts first, then slits, then pinches, then the order" {
 }
 
 test "a cutout that doesn't fit is never chosen, but still has its number" {
-  strip = sketch(["o" + "-o".repeat(16)])
-  expect numbers_chosen([strip, cross(), strip], Paper { width: 100, height: 100 }, 3) == [2]
+  expect numbers_chosen([strip(), cross(), strip()], Paper { width: 100, height: 100 }, 3) == [2]
 }
 
 test "at a given size, slits count first, then pinches, then the order, among those that fit" {
-  tall = sketch(["o", "|", "o", "|", "o", "|", "o", "|", "o"])
-  slit = sketch(["o-o-o", "|", "o-o", "|", "o", "|", "o"])
-  pinched = sketch(["o-o-o", "|   |", "o   o", "|", "o-o", "|", "o"])
-  cutouts = [slit, pinched, tall, cross()]
+  cutouts = [slit(), pinched(), tall(), cross()]
   expect numbers_chosen(cutouts, a4, 100, square: 51.4) == [3, 4, 2, 1]
   expect numbers_chosen(cutouts, a4, 1, square: 51.4) == [3]
   expect numbers_chosen(cutouts, a4, 100, square: 51.5) == [4, 2, 1]
@@ -47,10 +50,9 @@ test "at a given size, slits count first, then pinches, then the order, among th
 }
 
 test "if none is chosen, it knows the largest squares that any would allow, from 5 mm up" {
-  strip = sketch(["o" + "-o".repeat(16)])
-  expect shortlist_of([strip, cross(), strip], a4, 1, 300).largest_allowed == 63.3
-  expect shortlist_of([strip], Paper { width: 105, height: 105 }, 1, 5.1).largest_allowed == 5
-  expect shortlist_of([strip], Paper { width: 104, height: 104 }, 1, 5.1).largest_allowed is none
+  expect shortlist_of([strip(), cross(), strip()], a4, 1, 300).largest_allowed == 63.3
+  expect shortlist_of([strip()], Paper { width: 105, height: 105 }, 1, 5.1).largest_allowed == 5
+  expect shortlist_of([strip()], Paper { width: 104, height: 104 }, 1, 5.1).largest_allowed is none
   expect shortlist_of([], a4, 1, 5).largest_allowed is none
 }
 

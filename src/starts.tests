@@ -1,9 +1,9 @@
 import ./box { Cuboid }
-import ./samples { SmallSide }
+import ./samples { SmallSide, surface_of }
 import ./surface { cell_of }
 
 fn starts_for(first: Str, second: Str) -> Starts {
-  Starts.new(Surface.new(Cuboid.parse(first)), Surface.new(Cuboid.parse(second)))
+  Starts.new(surface_of(first), surface_of(second))
 }
 
 test "every way to lay a square on two cubes is the same" {

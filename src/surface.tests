@@ -1,4 +1,4 @@
-type SmallSide = Int where 1 <= it <= 4
+import ./samples { SmallSide, surface_of }
 
 fn Surface.walk(self, start: Stance, directions: [Int]) -> Stance {
   var stance = start
@@ -36,7 +36,7 @@ test "four cells meet at each point, but three at a corner" (
 }
 
 test "a straight strip goes around the box" {
-  surface = Surface.new(Cuboid.of(1, 2, 3))
+  surface = surface_of("1x2x3")
   var lengths = Set<Int>()
   for number in 0..surface.rolls.size {
     var stance = surface.rolls[number][0], length = 1
@@ -52,19 +52,19 @@ test "a straight strip goes around the box" {
 }
 
 test "opposite faces add up to 5" {
-  faces = Surface.new(Cuboid.of(1, 2, 3)).faces
+  faces = surface_of("1x2x3").faces
   expect List.filled_by(6, face => faces.count(each_face => Int(each_face) == face))
     == [6, 3, 2, 2, 3, 6]
 }
 
 test "a box with more equal sides has more symmetries" {
-  expect Surface.new(Cuboid.of(1, 2, 3)).symmetries.size == 8
-  expect Surface.new(Cuboid.of(1, 1, 5)).symmetries.size == 16
-  expect Surface.new(Cuboid.of(3, 3, 3)).symmetries.size == 48
+  expect surface_of("1x2x3").symmetries.size == 8
+  expect surface_of("1x1x5").symmetries.size == 16
+  expect surface_of("3x3x3").symmetries.size == 48
 }
 
 test "a symmetry keeps rolls, and a mirror swaps up with down" {
-  surface = Surface.new(each(Cuboid.of(1, 2, 3), Cuboid.of(1, 3, 3), Cuboid.of(2, 2, 2)))
+  surface = surface_of(each("1x2x3", "1x3x3", "2x2x2"))
   for symmetry in surface.symmetries {
     for stance, image in symmetry.images {
       for direction in 0..4 {

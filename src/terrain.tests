@@ -1,7 +1,6 @@
 import random
 import ./box { Cuboid }
-
-type SmallSide = Int where 1 <= it <= 4
+import ./samples { SmallSide }
 
 test "counting the runs around a cell agrees with flooding the bare cells" (
   a: SmallSide,
