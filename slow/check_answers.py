@@ -4,20 +4,15 @@
     slow/check_answers.py                 every pair in the table, in about five minutes
     slow/check_answers.py 1x1x8 1x2x5     one pair, which needn't be in the table yet
 """
-import os
 import subprocess
 import sys
 
-os.chdir(os.path.join(os.path.dirname(os.path.abspath(__file__)), ".."))
-sys.path.insert(0, "test")
+import prepare  # This has to come first.
 from answers import ANSWERS, digest, fingerprint, printed
 
-subprocess.check_call(["stet", "build", "slow/reference.stet", "-o", "tmp/reference"])
-subprocess.check_call(["stet", "build", "-o", "tmp/onenet"])
-os.environ["PROGRAM"] = "tmp/onenet"
-
+reference = prepare.build("slow/reference.stet", "reference")
 for pair in [tuple(sys.argv[1:])] if sys.argv[1:] else ANSWERS:
-    with subprocess.Popen(["tmp/reference", *pair], stdout=subprocess.PIPE) as process:
+    with subprocess.Popen([reference, *pair], stdout=subprocess.PIPE) as process:
         expected = {fingerprint(line.rstrip(b"\n").split(b"/")) for line in process.stdout}
     assert process.returncode == 0
     print(f"{pair}: {digest(expected)},", flush=True)

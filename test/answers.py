@@ -1,7 +1,7 @@
 """What each whole search should find, and how to boil a printout down to compare it with that."""
 import hashlib
-import os
-import subprocess
+
+from program import start
 
 # How many cutouts there are, and their digest. These come from slow/reference.stet, and never from
 # the program that they judge. slow/check_answers.py works them out again.
@@ -44,8 +44,7 @@ def digest(fingerprints):
 
 def sketches(first, second, *options):
     """Yields the rows of each printed cutout, with o for a square and # for a slit."""
-    command = [os.environ["PROGRAM"], first, second, *options]
-    with subprocess.Popen(command, stdout=subprocess.PIPE) as process:
+    with start(first, second, *options) as process:
         rest = b""
         while chunk := process.stdout.read(1 << 20):
             *paragraphs, rest = (rest + chunk).split(b"\n\n")
@@ -55,7 +54,7 @@ def sketches(first, second, *options):
                     end = titles.rindex(b" ") - 5
                     lines = drawing.translate(SQUARES_AND_SLITS).split(b"\n")
                     yield [line[2:end:2] for line in lines[1:-1]]
-    assert process.returncode == 0, command
+    assert process.returncode == 0, process.args
     assert rest.startswith(b"Stopped at the limit" if options else b"The whole search"), rest
 
 

@@ -1,32 +1,10 @@
 #!/usr/bin/env python3
 """Ranks the drawings of the ordinary list by the owner's rules, and compares that with --best."""
-import os
-import subprocess
-from functools import cache
-from itertools import count, product
+from itertools import product
 
-from printout import SLIT, read_panels
-
-NAMED_PAPERS = {"A4": (2100, 2970), "A3": (2970, 4200), "letter": (2159, 2794)}
-
-
-def run(*arguments):
-    return subprocess.check_output([os.environ["PROGRAM"], *arguments], text=True)
-
-
-def page_of(paper):
-    """Returns the page's width and height. Lengths here are in tenths of a millimetre."""
-    return NAMED_PAPERS.get(paper) or tuple(sorted(10 * int(side) for side in paper.split("x")))
-
-
-@cache
-def largest_square(paper, across, down):
-    width, height = page_of(paper)
-    return next(n for n in count(1) if n * across > width - 200 or n * down > height - 400) - 1
-
-
-def extent(squares):
-    return tuple(max(values) + 1 for values in zip(*squares))
+from drawings import SLIT, extent, read_panels
+from program import run
+from sizes import finished_size, largest_square, mm, page_of
 
 
 def measure(entry):
@@ -39,14 +17,6 @@ def measure(entry):
     )
     pinches = sum(around in ([1, 0, 1, 0], [0, 1, 0, 1]) for around in corners)
     return columns, rows, list(marks.values()).count(SLIT) // 2, pinches
-
-
-def mm(tenths):
-    return f"{tenths // 10}.{tenths % 10}"
-
-
-def finished_size(box, square):
-    return "x".join(mm(int(side) * square) for side in box.split("x"))
 
 
 def check(search, papers, sizes=()):
@@ -99,34 +69,33 @@ def check_case(command, ending, *runs):
     assert run(*command.split()).split("\n") == expected, command
 
 
-if __name__ == "__main__":
-    check("1x1x5 1x2x3", "A4 A3 letter 305x305 100x100 2000x100 2000x2000", [50, 317, 3000])
-    check("1x3x3 1x1x7", "A4 letter 140x120", [127, 244, 245])
-    check("1x1x9 1x3x4", "A4 1000x100 305x305", [200])
-    # The limit falls in the middle of a batch.
-    check("1x1x5 1x2x3 --limit 37", "A4", [214, 215])
-    check("1x3x8 1x5x5 --limit 3000", "A4 100x100 100x140", [50])
-    check("1x1x49 3x3x15 --limit 50", "A3 100x100")
-    check("1x2x170 1x8x56 --limit 3", "A4 2000x2000", [50])
+check("1x1x5 1x2x3", "A4 A3 letter 305x305 100x100 2000x100 2000x2000", [50, 317, 3000])
+check("1x3x3 1x1x7", "A4 letter 140x120", [127, 244, 245])
+check("1x1x9 1x3x4", "A4 1000x100 305x305", [200])
+# The limit falls in the middle of a batch.
+check("1x1x5 1x2x3 --limit 37", "A4", [214, 215])
+check("1x3x8 1x5x5 --limit 3000", "A4 100x100 100x140", [50])
+check("1x1x49 3x3x15 --limit 50", "A3 100x100")
+check("1x2x170 1x8x56 --limit 3", "A4 2000x2000", [50])
 
-    # These answers are the owner's.
-    check_case(
-        "1x3x3 1x1x7 --best 23 --paper letter --count",
-        "The whole search found 1,080 cutouts for 1x3x3 and 1x1x7.",
-        (3, "26.6", "0 slits, 0 pinches", "26.6x79.8x79.8 and 26.6x26.6x186.2"),
-        (3, "26.6", "0 slits, 1 pinch", "26.6x79.8x79.8 and 26.6x26.6x186.2"),
-        (11, "24.4", "0 slits, 0 pinches", "24.4x73.2x73.2 and 24.4x24.4x170.8"),
-        (2, "24.4", "0 slits, 1 pinch", "24.4x73.2x73.2 and 24.4x24.4x170.8"),
-        (2, "24.4", "1 slit, 0 pinches", "24.4x73.2x73.2 and 24.4x24.4x170.8"),
-        (2, "23.9", "0 slits, 0 pinches", "23.9x71.7x71.7 and 23.9x23.9x167.3"),
-    )
-    check_case(
-        "1x1x8 1x2x5 --paper 1000x100 --count",
-        "The whole search found 35,700 cutouts for 1x1x8 and 1x2x5.",
-        (1, "20.0", "0 slits, 0 pinches", "20.0x20.0x160.0 and 20.0x40.0x100.0"),
-    )
-    check_case(
-        "1x1x8 1x2x5 --square 80.0 --paper 2000x2000 --count --sheets out",
-        "The whole search found 35,700 cutouts for 1x1x8 and 1x2x5.",
-        (1, "80.0", "0 slits, 0 pinches", "80.0x80.0x640.0 and 80.0x160.0x400.0"),
-    )
+# These answers are the owner's.
+check_case(
+    "1x3x3 1x1x7 --best 23 --paper letter --count",
+    "The whole search found 1,080 cutouts for 1x3x3 and 1x1x7.",
+    (3, "26.6", "0 slits, 0 pinches", "26.6x79.8x79.8 and 26.6x26.6x186.2"),
+    (3, "26.6", "0 slits, 1 pinch", "26.6x79.8x79.8 and 26.6x26.6x186.2"),
+    (11, "24.4", "0 slits, 0 pinches", "24.4x73.2x73.2 and 24.4x24.4x170.8"),
+    (2, "24.4", "0 slits, 1 pinch", "24.4x73.2x73.2 and 24.4x24.4x170.8"),
+    (2, "24.4", "1 slit, 0 pinches", "24.4x73.2x73.2 and 24.4x24.4x170.8"),
+    (2, "23.9", "0 slits, 0 pinches", "23.9x71.7x71.7 and 23.9x23.9x167.3"),
+)
+check_case(
+    "1x1x8 1x2x5 --paper 1000x100 --count",
+    "The whole search found 35,700 cutouts for 1x1x8 and 1x2x5.",
+    (1, "20.0", "0 slits, 0 pinches", "20.0x20.0x160.0 and 20.0x40.0x100.0"),
+)
+check_case(
+    "1x1x8 1x2x5 --square 80.0 --paper 2000x2000 --count --sheets out",
+    "The whole search found 35,700 cutouts for 1x1x8 and 1x2x5.",
+    (1, "80.0", "0 slits, 0 pinches", "80.0x80.0x640.0 and 80.0x160.0x400.0"),
+)

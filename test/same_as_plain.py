@@ -5,15 +5,15 @@ That version tracked each square's place on the page, tried every offer into a p
 character at a time. It takes minutes for these, so only the digests of its drawings are kept.
 """
 import hashlib
-import os
 import re
-import subprocess
+
+from program import run
 
 
 def digest(printout):
-    _, *entries, _ = printout.split(b"\n\n")
-    unnumbered = sorted(re.sub(rb"^Cutout \d+", b"", entry) for entry in entries)
-    return len(entries), hashlib.sha256(b"\n".join(unnumbered)).hexdigest()[:16]
+    _, *entries, _ = printout.split("\n\n")
+    unnumbered = sorted(re.sub(r"^Cutout \d+", "", entry) for entry in entries)
+    return len(entries), hashlib.sha256("\n".join(unnumbered).encode()).hexdigest()[:16]
 
 
 for first, second, *expected in [
@@ -24,5 +24,5 @@ for first, second, *expected in [
     ("1x1x8", "1x2x5", 35700, "c3810d8fa621fa77"),
     ("1x1x9", "1x3x4", 4509, "65e773fa64c19bf0"),
 ]:
-    found = digest(subprocess.check_output([os.environ["PROGRAM"], first, second]))
+    found = digest(run(first, second))
     assert found == tuple(expected), (first, second, found)

@@ -7,8 +7,9 @@ import xml.etree.ElementTree as xml
 from fractions import Fraction
 from itertools import combinations, cycle
 
-from best import extent, finished_size, largest_square, page_of, run
-from printout import STEPS, fold, read_panels
+from drawings import STEPS, extent, fold, read_panels
+from program import run
+from sizes import finished_size, largest_square, page_of
 
 SVG = "{http://www.w3.org/2000/svg}"
 
