@@ -61,7 +61,7 @@ spec fn is_true_index<o>(offers_at: [[Mask<o>; 2]], offers: [Square]) -> Bool {
   }
 }
 
-// Each edge of the first box makes one offer at most. The first square takes another number, and
+// Each edge of the thin box makes one offer at most. The first square takes another number, and
 // one is spare, for an offer that's written down before it's judged.
 pub fn offer_numbers(area: Size) -> Int { 2 * area + 2 }
 
@@ -250,7 +250,7 @@ inline fn Grower.make_offers<c, o>(
     spec way = open.trailing_zeros()
     offer = tables.next_to(level.newest, open.trailing_zeros())
     open &= open - 1
-    is_twin = tables.starts.is_left_to_earlier(@start, offer.first, offer.second)
+    is_twin = tables.starts.is_left_to_earlier(@start, offer.thin, offer.thick)
     same = @same_offer(offer, level.made)
     offered_again = offered_again.union(same)
     number = level.made.count()
@@ -312,12 +312,12 @@ spec fn Grower.has_offered<c, o>(
   level: Level<c, o>,
   direction: Direction,
 ) -> Bool {
-  on_first = tables.first.rolls.get(level.newest.first) else return true
-  on_second = tables.second.rolls.get(level.newest.second) else return true
-  next = Square { first: on_first[direction], second: on_second[direction] }
+  on_thin = tables.thin.rolls.get(level.newest.thin) else return true
+  on_thick = tables.thick.rolls.get(level.newest.thick) else return true
+  next = Square { thin: on_thin[direction], thick: on_thick[direction] }
   not level.bare[0].holds(next.cell(0))
     or not level.bare[1].holds(next.cell(1))
-    or tables.starts.has_earlier_twin(@start, next.first, next.second)
+    or tables.starts.has_earlier_twin(@start, next.thin, next.thick)
     or any number, offer in @offers { level.made.holds(number) and offer.is_same(next) }
 }
 

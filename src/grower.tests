@@ -7,15 +7,14 @@ import ./plain_cutout { picture_of }
 import ./samples { cross, surface_of }
 import ./scout { Scout }
 
-fn grow_all<c, o>(first: Str, second: Str) -> Set<Cutout> {
-  tables = tables_of<c>(first, second)
+fn grow_all<c, o>(thin: Str, thick: Str) -> Set<Cutout> {
+  tables = tables_of<c>(thin, thick)
   var cutouts = List<Cutout>()
   for start in 0..tables.starts.stances.size {
     for covering in run_to_end(Grower<c, o>.new(tables, start), tables) {
-      var layouts =
-        Layouts.new(layout.joints_of(covering, tables.first, tables.second), tables.first)
+      var layouts = Layouts.new(layout.joints_of(covering, tables.thin, tables.thick), tables.thin)
       while layouts.advance() {
-        if Cutout.unfold(layouts.joints, tables.first) is some(cutout) { cutouts.push(cutout) }
+        if Cutout.unfold(layouts.joints, tables.thin) is some(cutout) { cutouts.push(cutout) }
       }
     }
   }
@@ -35,8 +34,8 @@ test "2,263 cutouts fold into 1x1x5 and 1x2x3 with no slit" {
   expect grow_all<1, 1>("1x1x5", "1x2x3").count(cutout => cutout.slit_count == 0) == 2263
 }
 
-fn boxes(first: Str, second: Str) -> Boxes {
-  Boxes { first: surface_of(first), second: surface_of(second) }
+fn boxes(thin: Str, thick: Str) -> Boxes {
+  Boxes { thin: surface_of(thin), thick: surface_of(thick) }
 }
 
 test "it finds exactly what the plain search does, at each width of mask" {
@@ -48,9 +47,9 @@ test "it finds exactly what the plain search does, at each width of mask" {
 
 // The plain search is too slow to run whole on two different boxes, so it's given a head start.
 test "the plain search finds nothing new by regrowing half of a cutout" {
-  (first, second) = each(("1x1x5", "1x2x3"), ("1x2x3", "1x1x5"))
-  found = grow_all<1, 1>(first, second)
-  plain = boxes(first, second)
+  (thin, thick) = each(("1x1x5", "1x2x3"), ("1x2x3", "1x1x5"))
+  found = grow_all<1, 1>(thin, thick)
+  plain = boxes(thin, thick)
   for number, cutout in found.keys() {
     if number % 40 != 0 and cutout.slit_count == 0 { continue }
     picture = picture_of(cutout)
@@ -92,7 +91,7 @@ test "splitting the work loses nothing and repeats nothing" (steps: FewSteps) {
 fn scouted<c, o>(tables: Tables<c>, count: Int) -> List<Shape> {
   var found = List<Shape>(), scout = Scout<c>.new(tables.area, 0)
   while found.size < count {
-    seed = scout.find_seed(tables.first, tables.second) else continue
+    seed = scout.find_seed(tables.thin, tables.thick) else continue
     var grower = Grower<c, o>.from_seed(tables, seed)
     while grower.found.is_empty() and not grower.is_done() { grower.run(tables, 1) }
     found.push(in_order(grower.found.first() else panic("a scout's seed can be finished")))
@@ -117,9 +116,9 @@ fn compare_regrowth<c, o>(plain: Boxes, tables: Tables<c>, coverings: [Shape]) -
   count
 }
 
-fn compare_scouted<c, o>(first: Str, second: Str) -> Int {
-  plain = boxes(first, second)
-  tables = Tables<c>.new(plain.first, plain.second)
+fn compare_scouted<c, o>(thin: Str, thick: Str) -> Int {
+  plain = boxes(thin, thick)
+  tables = Tables<c>.new(plain.thin, plain.thick)
   compare_regrowth<c, o>(plain, tables, scouted<c, o>(tables, 4))
 }
 
@@ -138,8 +137,8 @@ test "on boxes that fill its masks, it regrows a shape in every way that the pla
 
 test "it regrows the largest box on itself as the plain search does" {
   plain = boxes("8x16x16", "8x16x16")
-  itself = List.filled_by(1024, cell => Square { first: u16(4 * cell), second: u16(4 * cell) })
-  tables = Tables<16>.new(plain.first, plain.second)
+  itself = List.filled_by(1024, cell => Square { thin: u16(4 * cell), thick: u16(4 * cell) })
+  tables = Tables<16>.new(plain.thin, plain.thick)
   expect compare_regrowth<16, 33>(plain, tables, [itself]) == 4
 }
 
@@ -163,18 +162,18 @@ fn can_follow<c, o>(tables: Tables<c>, start: Int, covering: Shape) -> Bool {
   grower.found.map(in_order) == [covering]
 }
 
-fn expect_to_follow_scouted<c, o>(first: Str, second: Str) {
-  plain = boxes(first, second)
-  tables = Tables<c>.new(plain.first, plain.second)
+fn expect_to_follow_scouted<c, o>(thin: Str, thick: Str) {
+  plain = boxes(thin, thick)
+  tables = Tables<c>.new(plain.thin, plain.thick)
   for covering in scouted<c, o>(tables, 4) {
-    expect plain.first.symmetries.any(one => plain.second.symmetries.any(other => {
+    expect plain.thin.symmetries.any(one => plain.thick.symmetries.any(other => {
       if one.is_mirror != other.is_mirror { return false }
       image = in_order(covering.map(square => Square {
-        first: one.images[square.first],
-        second: other.images[square.second],
+        thin: one.images[square.thin],
+        thick: other.images[square.thick],
       }))
 
-      start = tables.starts.stances.find(image[tables.starts.root / 4].second) else return false
+      start = tables.starts.stances.find(image[tables.starts.root / 4].thick) else return false
       can_follow<c, o>(tables, start, image)
     }))
   }
@@ -191,7 +190,7 @@ test "on boxes too large to search, nothing stops it from reaching a known cover
 
 // Searches from the first start as if so many offers had been made, and had died, beforehand.
 fn search_after_offers<c, o>(plain: Boxes, dead_count: Int) -> Set<Shape> {
-  tables = Tables<c>.new(plain.first, plain.second)
+  tables = Tables<c>.new(plain.thin, plain.thick)
   var grower = Grower<c, o>.new(tables, 0)
   grower.offers.grow_to(64 * o, copy grower.offers[0])
   grower.levels[0].made = Mask<o>.below(1 + dead_count)

@@ -6,13 +6,13 @@ import ./tables { Tables }
 
 pub type FewSteps = Int where 1 <= it <= 50
 
-pub fn tables_of<c>(first: Str, second: Str) -> Tables<c> {
-  Tables<c>.new(surface_of(first), surface_of(second))
+pub fn tables_of<c>(thin: Str, thick: Str) -> Tables<c> {
+  Tables<c>.new(surface_of(thin), surface_of(thick))
 }
 
 // Two orders of growing a shape give equal lists.
 pub fn in_order(shape: Shape) -> Shape {
-  shape.map(square => square.upright()).sorted_by(square => square.first)
+  shape.map(square => square.upright()).sorted_by(square => square.thin)
 }
 
 // Runs a grower to its end, and returns its coverings just as they were found.

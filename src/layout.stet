@@ -7,10 +7,10 @@
 import ./square { Square }
 import ./surface { Stance, Surface, cell_of, turned }
 
-// The joints of the square on one cell of the first box, with a bit for each of the cell's edges.
+// The joints of the square on one cell of the thin box, with a bit for each of the cell's edges.
 pub type Joints = u8
 
-// An edge of a cell of the first box, named by the stance that has it on its right.
+// An edge of a cell of the thin box, named by the stance that has it on its right.
 type Edge = Stance
 
 // A gap is a point where squares meet, or several that are linked by edges that aren't joints.
@@ -39,14 +39,14 @@ pub type Layouts {
   visit_count: Int = 0,
 }
 
-pub fn Layouts.new(joints: [Joints], first: Surface) -> Layouts {
-  require joints.size == first.area()
+pub fn Layouts.new(joints: [Joints], thin: Surface) -> Layouts {
+  require joints.size == thin.area()
   claim result.joints == joints
 
   // An echo only ever comes from a symmetry that takes each of the covering's joints to a joint.
   claim every images in result.echoes {
-    any symmetry in first.symmetries {
-      are_alike(joints, symmetry.images, first.symmetries[0].images)
+    any symmetry in thin.symmetries {
+      are_alike(joints, symmetry.images, thin.symmetries[0].images)
         and are_images(images, result.links, symmetry.images)
     }
   }
@@ -54,16 +54,16 @@ pub fn Layouts.new(joints: [Joints], first: Surface) -> Layouts {
   var layouts = Layouts { joints, gaps: [], links: [], corners: [] }
 
   // An edge stands for the point at its start, going clockwise. This walks around each gap in turn.
-  var gap_at = List.filled(first.rolls.size, -1)
+  var gap_at = List.filled(thin.rolls.size, -1)
   for start in 0..gap_at.size {
     if gap_at[start] >= 0 { continue }
     var edge = Edge(start)
     (gap, first_link) = (layouts.gaps.size, layouts.links.size)
     while gap_at[edge] < 0 {
       gap_at[edge] = gap
-      if first.starts_at_corner(edge) { layouts.corners.push_unique(gap) }
+      if thin.starts_at_corner(edge) { layouts.corners.push_unique(gap) }
       if is_joint(joints, edge) {
-        across = first.rolls[edge][0]
+        across = thin.rolls[edge][0]
         layouts.links.push(Link { edges: [edge, turned(across, 2)], to: 0 })
         edge = turned(across, 3)
       } else {
@@ -75,8 +75,8 @@ pub fn Layouts.new(joints: [Joints], first: Surface) -> Layouts {
   }
 
   layouts.aim_links(gap_at)
-  itself = first.symmetries[0].images
-  for symmetry in first.symmetries[1..] {
+  itself = thin.symmetries[0].images
+  for symmetry in thin.symmetries[1..] {
     if first_difference(joints, symmetry.images, itself) is none {
       layouts.echoes.push(layouts.links.map(link => symmetry.images[link.edges[0]]))
     }
@@ -100,14 +100,14 @@ spec fn are_images(images: [Edge], links: [Link], symmetry: [Edge]) -> Bool {
 }
 
 // Returns a covering's joints, which are all that its cutouts depend on. They're turned or mirrored
-// so that coverings that differ by a symmetry of the first box give the same list.
-pub simd fn joints_of(covering: [Square], first: Surface, second: Surface) -> List<Joints> {
+// so that coverings that differ by a symmetry of the thin box give the same list.
+pub simd fn joints_of(covering: [Square], thin: Surface, thick: Surface) -> List<Joints> {
   var by_cell = copy covering
   for square in covering { by_cell[square.cell(0)] = square.upright() }
   as_found = by_cell.map(square => {
     var joints: Joints = 0
     for direction in 0..4 {
-      next = square.next(direction, first, second)
+      next = square.next(direction, thin, thick)
       joints |= u8(Int(next.is_same(by_cell[next.cell(0)]))) << direction
     }
 
@@ -115,16 +115,16 @@ pub simd fn joints_of(covering: [Square], first: Surface, second: Surface) -> Li
   })
 
   var best = 0
-  for number, symmetry in first.symmetries {
+  for number, symmetry in thin.symmetries {
     if number == best { continue }
-    edge = first_difference(as_found, symmetry.images, first.symmetries[best].images) else continue
+    edge = first_difference(as_found, symmetry.images, thin.symmetries[best].images) else continue
     if is_joint(as_found, symmetry.images[edge]) { best = number }
   }
 
   List.filled_by(as_found.size, cell => {
     var joints: Joints = 0
     for direction in 0..4 {
-      joints |= u8(Int(is_joint(as_found, first.symmetries[best].images[4 * cell + direction])))
+      joints |= u8(Int(is_joint(as_found, thin.symmetries[best].images[4 * cell + direction])))
         << direction
     }
 

@@ -7,7 +7,7 @@ import ./samples { SmallSide, any_net_with_joints, slit_net, surface_of }
 // A box lies on itself with every pair of neighbors joined, which makes as many loops as can be.
 fn layouts_of_whole(surface: Surface) -> Layouts {
   stances = List.filled_by(surface.area(), cell => u16(4 * cell))
-  covering = stances.map(stance => Square { first: stance, second: stance })
+  covering = stances.map(stance => Square { thin: stance, thick: stance })
   Layouts.new(joints_of(covering, surface, surface), surface)
 }
 
@@ -27,8 +27,7 @@ test "a cube opens in 384 ways, each found once, which make eleven nets" {
 
 test "a box with flat loops opens into every net that the plain search finds" {
   surface = surface_of("1x1x2")
-  expect Set.of(cutouts_of_whole(surface))
-    == Boxes { first: surface, second: surface }.all_cutouts()
+  expect Set.of(cutouts_of_whole(surface)) == Boxes { thin: surface, thick: surface }.all_cutouts()
 }
 
 test "a large box's layouts come one at a time, with no wait in a dead end" {
@@ -58,18 +57,18 @@ test "one layout of each kind isn't an echo, and those make all the nets" {
 }
 
 test "a covering has the same joints however both boxes are turned or mirrored" {
-  (first, second) = (surface_of("1x1x5"), surface_of("1x2x3"))
+  (thin, thick) = (surface_of("1x1x5"), surface_of("1x2x3"))
   picture = picture_of(slit_net())
-  shape = Boxes { first, second }.lay(picture, picture.squares()[0]) else panic("the sample folds")
+  shape = Boxes { thin, thick }.lay(picture, picture.squares()[0]) else panic("the sample folds")
   var found = Set<List<Joints>>()
-  for one in first.symmetries {
-    for other in second.symmetries.filter(symmetry => symmetry.is_mirror == one.is_mirror) {
+  for one in thin.symmetries {
+    for other in thick.symmetries.filter(symmetry => symmetry.is_mirror == one.is_mirror) {
       covering = shape.map(placed => Square {
-        first: one.images[placed.first],
-        second: other.images[placed.second],
+        thin: one.images[placed.thin],
+        thick: other.images[placed.thick],
       })
 
-      found.add(joints_of(covering, first, second))
+      found.add(joints_of(covering, thin, thick))
     }
   }
 

@@ -6,41 +6,41 @@ import ./plain_cutout { Picture, Point, cutout_of }
 import ./square { Square }
 import ./surface { Stance, Surface, cell_of }
 
-pub data Placed { x: Int, y: Int, first: Stance, second: Stance }
+pub data Placed { x: Int, y: Int, thin: Stance, thick: Stance }
 
 // A shape's squares are sorted, so that two orders of growing it are equal.
 pub type Shape = List<Placed>
 
-pub data Boxes { first: Surface, second: Surface }
+pub data Boxes { thin: Surface, thick: Surface }
 
 fn Boxes.neighbor(self, square: Placed, direction: Int) -> Placed {
   Placed {
     x: square.x + [2, 0, -2, 0][direction],
     y: square.y + [0, 2, 0, -2][direction],
-    first: @first.rolls[square.first][direction],
-    second: @second.rolls[square.second][direction],
+    thin: @thin.rolls[square.thin][direction],
+    thick: @thick.rolls[square.thick][direction],
   }
 }
 
 fn fits(shape: [Placed], new: Placed) -> Bool {
   shape.all(
     square => (square.x, square.y) != (new.x, new.y)
-      and cell_of(square.first) != cell_of(new.first)
-      and cell_of(square.second) != cell_of(new.second)
+      and cell_of(square.thin) != cell_of(new.thin)
+      and cell_of(square.thick) != cell_of(new.thick)
   )
 }
 
 // Returns every cutout that can be grown from a shape.
 pub fn Boxes.complete(self, seed: Shape) -> Set<Cutout> {
   var shapes = Set.of([seed])
-  for _ in seed.size..@first.area() {
+  for _ in seed.size..@thin.area() {
     var larger = Set<Shape>()
     for shape in shapes {
       for square in shape {
         for direction in 0..4 {
           new = @neighbor(square, direction)
           if fits(shape, new) {
-            larger.add((shape + [new]).sorted_by(each_one => each_one.first))
+            larger.add((shape + [new]).sorted_by(each_one => each_one.thin))
           }
         }
       }
@@ -67,11 +67,11 @@ fn Boxes.cutout(self, shape: Shape) -> Cutout {
   cutout_of(points)
 }
 
-// Returns every cutout there is. One of its squares has to cover the first box's cell 0.
+// Returns every cutout there is. One of its squares has to cover the thin box's cell 0.
 pub fn Boxes.all_cutouts(self) -> Set<Cutout> {
   var cutouts = Set<Cutout>()
-  for stance in 0..@second.rolls.size {
-    cutouts.add_all(@complete([Placed { x: 0, y: 0, first: 0, second: u16(stance) }]))
+  for stance in 0..@thick.rolls.size {
+    cutouts.add_all(@complete([Placed { x: 0, y: 0, thin: 0, thick: u16(stance) }]))
   }
 
   cutouts
@@ -79,9 +79,9 @@ pub fn Boxes.all_cutouts(self) -> Set<Cutout> {
 
 // Returns a way to lay a cutout on both boxes, with its squares in an order that grows from `from`.
 pub fn Boxes.lay(self, cutout: Picture, from: Point) -> Shape? {
-  for first in 0..@first.rolls.size {
-    for second in 0..@second.rolls.size {
-      root = Placed { x: from.x, y: from.y, first: u16(first), second: u16(second) }
+  for thin in 0..@thin.rolls.size {
+    for thick in 0..@thick.rolls.size {
+      root = Placed { x: from.x, y: from.y, thin: u16(thin), thick: u16(thick) }
       var shape: Shape = [root], at = 0
       while at < shape.size {
         for direction in 0..4 {
@@ -93,7 +93,7 @@ pub fn Boxes.lay(self, cutout: Picture, from: Point) -> Shape? {
         at += 1
       }
 
-      if shape.size == @first.area() { return shape }
+      if shape.size == @thin.area() { return shape }
     }
   }
 
@@ -115,9 +115,9 @@ fn Boxes.add_coverings(self, shape: [Square], spares: [Square], edit found: Set<
   usable = Set.of(shape + spares)
   joined = Set.of(@reach_from(shape[..1], square => usable.has(square)))
   by_cell = spares.filter(square => joined.has(square)).group_by(square => square.cell(0)).values()
-  if shape.size + by_cell.size < @first.area() or not joined.has_all(Set.of(shape)) { return }
+  if shape.size + by_cell.size < @thin.area() or not joined.has_all(Set.of(shape)) { return }
   choices = by_cell.min_by(squares => squares.size) else {
-    found.add(shape.sorted_by(square => square.first))
+    found.add(shape.sorted_by(square => square.thin))
     return
   }
 
@@ -141,7 +141,7 @@ fn Boxes.reach_from(self, squares: [Square], is_allowed: fn(Square) -> Bool) -> 
 }
 
 fn Boxes.squares_beside(self, square: Square) -> List<Square> {
-  [0, 1, 2, 3].map(direction => square.next(direction, @first, @second).upright())
+  [0, 1, 2, 3].map(direction => square.next(direction, @thin, @thick).upright())
 }
 
 fn is_free(shape: [Square], new: Square) -> Bool {

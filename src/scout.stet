@@ -13,7 +13,7 @@ import ./surface { Stance, Surface, cell_of }
 // A try is given up after this many moves for each cell in which the shape hasn't grown.
 const patience = 5
 
-// A square is known by its cell of the first box. The number after the last cell stands for none.
+// A square is known by its cell of the thin box. The number after the last cell stands for none.
 type Cell = u16
 
 // Masks of cells have c words.
@@ -34,7 +34,7 @@ pub fn Scout.new<c>(area: Size, number: Int) -> Scout<c> {
   Scout {
     rng: random.stream(0, number),
     nobody,
-    squares: List.filled(area, Square { first: 0, second: 0 }),
+    squares: List.filled(area, Square { thin: 0, thick: 0 }),
     owners: List.filled(area, [nobody; 2]),
     joined: List.filled(area, Mask<c>.empty()),
     bare: [List<Cell>(), List<Cell>()],
@@ -43,28 +43,28 @@ pub fn Scout.new<c>(area: Size, number: Int) -> Scout<c> {
 }
 
 // Makes one try. If that covers both boxes, it returns the shape without its loose ends.
-pub simd fn Scout.find_seed<c>(edit self, first: Surface, second: Surface) -> Shape? {
-  @grow_afresh(first, second)
-  var moves_left = patience * first.area()
-  var given_up = Square { first: 0, second: Stance.max_value() }
+pub simd fn Scout.find_seed<c>(edit self, thin: Surface, thick: Surface) -> Shape? {
+  @grow_afresh(thin, thick)
+  var moves_left = patience * thin.area()
+  var given_up = Square { thin: 0, thick: Stance.max_value() }
   while moves_left > 0 and not @bare[0].is_empty() {
     moves_left -= 1
-    new = @pick_offer(first, second) else continue
+    new = @pick_offer(thin, thick) else continue
     rival = min(@owners[new.cell(0)][0], @owners[new.cell(1)][1])
     if rival == @nobody {
-      @join(new, first, second)
+      @join(new, thin, thick)
       @cover(new)
-      moves_left = patience * first.area()
+      moves_left = patience * thin.area()
     } else if new != given_up {
       older = @squares[rival]
-      if @try_swap(older, new, first, second) { given_up = older }
+      if @try_swap(older, new, thin, thick) { given_up = older }
     }
   }
 
   if @bare[0].is_empty() { @trimmed() } else { none }
 }
 
-fn Scout.grow_afresh<c>(edit self, first: Surface, second: Surface) {
+fn Scout.grow_afresh<c>(edit self, thin: Surface, thick: Surface) {
   @owners.fill([@nobody; 2])
   for edit cells in @bare { cells.clear() }
   for cell in 0..@nobody {
@@ -72,17 +72,17 @@ fn Scout.grow_afresh<c>(edit self, first: Surface, second: Surface) {
     @positions[cell] = [Cell(cell); 2]
   }
 
-  stance_count = first.rolls.size
+  stance_count = thin.rolls.size
   var offers: List<Square> = [
-    Square { first: u16(@rng.below(stance_count)), second: u16(@rng.below(stance_count)) },
+    Square { thin: u16(@rng.below(stance_count)), thick: u16(@rng.below(stance_count)) },
   ]
   while not offers.is_empty() {
     offer = offers.swap_remove(@rng.below(offers.size))
     if not @fits(offer) { continue }
-    @join(offer.upright(), first, second)
+    @join(offer.upright(), thin, thick)
     @cover(offer)
     for direction in 0..4 {
-      next = offer.next(direction, first, second)
+      next = offer.next(direction, thin, thick)
       if @fits(next) { offers.push(next) }
     }
   }
@@ -93,16 +93,16 @@ inline fn Scout.fits<c>(self, square: Square) -> Bool {
 }
 
 // Picks an edge of a bare cell, and returns the square that could be joined on over it.
-inline fn Scout.pick_offer<c>(edit self, first: Surface, second: Surface) -> Square? {
+inline fn Scout.pick_offer<c>(edit self, thin: Surface, thick: Surface) -> Square? {
   choice = @rng.below(8 * @bare[0].size)
   (box, direction) = (choice & 1, (choice >> 1) & 3)
   stance = 4 * @bare[box][choice >> 3]
-  beside = if box == 0 { first.rolls[stance][direction] } else { second.rolls[stance][direction] }
+  beside = if box == 0 { thin.rolls[stance][direction] } else { thick.rolls[stance][direction] }
   owner = @owners[cell_of(beside)][box]
   if owner == @nobody { return none }
   holder = @squares[owner]
-  turns = if box == 0 { holder.first } else { holder.second }
-  holder.next((Int(beside) + direction + 2 - Int(turns)) & 3, first, second).upright()
+  turns = if box == 0 { holder.thin } else { holder.thick }
+  holder.next((Int(beside) + direction + 2 - Int(turns)) & 3, thin, thick).upright()
 }
 
 // Puts a new square in an older one's stead, unless the shape would fall apart.
@@ -110,20 +110,20 @@ inline fn Scout.try_swap<c>(
   edit self,
   older: Square,
   new: Square,
-  first: Surface,
-  second: Surface,
+  thin: Surface,
+  thick: Surface,
 ) -> Bool {
   loose = @joined[older.cell(0)]
-  @part(older, first)
-  @join(new, first, second)
+  @part(older, thin)
+  @join(new, thin, thick)
   if @hangs_together(@joined[new.cell(0)], loose) {
     @uncover(older)
     @cover(new)
     return true
   }
 
-  @part(new, first)
-  @join(older, first, second)
+  @part(new, thin)
+  @join(older, thin, thick)
   false
 }
 
@@ -155,11 +155,11 @@ inline fn Scout.are_linked<c>(self, one: Int, other: Int) -> Bool {
   true
 }
 
-inline fn Scout.join<c>(edit self, square: Square, first: Surface, second: Surface) {
+inline fn Scout.join<c>(edit self, square: Square, thin: Surface, thick: Surface) {
   cell = square.cell(0)
   var holders = Mask<c>.empty()
   for direction in 0..4 {
-    next = square.next(direction, first, second)
+    next = square.next(direction, thin, thick)
     other = next.cell(0)
     is_there = (@owners[other][0] != @nobody) & next.is_same(@squares[other])
     holders = holders.union(mask.select(is_there, Mask<c>.only(other), Mask<c>.empty()))
@@ -172,8 +172,8 @@ inline fn Scout.join<c>(edit self, square: Square, first: Surface, second: Surfa
   (@owners[cell][0], @owners[square.cell(1)][1]) = (Cell(cell), Cell(cell))
 }
 
-inline fn Scout.part<c>(edit self, square: Square, first: Surface) {
-  for next in first.rolls[square.first] {
+inline fn Scout.part<c>(edit self, square: Square, thin: Surface) {
+  for next in thin.rolls[square.thin] {
     @joined[cell_of(next)] = @joined[cell_of(next)].minus(square.cell(0))
   }
 

@@ -7,7 +7,7 @@ test "a seed is one piece that covers nothing twice, and a grower can finish it"
   tables = tables_of<2>(one, other)
   var scout = Scout<2>.new(tables.area, 0), seed_count = 0
   for _ in 0..60 {
-    seed = scout.find_seed(tables.first, tables.second) else continue
+    seed = scout.find_seed(tables.thin, tables.thick) else continue
     seed_count += 1
     for box in 0..2 {
       expect Set.of(seed.map(square => square.cell(box))).size == seed.size

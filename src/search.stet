@@ -27,14 +27,14 @@ const seed_steps_per_cell = 4
 // A search with the narrowest masks that fit its boxes.
 pub type AnySearch = small(Search<1, 2>) | medium(Search<2, 4>) | large(Search<16, 33>)
 
-pub fn AnySearch.new(first: Surface, second: Surface) -> AnySearch {
-  numbers = offer_numbers(first.area())
+pub fn AnySearch.new(one: Surface, other: Surface) -> AnySearch {
+  numbers = offer_numbers(one.area())
   if numbers <= 128 {
-    :small(Search<1, 2>.new(first, second))
+    :small(Search<1, 2>.new(one, other))
   } else if numbers <= 256 {
-    :medium(Search<2, 4>.new(first, second))
+    :medium(Search<2, 4>.new(one, other))
   } else {
-    :large(Search<16, 33>.new(first, second))
+    :large(Search<16, 33>.new(one, other))
   }
 }
 
@@ -48,8 +48,6 @@ pub fn AnySearch.next_batch(edit self) -> List<Cutout>? {
 }
 
 pub type Search<c, o> {
-  first: Surface,
-  second: Surface,
   tables: Tables<c>,
   crew: Crew<c, o>,
   coverings: Deque<Layouts> = Deque(),  // those that have layouts left
@@ -68,18 +66,16 @@ pub type Search<c, o> {
   scouts_drought: Int = 0,
 }
 
-fn Search.new<c, o>(take first: Surface, take second: Surface) -> Search<c, o> {
+fn Search.new<c, o>(one: Surface, other: Surface) -> Search<c, o> {
   // The search is quicker from the box that takes fewer squares to go around.
-  is_thinner = first.box.short + first.box.middle <= second.box.short + second.box.middle
-  tables = if is_thinner { Tables<c>.new(first, second) } else { Tables<c>.new(second, first) }
+  is_thinner = one.box.short + one.box.middle <= other.box.short + other.box.middle
+  tables = if is_thinner { Tables<c>.new(one, other) } else { Tables<c>.new(other, one) }
   Search {
     tables,
     crew: Crew<c, o>.new(),
-    queued: Seen.new(first.area()),
-    listed: Seen.new(first.area()),
-    has_scouts: first.area() >= least_area_to_scout,
-    first,
-    second,
+    queued: Seen.new(one.area()),
+    listed: Seen.new(one.area()),
+    has_scouts: one.area() >= least_area_to_scout,
   }
 }
 
@@ -103,10 +99,10 @@ fn Search.next_batch<c, o>(edit self) -> List<Cutout>? {
   area = @tables.area
   cutouts = admit(
     batch.size / area,
-    @first,
-    @second,
+    @tables.thin,
+    @tables.thick,
     edit @listed,
-    i => Cutout.unfold(batch[i * area..(i + 1) * area], @tables.first),
+    i => Cutout.unfold(batch[i * area..(i + 1) * area], @tables.thin),
   )
 
   @is_stalled = cutouts.is_empty()
@@ -134,7 +130,7 @@ fn Search.scout<c, o>(edit self) {
   found = parallel.filled_by(count, i => {
     var scout = Scout<c>.new(@tables.area, @scouts_sent + i), coverings = List<Shape>()
     for _ in 0..tries_per_scout {
-      seed = scout.find_seed(@tables.first, @tables.second) else continue
+      seed = scout.find_seed(@tables.thin, @tables.thick) else continue
       var grower = Grower<c, o>.from_seed(@tables, seed)
       grower.run(@tables, seed_steps_per_cell * @tables.area)
       coverings.append(grower.take_found())
@@ -151,14 +147,13 @@ fn Search.scout<c, o>(edit self) {
 // Queues the layouts of the coverings that are new.
 fn Search.queue<c, o>(edit self, found: [Shape]) {
   var key = List.filled(seen.key_size(@tables.area), u8(0))
-  var new =
-    parallel.map(found, covering => layout.joints_of(covering, @tables.first, @tables.second))
+  var new = parallel.map(found, covering => layout.joints_of(covering, @tables.thin, @tables.thick))
   new.retain(joints => {
     seen.pack(joints.size, cell => joints[cell], edit key)
     @queued.add(key)
   })
 
-  for layouts in take parallel.map(new, joints => Layouts.new(joints, @tables.first)) {
+  for layouts in take parallel.map(new, joints => Layouts.new(joints, @tables.thin)) {
     @coverings.push_back(layouts)
   }
 }
@@ -195,14 +190,14 @@ spec fn are_newly_listed(cutouts: [Cutout], before: [List<u8>], after: [List<u8>
 // dropped, since the search also finds it with that slit uncut.
 inline fn admit(
   count: Size,
-  first: Surface,
-  second: Surface,
+  thin: Surface,
+  thick: Surface,
   edit listed: Seen,
   make: pure fn(Int) -> Cutout?,
 ) -> List<Cutout> {
   claim are_newly_listed(result, old listed.keys, listed.keys)
 
-  key_size = seen.key_size(first.area())
+  key_size = seen.key_size(thin.area())
   var keys = List.filled(count * key_size, u8(0)), made = List<Cutout?>.filled(count, none)
   parallel.each_index(count, i => {
     invariant every k in 0..count {
@@ -212,7 +207,7 @@ inline fn admit(
     }
 
     cutout = make(i) else return
-    if cutout.slit_count > 0 and has_needless_slit(cutout, first, second) { return }
+    if cutout.slit_count > 0 and has_needless_slit(cutout, thin, thick) { return }
     seen.write_key(cutout, edit keys.chunk(i, key_size))
     made[i] = cutout
   })

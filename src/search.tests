@@ -17,7 +17,7 @@ test "each cutout of the smallest pair comes once" {
 test "many growers find what the plain search does, with the widest masks too" {
   box = surface_of("1x1x2")
   cutouts = Set.of(all_found(:large(Search<16, 33>.new(box, box))))
-  expect cutouts == Boxes { first: box, second: box }.all_cutouts()
+  expect cutouts == Boxes { thin: box, thick: box }.all_cutouts()
 }
 
 test "a repeat, or a cutout with a needless slit, isn't let through" {

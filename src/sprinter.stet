@@ -13,7 +13,7 @@ import ./terrain { Terrain }
 // A word has room for 64 cells, but on larger boxes than this the offers run out too often.
 pub const max_area = 44
 
-// A square's stance on the first box, below its stance on the second. Both are turned so that the
+// A square's stance on the thin box, below its stance on the thick one. Both are turned so that the
 // square was reached from its left.
 data Offer { bits: u16 }
 
@@ -23,7 +23,7 @@ inline fn Offer.cell(self, box: Which) -> Int { Int((@bits >> (8 * box + 2)) & 6
 
 inline fn Offer.twist(self) -> Int { Int(((@bits >> 8) -% @bits) & 3) }
 
-fn Offer.square(self) -> Square { Square { first: u16(@stance(0)), second: u16(@stance(1)) } }
+fn Offer.square(self) -> Square { Square { thin: u16(@stance(0)), thick: u16(@stance(1)) } }
 
 // The offers into each patch of a box. A spare lane has `no_patch`, which is the first square's
 // bit, and is always live. If a box has more patches than lanes, some aren't watched.
@@ -56,7 +56,7 @@ data Ground {
 pub type Track { grounds: [Ground; 2] }
 
 pub type Sprinter {
-  // By 4 times a cell of the first box plus a twist: the cells of the second box on which that
+  // By 4 times a cell of the thin box plus a twist: the cells of the thick box on which that
   // square isn't left to an earlier start.
   allowed: [u64; 256],
   offers: [Offer; 64],
@@ -82,8 +82,8 @@ pub fn Track.new<c>(tables: Tables<c>) -> Track {
 
   Track {
     grounds: [
-      Ground.new(tables.first, tables.terrains[0]),
-      Ground.new(tables.second, tables.terrains[1]),
+      Ground.new(tables.thin, tables.terrains[0]),
+      Ground.new(tables.thick, tables.terrains[1]),
     ],
   }
 }
@@ -121,7 +121,7 @@ fn Ground.new<c>(surface: Surface, masks: Terrain<c>) -> Ground {
 
 pub fn Sprinter.new<c>(tables: Tables<c>, track: Track, start: Int) -> Sprinter {
   root = tables.first_square(start)
-  first = Offer { bits: root.first | (root.second << 8) }
+  first = Offer { bits: root.thin | (root.thick << 8) }
   cells = ~u64(0) >> (64 - tables.area)
   var level = Level {
     patches: [[no_patch; 8]; 2],
@@ -202,8 +202,8 @@ inline fn Track.ways_on(self, from: Offer) -> u64 {
 inline fn way_on(ways: u64, way: Int) -> Offer { Offer { bits: u16.wrap(ways >> (16 * way)) } }
 
 inline fn Sprinter.fits(self, offer: Offer, bare: [u64; 2]) -> Bool {
-  on_second = bare[1] & @allowed[4 * offer.cell(0) + offer.twist()]
-  (bare[0] >> offer.cell(0)) & (on_second >> offer.cell(1)) & 1 == 1
+  on_thick = bare[1] & @allowed[4 * offer.cell(0) + offer.twist()]
+  (bare[0] >> offer.cell(0)) & (on_thick >> offer.cell(1)) & 1 == 1
 }
 
 inline fn Sprinter.write_offer(edit self, offer: Offer, edit next_offer: u64, edit flipped: u64) {

@@ -2,15 +2,13 @@ import ./box { Cuboid }
 import ./samples { SmallSide, surface_of }
 import ./surface { cell_of }
 
-fn starts_for(first: Str, second: Str) -> Starts {
-  Starts.new(surface_of(first), surface_of(second))
-}
+fn starts_for(thin: Str, thick: Str) -> Starts { Starts.new(surface_of(thin), surface_of(thick)) }
 
 test "every way to lay a square on two cubes is the same" {
   expect starts_for("1x1x1", "1x1x1").stances == [0]
 }
 
-test "every stance on the second box is a start, or a twin of one" {
+test "every stance on the thick box is a start, or a twin of one" {
   starts = starts_for("1x1x5", "1x2x3")
   expect starts.stances.size < 88 / 4
   for stance in 0..88 {
@@ -61,17 +59,17 @@ test "a square is only left to a start from which both boxes look the same" (
   one: SmallBox,
   other: SmallBox,
 ) {
-  first = Surface.new(Cuboid.of(one.0, one.1, one.2))
-  second = Surface.new(Cuboid.of(other.0, other.1, other.2))
-  starts = Starts.new(first, second)
-  (first_looks, second_looks) = (looks_of(first), looks_of(second))
-  for a in 0..first.rolls.size {
+  thin = Surface.new(Cuboid.of(one.0, one.1, one.2))
+  thick = Surface.new(Cuboid.of(other.0, other.1, other.2))
+  starts = Starts.new(thin, thick)
+  (thin_looks, thick_looks) = (looks_of(thin), looks_of(thick))
+  for a in 0..thin.rolls.size {
     if not starts.has_twins(u16(a)) { continue }
-    for b in 0..second.rolls.size {
+    for b in 0..thick.rolls.size {
       start = starts.stances[starts.twin(u16(a), u16(b))]
       expect [0, 1, 2, 3].any(turns => [0, 1].any(mirror => {
-        first_looks[mirror][turned(u16(a), turns)] == first_looks[0][starts.root]
-          and second_looks[mirror][turned(u16(b), turns)] == second_looks[0][start]
+        thin_looks[mirror][turned(u16(a), turns)] == thin_looks[0][starts.root]
+          and thick_looks[mirror][turned(u16(b), turns)] == thick_looks[0][start]
       }))
     }
   }

@@ -1,4 +1,7 @@
 // What the inner search reads and never changes, for one pair of boxes.
+//
+// The search calls the boxes thin and thick, whichever the user gave first. The thin one takes no
+// more squares to go around. Swapping them, as some tests do, finds the same cutouts more slowly.
 import ./square { Square }
 import ./starts { Starts }
 import ./surface { Direction, Surface }
@@ -7,28 +10,28 @@ import ./terrain { Terrain }
 // The masks of cells have c words.
 pub type Tables<c> {
   pub readonly area: Size,
-  pub readonly first: Surface,
-  pub readonly second: Surface,
+  pub readonly thin: Surface,
+  pub readonly thick: Surface,
   pub readonly terrains: [Terrain<c>; 2],
   pub readonly starts: Starts,
 }
 
-pub fn Tables.new<c>(first: Surface, second: Surface) -> Tables<c> {
-  require first.area() == second.area()
+pub fn Tables.new<c>(thin: Surface, thick: Surface) -> Tables<c> {
+  require thin.area() == thick.area()
 
   Tables {
-    area: first.area(),
-    first,
-    second,
-    terrains: [Terrain<c>.new(first), Terrain<c>.new(second)],
-    starts: Starts.new(first, second),
+    area: thin.area(),
+    thin,
+    thick,
+    terrains: [Terrain<c>.new(thin), Terrain<c>.new(thick)],
+    starts: Starts.new(thin, thick),
   }
 }
 
 pub fn Tables.first_square<c>(self, start: Int) -> Square {
-  Square { first: @starts.root, second: @starts.stances[start] }
+  Square { thin: @starts.root, thick: @starts.stances[start] }
 }
 
 pub inline fn Tables.next_to<c>(self, square: Square, direction: Direction) -> Square {
-  square.next(direction, @first, @second)
+  square.next(direction, @thin, @thick)
 }
