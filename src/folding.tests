@@ -3,7 +3,7 @@ import ./plain_cutout { picture_of }
 import ./plain_folding
 import ./samples { SmallSide, any_net, block, cross, sketch, slit_net, surface_of }
 
-fn folds_into(cutout: Cutout, box: Str) -> Bool {
+fn finds_folds(cutout: Cutout, box: Str) -> Bool {
   Folding.find(cutout, surface_of(box)) is not none
 }
 
@@ -12,26 +12,26 @@ test "a cross has a square on each face of a cube" {
   expect folding.faces.sorted() == [0, 1, 2, 3, 4, 5]
 }
 
-test "a strip covers a cell twice" { expect not folds_into(sketch(["o-o-o-o-o-o"]), "1x1x1") }
+test "a strip covers a cell twice" { expect not finds_folds(sketch(["o-o-o-o-o-o"]), "1x1x1") }
 
 test "a cutout with too few or too many squares doesn't fold" {
-  expect not folds_into(cross(), "1x1x2")
-  expect not folds_into(block(false), "1x1x1")
+  expect not finds_folds(cross(), "1x1x2")
+  expect not finds_folds(block(false), "1x1x1")
 }
 
 test "two pieces don't fold, even if one of them would" {
-  expect not folds_into(sketch(["  o", "  |", "o-o-o", "  |", "  o", "", "  o"]), "1x1x1")
-  expect not folds_into(sketch(["  o", "  |", "o-o-o-o o", "  |", "  o"]), "1x1x1")
+  expect not finds_folds(sketch(["  o", "  |", "o-o-o", "  |", "  o", "", "  o"]), "1x1x1")
+  expect not finds_folds(sketch(["  o", "  |", "o-o-o-o o", "  |", "  o"]), "1x1x1")
 }
 
 test "squares may be joined in a ring where the box has no corner" {
-  expect folds_into(block(each(false, true)), "1x1x2")
+  expect finds_folds(block(each(false, true)), "1x1x2")
 }
 
 test "two squares that part in the folding need a slit" {
   box = each("1x1x5", "1x2x3")
-  expect folds_into(slit_net(), box)
-  expect not folds_into(slit_net().with_a_slit_uncut()[0], box)
+  expect finds_folds(slit_net(), box)
+  expect not finds_folds(slit_net().with_a_slit_uncut()[0], box)
 }
 
 test "it finds the folds that the plain version does" (

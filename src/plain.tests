@@ -77,8 +77,9 @@ pub fn Boxes.all_cutouts(self) -> Set<Cutout> {
   cutouts
 }
 
-// Returns a way to lay a cutout on both boxes, with its squares in an order that grows from `from`.
-pub fn Boxes.lay(self, cutout: Picture, from: Point) -> Shape? {
+// Returns a way to lay a picture on both boxes, with its squares in an order that grows from
+// `from`.
+pub fn Boxes.lay(self, picture: Picture, from: Point) -> Shape? {
   for thin in 0..@thin.rolls.size {
     for thick in 0..@thick.rolls.size {
       root = Placed { x: from.x, y: from.y, thin: u16(thin), thick: u16(thick) }
@@ -87,7 +88,7 @@ pub fn Boxes.lay(self, cutout: Picture, from: Point) -> Shape? {
         for direction in 0..4 {
           new = @neighbor(shape[at], direction)
           joint = Point { x: (shape[at].x + new.x) / 2, y: (shape[at].y + new.y) / 2 }
-          if cutout.has(joint) and fits(shape, new) { shape.push(new) }
+          if picture.has(joint) and fits(shape, new) { shape.push(new) }
         }
 
         at += 1

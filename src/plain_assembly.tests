@@ -10,25 +10,25 @@ type Vector = [Int; 3]
 // of its printed side.
 data Tile { center: Vector, right: Vector, down: Vector, front: Vector }
 
-// Says whether the cutout is one piece that, with a right angle at each fold, covers every square
+// Says whether the picture is one piece that, with a right angle at each fold, covers every square
 // of the box exactly once and tears nowhere.
-pub fn makes_box(cutout: Picture, folding: Folding, box: Cuboid) -> Bool {
-  tiles = fold_up(cutout, folding) else return false
-  tiles.size == cutout.squares().size and covers_exactly(tiles, box)
+pub fn makes_box(picture: Picture, folding: Folding, box: Cuboid) -> Bool {
+  tiles = fold_up(picture, folding) else return false
+  tiles.size == picture.squares().size and covers_exactly(tiles, box)
 }
 
 // Returns the tiles that hang together with the first, or none if a joint would have to tear.
-fn fold_up(cutout: Picture, folding: Folding) -> List<Tile>? {
-  first = try cutout.squares().first()
+fn fold_up(picture: Picture, folding: Folding) -> List<Tile>? {
+  first = try picture.squares().first()
   var tiles = Map<Point, Tile>(), waiting: List<Point> = [first]
   tiles[first] = Tile { center: [0, 0, 0], right: [1, 0, 0], down: [0, 1, 0], front: [0, 0, 1] }
   while waiting.pop() is some(square) {
     tile = tiles.get(square) else panic("a waiting square has been placed")
     for (dx, dy) in [(1, 0), (0, 1), (-1, 0), (0, -1)] {
       joint = Point { x: square.x + dx, y: square.y + dy }
-      if not cutout.has(joint) { continue }
+      if not picture.has(joint) { continue }
       neighbor = Point { x: joint.x + dx, y: joint.y + dy }
-      if not cutout.has(neighbor) { return none }
+      if not picture.has(neighbor) { return none }
       next = tile.across(dx, dy, folding.is_fold(joint))
       if tiles.get(neighbor) is some(placed) {
         if placed != next { return none }

@@ -30,8 +30,8 @@ pub type Picture { pub readonly width: Size, pub readonly height: Size, paper: L
 
 pub Picture is Equal
 
-// Makes a cutout from its squares' centers and its joints. Turned, mirrored or shifted copies of
-// the points give an equal cutout, which is no wider than it's tall.
+// Makes a picture from its squares' centers and its joints. Turned, mirrored or shifted copies of
+// the points give an equal picture, which is no wider than it's tall.
 pub fn Picture.of(points: [Point]) -> Picture {
   require not points.is_empty()
 
@@ -68,7 +68,7 @@ fn Picture.as_placed(points: [Point]) -> Picture {
   Picture { width, height, paper }
 }
 
-// Says whether there's a square or a joint at a point, which may be outside the cutout.
+// Says whether there's a square or a joint at a point, which may be outside the picture.
 pub fn Picture.has(self, point: Point) -> Bool {
   0 <= point.x < @width and 0 <= point.y < @height and @paper[point.y * @width + point.x]
 }
@@ -98,7 +98,7 @@ pub fn Picture.pinches(self) -> List<Point> {
   })
 }
 
-// Returns the same cutout with one of its slits left uncut.
+// Returns the same picture with one of its slits left uncut.
 pub fn Picture.without_slit(self, slit: Point) -> Picture {
   require @is_slit(slit)
 

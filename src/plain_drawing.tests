@@ -27,13 +27,13 @@ pub fn draw(net: Net) -> Text {
   text
 }
 
-fn panel(traced: Cutout, plan: Plan) -> List<Text> {
-  faces = Folding.by_center(traced, plan.folding.faces).faces
-  cutout = picture_of(traced)
+fn panel(cutout: Cutout, plan: Plan) -> List<Text> {
+  faces = Folding.by_center(cutout, plan.folding.faces).faces
+  picture = picture_of(cutout)
   var lines: List<Text> = ["{plan.box}"]
-  for y in -1..=cutout.height {
+  for y in -1..=picture.height {
     var line = ""
-    for x in -1..=cutout.width {
+    for x in -1..=picture.width {
       point = Point { x, y }
       match (x % 2 == 0, y % 2 == 0) {
         (true, true) => if faces.get(point) is some(face) {
@@ -41,9 +41,9 @@ fn panel(traced: Cutout, plan: Plan) -> List<Text> {
         } else {
           line.add("   ")
         }
-        (true, false) => line.add(edge_at(point, cutout, faces).level)
-        (false, true) => line.add(edge_at(point, cutout, faces).upright)
-        (false, false) => line.push(corner_at(point, cutout, faces))
+        (true, false) => line.add(edge_at(point, picture, faces).level)
+        (false, true) => line.add(edge_at(point, picture, faces).upright)
+        (false, false) => line.push(corner_at(point, picture, faces))
       }
     }
 
@@ -53,21 +53,21 @@ fn panel(traced: Cutout, plan: Plan) -> List<Text> {
   lines
 }
 
-fn edge_at(edge: Point, cutout: Picture, faces: Map<Point, Int>) -> Edge {
-  if cutout.has(edge) {
+fn edge_at(edge: Point, picture: Picture, faces: Map<Point, Int>) -> Edge {
+  if picture.has(edge) {
     (one, other) = edge.sides()
     return if faces.get(one) != faces.get(other) { :fold } else { :leave }
   }
 
-  if cutout.is_slit(edge) { return :slit }
+  if picture.is_slit(edge) { return :slit }
   (before, after) = edge.sides()
-  if cutout.has(before) or cutout.has(after) { :cut } else { :leave }
+  if picture.has(before) or picture.has(after) { :cut } else { :leave }
 }
 
-fn corner_at(corner: Point, cutout: Picture, faces: Map<Point, Int>) -> u8 {
+fn corner_at(corner: Point, picture: Picture, faces: Map<Point, Int>) -> u8 {
   var symbol: u8 = ' '
   for direction in 0..4 {
-    match edge_at(corner.moved(direction, 1), cutout, faces) {
+    match edge_at(corner.moved(direction, 1), picture, faces) {
       :cut | :slit => return '+'
       :fold => symbol = '.'
       :leave => {}

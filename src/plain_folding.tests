@@ -13,9 +13,9 @@ pub fn Folding.is_fold(self, joint: Point) -> Bool {
 }
 
 // Returns a folding that covers each of the box's cells once, or none if there isn't one.
-pub fn Folding.find(cutout: Picture, surface: Surface) -> Folding? {
-  tour = Tour.of(cutout)
-  if tour.squares.size != surface.area() or cutout.squares().size != surface.area() { return none }
+pub fn Folding.find(picture: Picture, surface: Surface) -> Folding? {
+  tour = Tour.of(picture)
+  if tour.squares.size != surface.area() or picture.squares().size != surface.area() { return none }
 
   var stances = List<Stance>(), is_covered = List.filled(surface.area(), false)
   for start in 0..surface.rolls.size {
@@ -39,11 +39,11 @@ type Tour { squares: List<Point>, crossings: List<Crossing> }
 // A step over a joint, between two of a tour's squares.
 data Crossing { from: Int, direction: Direction, to: Int }
 
-fn Tour.of(cutout: Picture) -> Tour {
-  var squares = copy cutout.squares().first_items(1), crossings = List<Crossing>(), from = 0
+fn Tour.of(picture: Picture) -> Tour {
+  var squares = copy picture.squares().first_items(1), crossings = List<Crossing>(), from = 0
   while from < squares.size {
     for direction in 0..4 {
-      if not cutout.has(squares[from].moved(direction, 1)) { continue }
+      if not picture.has(squares[from].moved(direction, 1)) { continue }
       neighbor = squares[from].moved(direction, 2)
       to = squares.find(neighbor) else squares.size
       if to == squares.size { squares.push(neighbor) }

@@ -7,59 +7,41 @@ pub type Terrain<n> { cells: List<Surroundings<n>> }
 
 // `bridges` has the cells around each of the cell's four corners, apart from itself: two neighbors,
 // and the cell between them unless that's a corner of the box.
-data Surroundings<n> {
-  neighbors: Mask<n>,
-  bridges: [Mask<n>; 4],
-  outskirts: Mask<n>,
-  corner_count: Int,
-}
+data Surroundings<n> { place: Place<n>, bridges: [Mask<n>; 4] }
 
 pub fn Terrain.new<n>(surface: Surface) -> Terrain<n> {
   require surface.area() <= 64 * n
 
-  var cells = List<Surroundings<n>>()
-  for cell in 0..surface.area() {
-    var around = Surroundings {
-      neighbors: Mask<n>.empty(),
-      bridges: [Mask<n>.empty(); 4],
-      outskirts: Mask<n>.empty(),
-      corner_count: 0,
-    }
-
-    for direction in 0..4 {
-      next = (direction + 1) % 4
-      neighbor = surface.rolls[4 * cell][direction]
-      around.neighbors = around.neighbors.plus(cell_of(neighbor))
-      around.bridges[direction] = Mask<n>.only(cell_of(neighbor))
-        .plus(cell_of(surface.rolls[neighbor][next]))
-        .plus(cell_of(surface.rolls[4 * cell][next]))
-      around.corner_count += Int(around.bridges[direction].count() == 2)
-      for beyond in surface.rolls[neighbor] {
-        around.outskirts = around.outskirts.plus(cell_of(beyond))
-      }
-    }
-
-    around.outskirts = around.outskirts.without(around.neighbors).minus(cell)
-    cells.push(around)
-  }
-
-  Terrain { cells }
+  Terrain { cells: List.filled_by(surface.area(), cell => Surroundings<n>.of(cell, surface)) }
 }
 
-pub inline fn Terrain.neighbors<n>(self, cell: Int) -> Mask<n> { @cells[cell].neighbors }
+fn Surroundings.of<n>(cell: Int, surface: Surface) -> Surroundings<n> {
+  var place = Place { neighbors: Mask<n>.empty(), outskirts: Mask<n>.empty(), corner_count: 0 }
+  var bridges = [Mask<n>.empty(); 4]
+  for direction in 0..4 {
+    next = (direction + 1) % 4
+    neighbor = surface.rolls[4 * cell][direction]
+    place.neighbors = place.neighbors.plus(cell_of(neighbor))
+    bridges[direction] = Mask<n>.only(cell_of(neighbor))
+      .plus(cell_of(surface.rolls[neighbor][next]))
+      .plus(cell_of(surface.rolls[4 * cell][next]))
+    place.corner_count += Int(bridges[direction].count() == 2)
+    for beyond in surface.rolls[neighbor] {
+      place.outskirts = place.outskirts.plus(cell_of(beyond))
+    }
+  }
+
+  place.outskirts = place.outskirts.without(place.neighbors).minus(cell)
+  Surroundings { place, bridges }
+}
+
+pub inline fn Terrain.neighbors<n>(self, cell: Int) -> Mask<n> { @cells[cell].place.neighbors }
 
 pub inline fn Terrain.bridge<n>(self, cell: Int, corner: Int) -> Mask<n> {
   @cells[cell].bridges[corner]
 }
 
-pub inline fn Terrain.place<n>(self, cell: Int) -> Place<n> {
-  around = @cells[cell]
-  Place {
-    neighbors: around.neighbors,
-    outskirts: around.outskirts,
-    corner_count: around.corner_count,
-  }
-}
+pub inline fn Terrain.place<n>(self, cell: Int) -> Place<n> { @cells[cell].place }
 
 // A patch is a set of bare cells that hang together. Given what's left of one after `cell` is
 // covered, this returns how many patches that makes, or 0 for the very first cell of the box.
@@ -68,7 +50,7 @@ pub inline fn Terrain.place<n>(self, cell: Int) -> Place<n> {
 // wall in the cells between any two of their arms, and two runs can't meet again further off.
 pub inline fn Terrain.count_pieces<n>(self, cell: Int, rest: Mask<n>) -> Int {
   around = @cells[cell]
-  var pieces = around.neighbors.common(rest).count()
+  var pieces = around.place.neighbors.common(rest).count()
   for corner in 0..4 {
     pieces -= Int(around.bridges[corner].without(rest).is_empty())
   }
@@ -81,7 +63,7 @@ pub inline fn Terrain.count_pieces<n>(self, cell: Int, rest: Mask<n>) -> Int {
 pub spec fn Terrain.is_walled_in<n>(self, piece: Mask<n>, rest: Mask<n>) -> Bool {
   every cell in 0..@cells.size {
     every other in 0..64 * n {
-      if piece.holds(cell) and @cells[cell].neighbors.holds(other) and rest.holds(other) {
+      if piece.holds(cell) and @cells[cell].place.neighbors.holds(other) and rest.holds(other) {
         piece.holds(other)
       }
     }
@@ -104,7 +86,7 @@ pub inline fn Terrain.last_piece<n>(self, rest: Mask<n>, visit: fn(Int)) -> Mask
     invariant not unseen.holds(rest.last())
     invariant every cell in 0..@cells.size {
       every other in 0..64 * n {
-        if rest.holds(cell) and @cells[cell].neighbors.holds(other) and unseen.holds(other) {
+        if rest.holds(cell) and @cells[cell].place.neighbors.holds(other) and unseen.holds(other) {
           unseen.holds(cell) or waiting.holds(cell)
         }
       }
@@ -114,7 +96,7 @@ pub inline fn Terrain.last_piece<n>(self, rest: Mask<n>, visit: fn(Int)) -> Mask
     (low, high) = (waiting.first(), waiting.last())
     visit(low)
     visit(high)
-    reached = @cells[low].neighbors.union(@cells[high].neighbors).common(unseen)
+    reached = @cells[low].place.neighbors.union(@cells[high].place.neighbors).common(unseen)
     waiting = waiting.minus(low).minus(high).union(reached)
     unseen = unseen.without(reached)
   }
