@@ -35,14 +35,15 @@ pub fn Crew.run_round<c, o>(edit self, tables: Tables<c>) -> List<Shape> {
     }
   })
 
-  var found = List<Shape>()
-  for edit worker in @workers { found.append(worker.take_found()) }
-  @workers.retain(worker => not worker.is_done())
-  for shape in found {
-    if shape.size < tables.area { @workers.push(:seed(shape)) }
+  var found = List<Shape>(), seeds = List<Shape>()
+  for edit worker in @workers {
+    found.append(worker.take_found())
+    if edit worker is :sprinter(sprinter) { seeds.append(sprinter.take_seeds()) }
   }
 
-  found.into_filtered(shape => shape.size == tables.area)
+  @workers.retain(worker => not worker.is_done())
+  for seed in take seeds { @workers.push(:seed(seed)) }
+  found
 }
 
 // New workers take the starts that are left, and then work that's split off from the others.

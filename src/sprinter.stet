@@ -65,6 +65,7 @@ pub type Sprinter {
   levels: [Level; 64],
   level_count: Int,
   found: List<Shape>,
+  seeds: List<Shape>,
 }
 
 inline fn bit(number: Int) -> u64 { u64(1) << number }
@@ -143,6 +144,7 @@ pub fn Sprinter.new<c>(tables: Tables<c>, track: Track, start: Int) -> Sprinter 
     levels: [level; 64],
     level_count: 0,
     found: [],
+    seeds: [],
   }
 
   for cell in 0..tables.area {
@@ -169,9 +171,12 @@ pub fn Sprinter.new<c>(tables: Tables<c>, track: Track, start: Int) -> Sprinter 
 
 pub fn Sprinter.is_done(self) -> Bool { @level_count == 0 }
 
-// Returns the coverings that have been found since the last call, and the seeds of any shapes that
-// are left for a grower.
+// Returns the coverings that have been found since the last call.
 pub fn Sprinter.take_found(edit self) -> List<Shape> { replace(edit @found, []) }
+
+// Returns the unfinished shapes that have run out of offers since the last call. Each needs a
+// grower.
+pub fn Sprinter.take_seeds(edit self) -> List<Shape> { replace(edit @seeds, []) }
 
 // Returns the depth at which `split` would divide the work, or none if it can't.
 pub fn Sprinter.split_depth(self) -> Int? {
@@ -185,11 +190,11 @@ pub fn Sprinter.split(edit self) -> Sprinter {
   // Each level goes to one sprinter or the other, and both keep all that the levels refer to.
   claim result.levels[..result.level_count] + @levels[..@level_count]
     == (old @levels)[..old @level_count]
-  claim result.level_count == 1 and result.found.is_empty()
-  claim result == Sprinter { ..old self, level_count: 1, found: result.found }
+  claim result.level_count == 1 and result.found.is_empty() and result.seeds.is_empty()
+  claim result == Sprinter { ..old self, level_count: 1, found: result.found, seeds: result.seeds }
   claim self == Sprinter { ..old self, levels: @levels, level_count: @level_count }
 
-  other = Sprinter { ..self, level_count: 1, found: [] }
+  other = Sprinter { ..self, level_count: 1, found: [], seeds: [] }
   @level_count -= 1
   for i in 0..@level_count { @levels[i] = @levels[i + 1] }
   other
@@ -258,9 +263,14 @@ inline fn Sprinter.try_offer(edit self, track: Track, from: Int, number: Int, to
   size = @levels[from].size
   @shape[size] = square
 
+  if bare[0] == 0 {
+    @found.push(@squares(size + 1))
+    return false
+  }
+
   // A square makes three offers at most, and `next_offer` needs a bit after those.
-  if bare[0] == 0 or next_offer >= bit(61) {
-    @record(size + 1)
+  if next_offer >= bit(61) {
+    @seeds.push(@squares(size + 1))
     return false
   }
 
@@ -424,9 +434,7 @@ inline fn Sprinter.flood(self, ground: Ground, box: Which, cell: u64, bare: u64)
   }
 }
 
-fn Sprinter.record(edit self, size: Int) {
-  @found.push(@shape[..size].map(offer => offer.square()))
-}
+fn Sprinter.squares(self, size: Int) -> Shape { @shape[..size].map(offer => offer.square()) }
 
 // Starts a strip from a level, with the target that a grower would pick. Returns false if it finds
 // that a patch is cut off.

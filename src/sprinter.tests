@@ -11,21 +11,24 @@ test "it finds the coverings that a grower does, start by start" {
     while not sprinter.is_done() { sprinter.run(track, 1000) }
     expect Set.of(sprinter.take_found().map(in_order))
       == finish(Grower<1, 2>.new(tables, start), tables)
+    expect sprinter.take_seeds().is_empty()
   }
 }
 
 test "with the shapes that it hands over, it misses nothing when offers run out" {
   tables = tables_of<1>("1x1x5", "1x2x3")
   track = Track.new(tables)
-  var sprinter = Sprinter.new(tables, track, 0), found = Set<Shape>(), seed_count = 0
+  var sprinter = Sprinter.new(tables, track, 0)
   sprinter.levels[0].next_offer = bit(34)  // It's as if 30 more offers had died already.
   while not sprinter.is_done() { sprinter.run(track, 1000) }
-  for shape in sprinter.take_found() {
-    seed_count += Int(shape.size < tables.area)
-    found.add_all(finish(Grower<1, 2>.from_seed(tables, shape), tables))
+  var found = Set.of(sprinter.take_found().map(in_order))
+  seeds = sprinter.take_seeds()
+  for seed in seeds {
+    expect seed.size < tables.area
+    found.add_all(finish(Grower<1, 2>.from_seed(tables, seed), tables))
   }
 
-  expect seed_count > 0 and found == finish(Grower<1, 2>.new(tables, 0), tables)
+  expect not seeds.is_empty() and found == finish(Grower<1, 2>.new(tables, 0), tables)
 }
 
 test "splitting the work loses nothing and repeats nothing" (steps: FewSteps) {
@@ -44,9 +47,10 @@ test "splitting the work loses nothing and repeats nothing" (steps: FewSteps) {
       }
     }
 
-    found.append(sprinter.take_found())
+    found.append(sprinter.take_found() + sprinter.take_seeds())
   }
 
+  expected = whole.take_found() + whole.take_seeds()
   expect split_count > 0
-  expect found.group_by(shape => shape) == whole.take_found().group_by(shape => shape)
+  expect found.group_by(shape => shape) == expected.group_by(shape => shape)
 }
