@@ -6,7 +6,7 @@
 import ./ease { Place }
 import ./mask { Mask }
 import ./square { Shape, Square, Which }
-import ./surface { Surface, turned }
+import ./surface { Direction, Surface, turned }
 import ./tables { Tables }
 import ./terrain { Terrain }
 
@@ -17,11 +17,20 @@ pub const max_area = 44
 // square was reached from its left.
 data Offer { bits: u16 }
 
+fn Offer.of(square: Square) -> Offer { Offer { bits: square.thin | (square.thick << 8) } }
+
 inline fn Offer.stance(self, box: Which) -> Int { Int((@bits >> (8 * box)) & 255) }
 
 inline fn Offer.cell(self, box: Which) -> Int { Int((@bits >> (8 * box + 2)) & 63) }
 
 inline fn Offer.twist(self) -> Int { Int(((@bits >> 8) -% @bits) & 3) }
+
+// One bit of the twist is enough to tell apart the offers on the same two cells, since their twists
+// can only differ by a half turn. A walk that comes back to its cell has an odd number of steps
+// just if it goes around an odd number of the box's corners, and each of those gives it a quarter
+// turn. Two routes to the same two cells make a walk with one number of steps on both boxes, so the
+// turns are odd on both or even on both.
+inline fn Offer.is_flipped(self) -> Bool { @twist() & 2 != 0 }
 
 fn Offer.square(self) -> Square { Square { thin: u16(@stance(0)), thick: u16(@stance(1)) } }
 
@@ -38,15 +47,20 @@ data Level {
   target: [u64; 2],  // the target's bit, in one box or the other
   next_offer: u64,   // the bit of the next offer to be made
   live: u64,
-  flipped: u64,  // the offers whose twist is 2 or 3
+  flipped: u64,  // the offers for which `is_flipped` holds
   to_try: u64,
   shortcuts: u64,
   size: Int,
 }
 
+// The directions of a square's ways on: up, right, down and left. Left comes last since it leads
+// back to where the square was reached from, so only the first square has to look there. Offers are
+// numbered in this order, so it also decides the order of the cutouts.
+const way_directions: [Direction; 4] = [3, 0, 1, 2]
+
 // One box's terrain and rolls.
 data Ground {
-  ways_on: [u64; 256],  // by stance: the next stances up, right, down and left, 16 bits apart
+  ways_on: [u64; 256],  // by stance: the next stance on each way, 16 bits apart
   neighbors: [u64; 64],
   bridges: [[u64; 4]; 64],
   places: [Place<1>; 64],
@@ -98,7 +112,7 @@ fn Ground.new<c>(surface: Surface, masks: Terrain<c>) -> Ground {
   }
 
   for stance, rolls in surface.rolls {
-    for way, direction in [3, 0, 1, 2] {
+    for way, direction in way_directions {
       made.ways_on[stance] |= u64(turned(rolls[direction], direction)) << (16 * way)
     }
   }
@@ -121,8 +135,7 @@ fn Ground.new<c>(surface: Surface, masks: Terrain<c>) -> Ground {
 }
 
 pub fn Sprinter.new<c>(tables: Tables<c>, track: Track, start: Int) -> Sprinter {
-  root = tables.first_square(start)
-  first = Offer { bits: root.thin | (root.thick << 8) }
+  first = Offer.of(tables.first_square(start))
   cells = ~u64(0) >> (64 - tables.area)
   var level = Level {
     patches: [[no_patch; 8]; 2],
@@ -218,7 +231,7 @@ inline fn Sprinter.write_offer(edit self, offer: Offer, edit next_offer: u64, ed
     @offers_at[box][offer.cell(box)] |= next_offer
   }
 
-  flipped |= next_offer & ones_if(offer.twist() & 2 != 0)
+  flipped |= next_offer & ones_if(offer.is_flipped())
   next_offer *= 2
 }
 
@@ -239,7 +252,8 @@ pub simd fn Sprinter.run(edit self, track: Track, steps: Int) {
   @level_count = count
 }
 
-// Adds an offered square, and returns whether that has made a new level.
+// Adds an offered square to the level at `from`, and returns whether that has made one at `to`.
+// The new level is only put together at the end, so that its parts can stay in registers.
 inline fn Sprinter.try_offer(edit self, track: Track, from: Int, number: Int, to: Int) -> Bool {
   square = @offers[number]
   taken = bit(number)
@@ -251,87 +265,125 @@ inline fn Sprinter.try_offer(edit self, track: Track, from: Int, number: Int, to
   target = copy @levels[from].target
   has_arrived = (covered[0] & target[0]) | (covered[1] & target[1]) != 0
   ways = track.ways_on(square)
+  open = open_ways(ways, bare)
+  if (open == 0) & (not has_arrived) { return false }
+
+  var next_offer = @levels[from].next_offer, flipped = @levels[from].flipped
+  size = @levels[from].size + 1
+  @shape[size - 1] = square
+  if @hand_over(size, bare, next_offer) { return false }
+
+  made = next_offer - 1
+  offered_again = @make_offers(ways, open, bare, edit next_offer, edit flipped)
+  fresh = (next_offer - 1) ^ made
+  live = (live & ~(offered_again & @levels[from].shortcuts)) | fresh
+
+  step = Step { square, taken, fresh, live, bare, target }
+  var to_try = fresh, patches = [[u64(0); 8]; 2]
+  for box in 0..2 {
+    for lane in 0..8 { patches[box][lane] = @levels[from].patches[box][lane] }
+    if @divide_patch(track, box, step, edit patches[box], edit to_try) { return false }
+  }
+
+  if is_any_cut_off(patches, live) { return false }
+  shortcuts = taken - 1
+  @levels[to] = Level { patches, bare, target, next_offer, live, flipped, to_try, shortcuts, size }
+  if has_arrived { @aim(track, to) } else { to_try != 0 }
+}
+
+// Returns a bit for each way on whose square would cover a bare cell of both boxes.
+inline fn open_ways(ways: u64, bare: [u64; 2]) -> u32 {
   var open: u32 = 0
   for way in 0..3 {
     offer = way_on(ways, way)
     open |= u32((bare[0] >> offer.cell(0)) & (bare[1] >> offer.cell(1)) & 1) << way
   }
 
-  if (open == 0) & (not has_arrived) { return false }
-  made = @levels[from].next_offer - 1
-  var next_offer = made + 1, flipped = @levels[from].flipped
-  size = @levels[from].size
-  @shape[size] = square
+  open
+}
 
-  if bare[0] == 0 {
-    @found.push(@squares(size + 1))
-    return false
-  }
+// Keeps the shape for the crew if it's complete or its offers may run out, and returns whether so.
+inline fn Sprinter.hand_over(edit self, size: Int, bare: [u64; 2], next_offer: u64) -> Bool {
+  is_complete = bare[0] == 0
 
   // A square makes three offers at most, and `next_offer` needs a bit after those.
-  if next_offer >= bit(61) {
-    @seeds.push(@squares(size + 1))
-    return false
-  }
+  if not is_complete and next_offer < bit(61) { return false }
+  @record(size, is_complete)
+  true
+}
 
-  while open != 0 {
-    offer = way_on(ways, open.trailing_zeros())
-    open &= open - 1
+// Makes the offers on the open ways, and returns those that another square had made already.
+inline fn Sprinter.make_offers(
+  edit self,
+  ways: u64,
+  open: u32,
+  bare: [u64; 2],
+  edit next_offer: u64,
+  edit flipped: u64,
+) -> u64 {
+  made = next_offer - 1
+  var rest = open, offered_again: u64 = 0
+  while rest != 0 {
+    offer = way_on(ways, rest.trailing_zeros())
+    rest &= rest - 1
     alike = @offers_at[0][offer.cell(0)] & @offers_at[1][offer.cell(1)] & made
-    same = alike & (flipped ^ ones_if(offer.twist() & 2 == 0))
-    live &= ~(same & @levels[from].shortcuts)
+    same = alike & (flipped ^ ones_if(not offer.is_flipped()))
+    offered_again |= same
     if same == 0 and @fits(offer, bare) { @write_offer(offer, edit next_offer, edit flipped) }
   }
 
-  fresh = (next_offer - 1) ^ made
-  live |= fresh
-  var to_try = fresh, patches = [[u64(0); 8]; 2]
+  offered_again
+}
 
-  // Each piece but the last gets a new lane, and the last keeps that of the patch that was entered.
-  for box in 0..2 {
-    ground = track.grounds[box]
-    var seeds = ground.neighbors[square.cell(box)] & bare[box]
-    var pieces = seeds.count_ones(), kept = ~u64(0), added = fresh | u64(Int(seeds == 0))
-    for corner in 0..4 {
-      pieces -= Int(ground.bridges[square.cell(box)][corner] & ~bare[box] == 0)
-    }
+// A square that has just been added. `taken` is its offer's bit, and `fresh` has those that it
+// made.
+data Step { square: Offer, taken: u64, fresh: u64, live: u64, bare: [u64; 2], target: [u64; 2] }
 
-    for lane in 0..8 { patches[box][lane] = @levels[from].patches[box][lane] }
-    for _ in 1..pieces {
-      invariant seeds & ~bare[box] == 0
+// Divides the patch that a square entered on one box. Each piece but the last gets a new lane, and
+// the last keeps the patch's own. Returns true if it finds that a piece is cut off.
+inline fn Sprinter.divide_patch(
+  self,
+  track: Track,
+  box: Which,
+  step: Step,
+  edit patches: Patches,
+  edit to_try: u64,
+) -> Bool {
+  ground = track.grounds[box]
+  (bare, target) = (step.bare[box], step.target[box])
+  var beside = ground.neighbors[step.square.cell(box)] & bare
+  pieces = ground.count_pieces(step.square.cell(box), bare)
 
-      (piece, into_piece) = @flood(ground, box, bit(lowest(seeds)), bare[box])
-      ways_in = into_piece & live
-      if ways_in == 0 { return false }
-      add_patch(ways_in, edit patches[box])
-      seeds &= ~piece
-      kept &= ~ways_in
+  // If nothing is left of the patch, these leave its lane with just `no_patch`, to be used again.
+  added = step.fresh | (no_patch & ones_if(beside == 0))
+  var kept = (step.live & ones_if(pieces != 0)) | no_patch
+  for _ in 1..pieces {
+    invariant beside & ~bare == 0
 
-      // A strip that enters one piece can't get to a target in another.
-      to_try &= (ways_in ^ ones_if(piece & target[box] == 0)) | ones_if(target[box] == 0)
-    }
+    (piece, into_piece) = @flood(ground, box, bit(lowest(beside)), bare)
+    ways_in = into_piece & step.live
+    if ways_in == 0 { return true }
+    add_patch(ways_in, edit patches)
+    beside &= ~piece
+    kept &= ~ways_in
 
-    kept &= (live & ones_if(pieces != 0)) | no_patch
-    for lane in 0..8 {
-      offers = patches[box][lane]
-      patches[box][lane] = if offers & taken != 0 { (offers | added) & kept } else { offers }
-    }
+    // A strip that enters one piece can't get to a target in another.
+    to_try &= (ways_in ^ ones_if(piece & target == 0)) | ones_if(target == 0)
   }
 
-  if is_any_cut_off(patches, live) { return false }
-  @levels[to] = Level {
-    patches,
-    bare,
-    target,
-    next_offer,
-    live,
-    flipped,
-    to_try,
-    shortcuts: taken - 1,
-    size: size + 1,
+  for lane in 0..8 {
+    offers = patches[lane]
+    patches[lane] = if offers & step.taken != 0 { (offers | added) & kept } else { offers }
   }
 
-  if has_arrived { @aim(track, to) } else { to_try != 0 }
+  false
+}
+
+// This is `Terrain.count_pieces`, which says why it works.
+inline fn Ground.count_pieces(self, cell: Int, bare: u64) -> Int {
+  var pieces = (@neighbors[cell] & bare).count_ones()
+  for corner in 0..4 { pieces -= Int(@bridges[cell][corner] & ~bare == 0) }
+  pieces
 }
 
 inline fn is_any_cut_off(patches: [Patches; 2], live: u64) -> Bool {
@@ -434,7 +486,10 @@ inline fn Sprinter.flood(self, ground: Ground, box: Which, cell: u64, bare: u64)
   }
 }
 
-fn Sprinter.squares(self, size: Int) -> Shape { @shape[..size].map(offer => offer.square()) }
+fn Sprinter.record(edit self, size: Int, is_complete: Bool) {
+  shape = @shape[..size].map(offer => offer.square())
+  if is_complete { @found.push(shape) } else { @seeds.push(shape) }
+}
 
 // Starts a strip from a level, with the target that a grower would pick. Returns false if it finds
 // that a patch is cut off.

@@ -54,3 +54,35 @@ test "splitting the work loses nothing and repeats nothing" (steps: FewSteps) {
   expect split_count > 0
   expect found.group_by(shape => shape) == expected.group_by(shape => shape)
 }
+
+// Returns every square that a chain of joints leads to, whatever it covers on the way.
+fn reachable_from(first: Square, tables: Tables<1>) -> List<Square> {
+  var reached: List<Square> = [first.upright()], seen = Set.of([first.upright()]), at = 0
+  while at < reached.size {
+    for direction in 0..4 {
+      next = tables.next_to(reached[at], direction).upright()
+      if seen.add(next) { reached.push(next) }
+    }
+
+    at += 1
+  }
+
+  reached
+}
+
+test "one bit of the twist tells squares on the same cells apart, for every pair that it's given" {
+  (thin, thick) = each(
+    ("1x1x5", "1x2x3"),
+    ("1x1x7", "1x3x3"),
+    ("1x1x8", "1x2x5"),
+    ("1x1x9", "1x3x4"),
+    ("1x2x6", "2x2x4"),
+    ("1x1x10", "2x3x3"),
+  )
+  tables = tables_of<1>(thin, thick)
+  for start in 0..tables.starts.stances.size {
+    offers = reachable_from(tables.first_square(start), tables).map(Offer.of)
+    looks = offers.map(offer => (offer.cell(0), offer.cell(1), offer.is_flipped()))
+    expect Set.of(looks).size == offers.size
+  }
+}
