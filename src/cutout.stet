@@ -4,7 +4,7 @@ part proofs/cutout
 
 import ./box { max_area }
 import ./layout { Joints }
-import ./surface { Direction, Stance, Surface, cell_of }
+import ./surface { Direction, Stance, Surface, cell_of, turns_of }
 
 pub const left: Direction = 2
 pub const up: Direction = 3
@@ -52,7 +52,7 @@ pub simd fn Cutout.unfold(joints: [Joints], surface: Surface) -> Cutout? {
   is_placed[0] = true
   for i in 0..joints.size {
     stance = stances[i]
-    on_page = ((u32(joints[cell_of(stance)]) * 0x11) >> (stance & 3)) & 15
+    on_page = joints_on_page(joints[cell_of(stance)], stance)
 
     // Until now, a scrap has only had the joint that led to it.
     var ways = on_page & ~u32(replace(edit scraps[i].joints, u8(on_page)))
@@ -73,6 +73,13 @@ pub simd fn Cutout.unfold(joints: [Joints], surface: Surface) -> Cutout? {
   }
 
   Cutout.of(scraps)
+}
+
+// A cell has a bit for each of its own edges, and the page has one for each direction. So this
+// rotates the four bits by the square's quarter turns.
+inline fn joints_on_page(of_cell: Joints, stance: Stance) -> u32 {
+  twice_over = u32(of_cell) | (u32(of_cell) << 4)
+  (twice_over >> turns_of(stance)) & 15
 }
 
 inline fn back_bit(direction: Int) -> u8 { u8(1) << (direction ^ 2) }
@@ -296,17 +303,20 @@ inline fn Grid.trace(edit self, view: View, size: Size) -> Cutout {
   var slit_count = 0
   for i, edit spot in spots {
     place = view.place_of(spot)
-    to_left = Int(@places[place - view.right] >> number_shift)
-    above = Int(@places[place - view.down] >> number_shift)
-    spot.to_left = u16(to_left - 1 + (i + 1) * Int(to_left == 0))
-    spot.above = u16(above - 1 + (i + 1) * Int(above == 0))
-    slit_count += Int(to_left != 0)
-      - Int(spot.is_joined(left))
-      + Int(above != 0)
-      - Int(spot.is_joined(up))
+    (to_left, above) = (@spot_at(place - view.right), @spot_at(place - view.down))
+    spot.to_left = u16(to_left else i)
+    spot.above = u16(above else i)
+    slit_count += Int((to_left is not none) & (not spot.is_joined(left)))
+    slit_count += Int((above is not none) & (not spot.is_joined(up)))
   }
 
   Cutout { columns, rows, spots, slit_count, is_one_piece: piece_count == 1 }
+}
+
+// Returns the number of the spot that has been traced at a place, if any.
+inline fn Grid.spot_at(self, place: Int) -> Int? {
+  number = Int(@places[place] >> number_shift) - 1
+  if number >= 0 { number } else { none }
 }
 
 inline fn View.place_of(self, spot: Spot) -> Int {

@@ -28,6 +28,13 @@ inline fn edge_number(has_neighbor: Bool, is_joined: Bool, is_fold: Bool) -> Int
   Int(has_neighbor) + Int(is_joined) + Int(is_joined & is_fold)
 }
 
+// Puts a face's number in place of the 1 in an upright's text, which is its third byte.
+inline fn with_face(upright: u32, face: u8) -> u32 { upright + (u32(face) << 16) }
+
+// A row of squares has a line for its top edges, and one through its middle. `top` and `middle` are
+// where those start in the text, and `columns` reaches as far as the row's last square.
+data Row { columns: Int, top: Int, middle: Int }
+
 pub simd fn draw(net: Net, edit text: List<u8>) {
   cutout = net.cutout
   title_start = text.size
@@ -37,52 +44,53 @@ pub simd fn draw(net: Net, edit text: List<u8>) {
   net.second.box.add_name(edit text)
   text.push('\n')
 
-  starts = add_blank_lines(cutout, second_column, edit text)
+  rows = add_blank_lines(cutout, second_column, edit text)
 
   // Every square is given a whole outline, and then its neighbors redraw the edges that they share.
   for spot in cutout.spots {
+    (row, below) = (rows[spot.y], rows[Int(spot.y) + 1])
     for column in [4 * Int(spot.x), 4 * Int(spot.x) + second_column] {
-      line = 2 * Int(spot.y)
-      text[starts[line] + column + 4] = '+'
-      text[starts[line + 1] + column + 4] = '|'
-      text.store_le32(starts[line + 2] + column, levels[Int(Edge.cut)])
-      text[starts[line + 2] + column + 4] = '+'
+      text[row.top + column + 4] = '+'
+      text[row.middle + column + 4] = '|'
+      text.store_le32(below.top + column, levels[Int(Edge.cut)])
+      text[below.top + column + 4] = '+'
     }
   }
 
-  draw_squares(cutout, net.first.folding, starts, 0, edit text)
-  draw_squares(cutout, net.second.folding, starts, second_column, edit text)
+  draw_squares(cutout, net.first.folding, rows, 0, edit text)
+  draw_squares(cutout, net.second.folding, rows, second_column, edit text)
 }
 
-// Returns where each line starts. A line ends with the last square that it touches.
-inline fn add_blank_lines(cutout: Cutout, second_column: Int, edit text: List<u8>) -> List<Int> {
-  var lines = List.filled(2 * cutout.rows + 2, 0)
+// Returns the rows, and one more that's empty, whose top is the foot of the drawing.
+inline fn add_blank_lines(cutout: Cutout, second_column: Int, edit text: List<u8>) -> List<Row> {
+  var rows = List.filled(cutout.rows + 1, Row { columns: 0, top: 0, middle: 0 })
   for spot in cutout.spots {
-    edit columns = lines[2 * Int(spot.y) + 1]
-    columns = max(columns, Int(spot.x) + 1)
+    rows[spot.y].columns = max(rows[spot.y].columns, Int(spot.x) + 1)
   }
 
-  var end = text.size, above = 0
-  for row in 0..cutout.rows {
-    columns = lines[2 * row + 1]
-    lines[2 * row] = end
-    lines[2 * row + 1] = end + second_column + 4 * max(above, columns) + 2
-    end = lines[2 * row + 1] + second_column + 4 * columns + 2
-    above = columns
+  var end = text.size, columns_above = 0
+  for edit row in rows {
+    row.top = end
+    row.middle = row.top + line_size(max(columns_above, row.columns), second_column)
+    end = row.middle + line_size(row.columns, second_column)
+    columns_above = row.columns
   }
 
-  lines[2 * cutout.rows] = end
-  lines[2 * cutout.rows + 1] = end + second_column + 4 * above + 2
-  text.grow_to(lines[2 * cutout.rows + 1], ' ')
-  for next_start in lines[1..] { text[next_start - 1] = '\n' }
-  lines
+  // The empty row has no line through its middle, so the text ends where that would start.
+  text.grow_to(rows[cutout.rows].middle, ' ')
+  for row in rows { text[row.middle - 1] = '\n' }
+  for row in rows[1..] { text[row.top - 1] = '\n' }
+  rows
 }
+
+// A line ends with the right edge of the last square that it touches, and then a newline.
+inline fn line_size(columns: Int, second_column: Int) -> Int { second_column + 4 * columns + 2 }
 
 // Draws each square's number, its top and left edges, and the corner between them.
 inline fn draw_squares(
   cutout: Cutout,
   folding: Folding,
-  starts: [Int],
+  rows: [Row],
   first_column: Int,
   edit text: [u8],
 ) {
@@ -90,18 +98,18 @@ inline fn draw_squares(
     top = edge_number(Int(spot.above) != i, spot.is_joined(up), folding.is_fold(i, spot.above))
     side =
       edge_number(Int(spot.to_left) != i, spot.is_joined(left), folding.is_fold(i, spot.to_left))
-    (line, column) = (2 * Int(spot.y), first_column + 4 * Int(spot.x))
-    text.store_le32(starts[line] + column, levels[top])
-    text.store_le32(starts[line + 1] + column, uprights[side] + (u32(folding.faces[i]) << 16))
+    (row, column) = (rows[spot.y], first_column + 4 * Int(spot.x))
+    text.store_le32(row.top + column, levels[top])
+    text.store_le32(row.middle + column, with_face(uprights[side], folding.faces[i]))
 
     // Nothing is cut where four squares are joined in a ring.
-    if (top >= 2)
-        & (side >= 2)
+    if spot.is_joined(up)
+        & spot.is_joined(left)
         & cutout.spots[spot.above].is_joined(left)
         & cutout.spots[spot.to_left].is_joined(up) {
       diagonal = cutout.spots[spot.above].to_left
       is_flat = [spot.above, spot.to_left, diagonal].all(other => not folding.is_fold(i, other))
-      text[starts[line] + column] = if is_flat { ' ' } else { '.' }
+      text[row.top + column] = if is_flat { ' ' } else { '.' }
     }
   }
 }

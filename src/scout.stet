@@ -8,7 +8,7 @@
 import random { Rng }
 import ./mask { Mask }
 import ./square { Shape, Square }
-import ./surface { Stance, Surface, cell_of }
+import ./surface { Stance, Surface, cell_of, opposite, turns_between }
 
 // A try is given up after this many moves for each cell in which the shape hasn't grown.
 const patience = 5
@@ -100,9 +100,12 @@ inline fn Scout.pick_offer<c>(edit self, thin: Surface, thick: Surface) -> Squar
   beside = if box == 0 { thin.rolls[stance][direction] } else { thick.rolls[stance][direction] }
   owner = @owners[cell_of(beside)][box]
   if owner == @nobody { return none }
+
+  // The way back to the bare cell is as `beside` sees it, but the square there may lie another way.
   holder = @squares[owner]
-  turns = if box == 0 { holder.thin } else { holder.thick }
-  holder.next((Int(beside) + direction + 2 - Int(turns)) & 3, thin, thick).upright()
+  turns = turns_between(if box == 0 { holder.thin } else { holder.thick }, beside)
+  way_back = (opposite(direction) + turns) % 4
+  holder.next(way_back, thin, thick).upright()
 }
 
 // Puts a new square in an older one's stead, unless the shape would fall apart.

@@ -11,6 +11,13 @@ pub type Stance = u16
 
 pub inline fn cell_of(stance: Stance) -> Int { Int(stance >> 2) }
 
+pub inline fn turns_of(stance: Stance) -> Direction { Int(stance & 3) }
+
+pub inline fn opposite(direction: Direction) -> Direction { direction ^ 2 }
+
+// Returns the direction by which one stance has to be `turned` to give another on the same cell.
+pub inline fn turns_between(from: Stance, to: Stance) -> Direction { turns_of(to -% from) }
+
 // Returns the stance on the same cell whose right is this one's `direction`.
 pub inline fn turned(stance: Stance, direction: Direction) -> Stance {
   (stance & ~u16(3)) | (((stance & 3) + u16(direction)) & 3)
