@@ -24,8 +24,8 @@ None.
 
 ## Other rules
 ### Boxes and cutouts
-- A box's sides are whole numbers of squares, in any order, so `1x2x3 3x2x1` is refused as one box
-  given twice. They're printed from shortest to longest, with the first box on the left.
+- A box's sides may come in any order, so `1x2x3 3x2x1` is refused as one box given twice. They're
+  printed from shortest to longest, with the first box on the left.
 - Folds follow the squares' edges. A cutout may have a hole, and its squares may touch at a corner.
   It's drawn no wider, in squares, than it's tall.
 - Both boxes use the same slits, so an outline that needs a set for each, and would fall apart with
@@ -39,9 +39,6 @@ None.
   end. But from 46 squares up, the early cutouts come from shapes that a random scout suggests.
 - The same command prints the same cutouts in the same order, on any number of cores, and `--limit`
   gives the start of that list. The order has no meaning, and may change from version to version.
-- The last line says whether the search ran to its end or stopped at `--limit`. Finding no cutout
-  isn't an error.
-- If a search is interrupted or memory runs out, `--count` and `--best` print nothing.
 - If the reader of a pipe goes away, the search ends quietly with 141, the next time that it prints.
 
 ### The best cutouts and their sheets
